@@ -1,0 +1,75 @@
+// What world servers report. The sizes here are generous limits of our own choosing.
+import bytes { Bytes }
+
+const max_world_size = 32
+const max_label_size = 128
+const max_stacks_per_side = 100
+
+// The name of a world server.
+pub type World = Text where is_world(it)
+
+// An item's id, a kind of item or a holder, as the game spells it. Hangul is fine.
+pub type Label = Text where is_label(it)
+
+// Each world numbers its events from 1, with no gaps.
+pub type Serial = Int where 1 <= it
+
+pub type Quantity = Int where 1 <= it
+
+pub data EventId is Ordered, Bytes { world: World, serial: Serial }
+
+// An item as one event left it. It's named after that event and not by a counter, since the two
+// copies of a duplicated item would count alike, and their versions couldn't be told apart.
+pub data Version is Ordered, Bytes { item: Label, maker: EventId }
+
+// An item that an event made. A single sword is a stack of one.
+pub data Stack { item: Label, kind: Label, quantity: Quantity, holder: Label }
+
+pub type Action = create | move | split | merge | craft
+
+// `inputs` are the versions that the event consumed.
+pub data Event { at: Moment, action: Action, inputs: List<Version>, outputs: List<Stack> }
+  where inputs.size <= max_stacks_per_side and outputs.size <= max_stacks_per_side
+
+pub EventId is Shown {
+  fn text(self) -> Text { "{@world}.{@serial}" }
+}
+
+pub Version is Shown {
+  fn text(self) -> Text { "{@item}@{@maker}" }
+}
+
+// Returns none if the action can't have these inputs and outputs.
+pub fn Event.checked(
+  at: Moment,
+  action: Action,
+  take inputs: List<Version>,
+  take outputs: List<Stack>,
+) -> Event? {
+  if inputs.size > max_stacks_per_side or outputs.size > max_stacks_per_side { return none }
+  if not has_shape(action, inputs.size, outputs.size) { return none }
+
+  // Two outputs with one id would be the same version.
+  if Set.of(outputs.map(stack => stack.item)).size < outputs.size { return none }
+  Event { at, action, inputs, outputs }
+}
+
+fn has_shape(action: Action, inputs: Size, outputs: Size) -> Bool {
+  match action {
+    :create => inputs == 0 and outputs >= 1
+    :move => inputs == 1 and outputs == 1
+    :split => inputs == 1 and outputs >= 2
+    :merge => inputs >= 2 and outputs == 1
+    :craft => inputs >= 1  // One that fails makes nothing.
+  }
+}
+
+fn is_world(text: Str) -> Bool {
+  1 <= text.size <= max_world_size and text.bytes.all(c => c is 'a'..='z' | '0'..='9' | '-' | '_')
+}
+
+// Players choose some labels, and staff read them in a terminal.
+fn is_label(text: Str) -> Bool {
+  1 <= text.size <= max_label_size
+    and text.chars.all(c => c is not ' ' | ':' | '@' and not c.is_unsafe_to_print())
+}

@@ -1,0 +1,38 @@
+// detector --listen HOST:PORT
+//
+// Collects item events from world servers, and finds the items that were duplicated. README.md has
+// the settings and the protocol.
+import cli
+import net
+import system
+import tasks
+import server/listener
+import server/saved_state
+import server/saved_state_disk
+import ./ledger { database }
+import ./talk
+
+data Options is cli.Cli {
+  listen: net.Address,  // where world servers and staff connect
+}
+
+fn run_listener(address: net.Address, access: talk.Access) {
+  has_listened = listener.serve(
+    address.host,
+    address.port,
+    talk.options,
+    port => Console.line("listening on {address.line_with_port(port)}"),
+    connection => talk.handle_connection(edit connection, access),
+    talk.send_goodbye,
+  )
+  if not has_listened { tasks.quit(1) }
+}
+
+fn main() {
+  system.private_file_modes()
+  options = cli.read<Options>("detector")
+  access = talk.Access.from_env()
+  with saved_state.Store = saved_state_disk.open(database) {
+    database.upkeep().run(() => run_listener(options.listen, access))
+  }
+}

@@ -1,0 +1,66 @@
+// These tests run the real main on a simulated network, disk and clock.
+import server/scenarios { write_bytes }
+
+with scenarios
+
+const noon = "2027-01-07T12:00:00Z"
+const create_sword = "CREATE 1 {noon} > sword:moonblade:1:minji"
+
+fn with_server(scenario: fn()) {
+  settings = [
+    "--listen",
+    "127.0.0.1:8090",
+    "WORLD_TOKENS=seoul:token-of-the-world-seoul,busan:token-of-the-world-busan",
+  ]
+  scenarios.run(main, settings: settings, scenario)
+}
+
+// Sends lines on the named connection, which stays open, and returns the replies.
+fn send(connection: Str, lines: Str) -> Text {
+  write_bytes(connection, "{lines}\n", 10s).bytes().utf8_lossy().trim_end()
+}
+
+// Returns the replies to lines that have to end the session.
+fn send_last(connection: Str, lines: Str) -> Text {
+  reply = write_bytes(connection, "{lines}\n", 10s)
+  expect reply.is_closed()
+  reply.bytes().utf8_lossy().trim_end()
+}
+
+fn sign_in(connection: Str, world: Str) -> Text {
+  send(connection, "WORLD token-of-the-world-{world}")
+}
+
+test "a world is told where to resume, and a resend is recognized" {
+  with_server(() => {
+    expect sign_in("first", "seoul") == "OK 0"
+    expect send("first", create_sword) == "OK 1 new"
+    expect sign_in("second", "seoul") == "OK 1"
+    expect send("second", create_sword) == "OK 1 resent"
+
+    expect sign_in("other", "busan") == "OK 0"
+    expect send("other", create_sword) == "OK 1 new"
+  })
+}
+
+test "a refused line ends the session, and the lines after it aren't run" {
+  (line, refusal) = each(
+    ("CREATE 1 {noon} > sword:moonblade:1:jisoo", "ERR conflict 1"),
+    ("CREATE 3 {noon} > ore:iron:5:jisoo", "ERR skipped 3"),
+    ("CREATE 2 yesterday > ore:iron:5:jisoo", "ERR malformed"),
+  )
+  with_server(() => {
+    expect sign_in("seoul", "seoul") == "OK 0"
+    lines = "{create_sword}\n{line}\nCREATE 2 {noon} > ore:iron:5:minji"
+    expect send_last("seoul", lines) == "OK 1 new\n{refusal}"
+    expect sign_in("again", "seoul") == "OK 1"
+  })
+}
+
+test "nothing is recorded without a world's token" {
+  with_server(() => {
+    first_line = each("WORLD wrong", "WORLD ", "WORLD seoul", create_sword)
+    expect send_last("stranger", "{first_line}\n{create_sword}") == "ERR denied"
+    expect sign_in("seoul", "seoul") == "OK 0"
+  })
+}

@@ -1,0 +1,47 @@
+// Parses the lines that clients send. README.md describes them.
+import time
+import ./events { Action, Event, EventId, Label, Quantity, Serial, Stack, Version, World }
+
+// There's room for an event with the most inputs and outputs, all with the longest names.
+pub const max_line_size = 64 << 10
+
+pub type WorldRequest = report(serial: Serial, event: Event)
+
+pub fn parse_world_request(line: [u8]) -> WorldRequest? {
+  words = (try line.utf8()).split(' ').list()
+  match words[..] {
+    [verb, serial, at, ..] =>
+      :report(try parse_serial(serial), try parse_event(verb, at, words[3..]))
+    else => none
+  }
+}
+
+fn parse_event(verb: Str, at: Str, words: [Str]) -> Event? {
+  action = try Action.all.first_where(action => action.name.upper_ascii() == verb)
+  arrow = try words.find(">")
+  var inputs = List<Version>(), outputs = List<Stack>()
+  for word in words[..arrow] { inputs.push(try parse_version(word)) }
+  for word in words[arrow + 1..] { outputs.push(try parse_stack(word)) }
+  Event.checked(try time.parse(at), action, inputs, outputs)
+}
+
+// Reads a word such as "sword7@seoul.12".
+fn parse_version(word: Str) -> Version? {
+  (item, event_id) = word.cut('@')
+  (world, serial) = (try event_id).cut('.')
+  maker = EventId { world: try World.of(world), serial: try parse_serial(try serial) }
+  Version { item: try Label.of(item), maker }
+}
+
+// Reads a word such as "sword7:moonblade:1:minji".
+fn parse_stack(word: Str) -> Stack? {
+  [item, kind, quantity, holder] = word.split(':').list()[..] else return none
+  Stack {
+    item: try Label.of(item),
+    kind: try Label.of(kind),
+    quantity: try Quantity.of(try quantity.parse_digits(10)),
+    holder: try Label.of(holder),
+  }
+}
+
+fn parse_serial(word: Str) -> Serial? { Serial.of(try word.parse_digits(10)) }

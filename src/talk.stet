@@ -1,0 +1,68 @@
+// Signs a client in, and hands its connection to the code for its role.
+import error
+import net
+import server/auth_throttle
+import server/config
+import server/listener
+import ./events { World }
+import ./intake
+
+const max_sign_in_size = 1_024
+
+pub const options: listener.Options = listener.Options {
+  idle_timeout: 5m,
+  request_read_timeout: 30s,
+  shutdown_timeout: 4s,
+  files_per_connection: 0,
+  memory_per_connection: 1 << 20,
+}
+
+// Who may connect.
+pub type Access { world_tokens: config.Tokens }
+
+pub fn Access.from_env() -> Access {
+  world_tokens = config.tokens_from_env("WORLD_TOKENS")
+  if world_tokens.names().any(name => World.of(name) is none) {
+    fail config.invalid("WORLD_TOKENS", "a world's name is 1 to 32 of a-z, 0-9, - and _")
+  }
+
+  Access { world_tokens }
+}
+
+pub fn handle_connection(edit connection: listener.Connection, access: Access) {
+  run_session(edit connection, access) catch error.Error(failure) {
+    Log.line("the store failed: {failure}")
+    connection.send("ERR down\n")
+  }
+}
+
+fn run_session(edit connection: listener.Connection, access: Access) {
+  connection.mark_idle()
+  line = connection.read_line(max_sign_in_size).utf8_lossy()
+  if signed_in_as(connection, line, "WORLD ", access.world_tokens) is some(name) {
+    intake.serve(edit connection, World.of(name) else panic("the names were checked at startup"))
+  } else {
+    connection.send("ERR denied\n")
+  }
+}
+
+// Returns the name of the token's owner, if the line is `prefix` and then one of `tokens`.
+fn signed_in_as(
+  connection: listener.Connection,
+  line: Str,
+  prefix: Str,
+  tokens: config.Tokens,
+) -> Text? {
+  match auth_throttle.verify_token_text(connection.socket, try line.strip_prefix(prefix), tokens) {
+    :valid(name) => name
+    :invalid | :try_later => none
+  }
+}
+
+pub fn send_goodbye(socket: net.Conn, reason: listener.EndReason) {
+  match reason {
+    :full => _ = Net.write(socket, "ERR busy\n")
+    :too_long => _ = Net.write(socket, "ERR long\n")
+    :draining | :idle | :stopped(_) | :closed | :aborted => {}
+  }
+}
