@@ -5,6 +5,10 @@ import ./events { EventId, World }
 import ./ledger { database, Ledger }
 import ./protocol { WorldRequest }
 
+// The lines that have already arrived are saved in one change, with one sync. Other worlds wait for
+// a change, so it takes no more lines once it has this many bytes.
+const max_batch_size = 32 << 10
+
 // The world's later lines may build on one that's refused, so a refusal ends the session.
 pub type Reply = ok(Text) | refused(Text)
 
@@ -12,20 +16,56 @@ pub fn serve(edit connection: listener.Connection, world: World) {
   connection.send("OK {database.state().progress(world).last_serial}\n")
   loop {
     connection.mark_idle()
-    request = protocol.parse_world_request(connection.read_line(protocol.max_line_size))
-    match database.change(rules.no_caller(), (ledger, _) => apply(edit ledger, world, request)) {
-      :ok(text) => connection.send("OK {text}\n")
-      :refused(reason) => {
-        Log.line("refused a line from {world}: {reason}")
-        return connection.send("ERR {reason}\n")
+    batch = read_batch(edit connection)
+    replies =
+      database.change(rules.no_caller(), (ledger, _) => apply_all(edit ledger, world, batch))
+    for reply in replies {
+      match reply {
+        :ok(text) => connection.send("OK {text}\n")
+        :refused(reason) => {
+          Log.line("refused a line from {world}: {reason}")
+          return connection.send("ERR {reason}\n")
+        }
       }
     }
+
+    connection.flush()
   }
 }
 
-// `request` is none for a line that couldn't be parsed.
-pub fn apply(edit ledger: Ledger, world: World, request: WorldRequest?) -> Reply {
-  match request else return :refused("malformed") {
+// Waits for one line, and takes those that have arrived behind it. A malformed one is none.
+fn read_batch(edit connection: listener.Connection) -> List<WorldRequest?> {
+  var batch = List<WorldRequest?>(), size = 0
+  loop {
+    line = connection.read_line(protocol.max_line_size)
+    batch.push(protocol.parse_world_request(line))
+    size += line.size + 1
+
+    // A line that's too long is left for the next batch, so that this one is still saved.
+    has_next = connection.buffered().find('\n') is some(end) and end <= protocol.max_line_size
+    if size >= max_batch_size or not has_next { return batch }
+  }
+}
+
+// Stops at the first refusal.
+fn apply_all(edit ledger: Ledger, world: World, batch: [WorldRequest?]) -> List<Reply> {
+  var replies = List<Reply>()
+  for request in batch {
+    reply = if request is some(parsed) {
+      apply(edit ledger, world, parsed)
+    } else {
+      :refused("malformed")
+    }
+
+    replies.push(reply)
+    if reply is :refused(_) { break }
+  }
+
+  replies
+}
+
+pub fn apply(edit ledger: Ledger, world: World, request: WorldRequest) -> Reply {
+  match request {
     :report(serial, event) => {
       receipt = ledger.record(EventId { world, serial }, event)
       match receipt {

@@ -1,5 +1,6 @@
 // These tests run the real main on a simulated network, disk and clock.
-import server/scenarios { write_bytes }
+import tasks
+import server/scenarios { power_loss, set_disk_fault, start, write_bytes }
 
 with scenarios
 
@@ -48,6 +49,7 @@ test "a refused line ends the session, and the lines after it aren't run" {
     ("CREATE 1 {noon} > sword:moonblade:1:jisoo", "ERR conflict 1"),
     ("CREATE 3 {noon} > ore:iron:5:jisoo", "ERR skipped 3"),
     ("CREATE 2 yesterday > ore:iron:5:jisoo", "ERR malformed"),
+    ("x".repeat(70_000), "ERR long"),
   )
   with_server(() => {
     expect sign_in("seoul", "seoul") == "OK 0"
@@ -62,5 +64,37 @@ test "nothing is recorded without a world's token" {
     first_line = each("WORLD wrong", "WORLD ", "WORLD seoul", create_sword)
     expect send_last("stranger", "{first_line}\n{create_sword}") == "ERR denied"
     expect sign_in("seoul", "seoul") == "OK 0"
+  })
+}
+
+test "an event that can't be saved isn't acknowledged" {
+  with_server(() => {
+    expect sign_in("first", "seoul") == "OK 0"
+    set_disk_fault(:full)
+    expect send_last("first", create_sword) == "ERR down"
+
+    set_disk_fault(:ok)
+    expect sign_in("second", "seoul") == "OK 0"
+    expect send("second", create_sword) == "OK 1 new"
+  })
+}
+
+test "an event that arrives on two connections at once is new only once" {
+  with_server(() => {
+    for connection in ["a", "b"] { expect sign_in(connection, "seoul") == "OK 0" }
+    replies = simulate(only: [], () => tasks.map(["a", "b"], name => send(name, create_sword)))
+    expect replies.sorted() == ["OK 1 new", "OK 1 resent"]
+  })
+}
+
+test "whatever fails, an acknowledged event is kept" {
+  with_server(() => {
+    expect sign_in("before", "seoul") == "OK 0"
+    reply = simulate(() => send("before", create_sword))
+
+    power_loss()
+    start([])
+    replies = send("after", "WORLD token-of-the-world-seoul\n{create_sword}")
+    expect replies == "OK 1\nOK 1 resent" or (replies == "OK 0\nOK 1 new" and reply != "OK 1 new")
   })
 }
