@@ -1,13 +1,42 @@
 // The stored data. Only this module can change it.
 import server/saved_state
 import server/store
-import ./events { Event, EventId, World }
+import ./events { Event, EventId, Label, Stack, Version, World }
 
 // How far a world's stream has got.
 pub data Progress { last_serial: Size = 0 }
 
+// The ledger numbers all the worlds' events from 1, in the order that they reached it.
+pub type Arrival = Size
+
+// What's known of a version that some event made or consumed.
+pub data VersionFacts {
+  stack: Stack? = none,  // This is none until the event that made it arrives.
+  use_count: Size = 0,
+  last_used_at: Arrival = 0,
+}
+
+pub fn VersionFacts.is_fork(self) -> Bool { @use_count >= 2 }
+
+// An item's versions are next to each other.
+type VersionKey = (Label, EventId)
+
+fn key_of(version: Version) -> VersionKey { (version.item, version.maker) }
+
+fn version_of(key: VersionKey) -> Version { Version { item: key.0, maker: key.1 } }
+
+data VersionIndexes { forks: store.Index<Arrival> }
+
+VersionIndexes is store.Indexes<VersionKey, VersionFacts> {
+  fn add_keys(edit self, _key: VersionKey, facts: VersionFacts) {
+    if facts.is_fork() { @forks.add(facts.last_used_at) }
+  }
+}
+
 pub type Ledger {
+  pub readonly last_arrival: Arrival = 0,
   pub readonly events: store.Table<EventId, Event, store.OnDisk> = store.Table(),
+  versions: store.Table<VersionKey, VersionFacts, store.OnDisk, VersionIndexes> = store.Table(),
   worlds: store.Table<World, Progress> = store.Table(),
 }
 
@@ -25,6 +54,8 @@ pub Ledger is saved_state.Stored {
   }
 }
 
+// ## Recording
+
 // What became of a reported event. Only a new one changes the ledger.
 pub type Receipt =
   | new
@@ -41,7 +72,32 @@ pub fn Ledger.record(edit self, id: EventId, event: Event) -> Receipt {
   if id.serial != progress.last_serial + 1 { return :skipped }
   @worlds.put(id.world, Progress { ..progress, last_serial: id.serial })
   @events.insert(id, event)
+  @last_arrival += 1
+  for version in event.inputs { @consume(version) }
+  for stack in event.outputs { @make(Version { item: stack.item, maker: id }, stack) }
   :new
 }
 
+fn Ledger.consume(edit self, version: Version) {
+  var facts = @version(version)
+  facts.use_count += 1
+  facts.last_used_at = @last_arrival
+  @versions.put(key_of(version), facts)
+}
+
+fn Ledger.make(edit self, version: Version, stack: Stack) {
+  @versions.put(key_of(version), VersionFacts { ..@version(version), stack })
+}
+
+// ## Reading
+
 pub fn Ledger.progress(self, world: World) -> Progress { @worlds.get(world) else Progress {} }
+
+pub fn Ledger.version(self, version: Version) -> VersionFacts {
+  @versions.get(key_of(version)) else VersionFacts {}
+}
+
+// The one that was consumed most recently comes last.
+pub fn Ledger.forks(self) -> List<Version> {
+  @versions.all_by(it => it.forks).keys().map(key => version_of(key))
+}

@@ -1,6 +1,6 @@
 // These tests run the real main on a simulated network, disk and clock.
 import tasks
-import server/scenarios { power_loss, set_disk_fault, start, write_bytes }
+import server/scenarios { close, power_loss, set_disk_fault, start, write_bytes }
 
 with scenarios
 
@@ -12,6 +12,7 @@ fn with_server(scenario: fn()) {
     "--listen",
     "127.0.0.1:8090",
     "WORLD_TOKENS=seoul:token-of-the-world-seoul,busan:token-of-the-world-busan",
+    "STAFF_TOKENS=yuna:token-of-the-analyst-yuna",
   ]
   scenarios.run(main, settings: settings, scenario)
 }
@@ -30,6 +31,14 @@ fn send_last(connection: Str, lines: Str) -> Text {
 
 fn sign_in(connection: Str, world: Str) -> Text {
   send(connection, "WORLD token-of-the-world-{world}")
+}
+
+// Returns the answer to a query on a new connection, without the sign-in's reply.
+fn ask(query: Str) -> Text {
+  expect send("staff", "STAFF token-of-the-analyst-yuna") == "OK"
+  answer = send("staff", query)
+  close("staff")
+  answer
 }
 
 test "a world is told where to resume, and a resend is recognized" {
@@ -61,7 +70,8 @@ test "a refused line ends the session, and the lines after it aren't run" {
 
 test "nothing is recorded without a world's token" {
   with_server(() => {
-    first_line = each("WORLD wrong", "WORLD ", "WORLD seoul", create_sword)
+    first_line =
+      each("WORLD wrong", "WORLD ", "WORLD token-of-the-analyst-yuna", "WORLD seoul", create_sword)
     expect send_last("stranger", "{first_line}\n{create_sword}") == "ERR denied"
     expect sign_in("seoul", "seoul") == "OK 0"
   })
@@ -96,5 +106,47 @@ test "whatever fails, an acknowledged event is kept" {
     start([])
     replies = send("after", "WORLD token-of-the-world-seoul\n{create_sword}")
     expect replies == "OK 1\nOK 1 resent" or (replies == "OK 0\nOK 1 new" and reply != "OK 1 new")
+  })
+}
+
+test "only staff read the findings, and staff can't report events" {
+  with_server(() => {
+    expect send_last("spy", "STAFF token-of-the-world-seoul\nFORKS") == "ERR denied"
+    expect send_last("seoul", "WORLD token-of-the-world-seoul\nFORKS") == "OK 0\nERR malformed"
+    expect ask("{create_sword}\nFORKS") == "ERR malformed\nOK"
+  })
+}
+
+fn trade_sword(serial: Int) -> Text {
+  "MOVE {serial} {noon} sword@seoul.1 > sword:moonblade:1:hana"
+}
+
+const sword_fork = "fork sword@seoul.1 consumed 2 surplus 1 moonblade\nOK"
+
+test "two worlds that trade one sword at once are caught" {
+  with_server(() => {
+    for world in ["seoul", "busan"] { expect sign_in(world, world) == "OK 0" }
+    replies = simulate(
+      only: [],
+      () => tasks.all(
+        () => send("seoul", "{create_sword}\n{trade_sword(2)}"),
+        () => send("busan", trade_sword(1)),
+      ),
+    )
+    expect replies == ("OK 1 new\nOK 2 new", "OK 1 new")
+    expect ask("FORKS") == sword_fork
+  })
+}
+
+test "whatever fails, a trade that's sent again counts once" {
+  with_server(() => {
+    expect send("before", "WORLD token-of-the-world-seoul\n{create_sword}") == "OK 0\nOK 1 new"
+    _ = simulate(() => send("before", trade_sword(2)))
+
+    _ = sign_in("after", "seoul")
+    expect send("after", trade_sword(2)).starts_with("OK 2 ")
+    expect ask("FORKS") == "OK"
+    expect send("after", trade_sword(3)) == "OK 3 new"
+    expect ask("FORKS") == sword_fork
   })
 }

@@ -7,6 +7,15 @@ pub const max_line_size = 64 << 10
 
 pub type WorldRequest = report(serial: Serial, event: Event)
 
+pub type Query = forks
+
+pub fn parse_query(line: [u8]) -> Query? {
+  match (try line.utf8()).words().list()[..] {
+    ["FORKS"] => :forks
+    else => none
+  }
+}
+
 pub fn parse_world_request(line: [u8]) -> WorldRequest? {
   words = (try line.utf8()).split(' ').list()
   match words[..] {

@@ -61,4 +61,7 @@ test "an event has up to 100 stacks on each side" {
   expect is_accepted("CREATE", "> {outputs}") == (count == 100)
 }
 
-test "no line makes the parser panic" (line: [u8]) { _ = parse_world_request(line) }
+test "no line makes the parser panic" (line: [u8]) {
+  _ = parse_world_request(line)
+  _ = parse_query(line)
+}

@@ -6,6 +6,7 @@ import server/config
 import server/listener
 import ./events { World }
 import ./intake
+import ./staff
 
 const max_sign_in_size = 1_024
 
@@ -18,7 +19,7 @@ pub const options: listener.Options = listener.Options {
 }
 
 // Who may connect.
-pub type Access { world_tokens: config.Tokens }
+pub type Access { world_tokens: config.Tokens, staff_tokens: config.Tokens }
 
 pub fn Access.from_env() -> Access {
   world_tokens = config.tokens_from_env("WORLD_TOKENS")
@@ -26,7 +27,12 @@ pub fn Access.from_env() -> Access {
     fail config.invalid("WORLD_TOKENS", "a world's name is 1 to 32 of a-z, 0-9, - and _")
   }
 
-  Access { world_tokens }
+  staff_tokens = config.tokens_from_env("STAFF_TOKENS")
+  if staff_tokens.overlaps(world_tokens) {
+    fail config.invalid("STAFF_TOKENS", "a token can't belong to both a world and the staff")
+  }
+
+  Access { world_tokens, staff_tokens }
 }
 
 pub fn handle_connection(edit connection: listener.Connection, access: Access) {
@@ -41,6 +47,8 @@ fn run_session(edit connection: listener.Connection, access: Access) {
   line = connection.read_line(max_sign_in_size).utf8_lossy()
   if signed_in_as(connection, line, "WORLD ", access.world_tokens) is some(name) {
     intake.serve(edit connection, World.of(name) else panic("the names were checked at startup"))
+  } else if signed_in_as(connection, line, "STAFF ", access.staff_tokens) is not none {
+    staff.serve(edit connection)
   } else {
     connection.send("ERR denied\n")
   }

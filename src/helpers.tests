@@ -1,0 +1,32 @@
+// Lets a test use the protocol's lines on a plain Ledger, with no server.
+import ./intake
+import ./ledger { Ledger }
+import ./protocol
+import ./reports
+
+// Sends a line that starts with its world, as in "seoul CREATE 1 12:00 > …", and returns the reply.
+// An event's time is only hours and minutes.
+pub fn send(edit ledger: Ledger, line: Str) -> intake.Reply {
+  var words = line.words().map(word => Text(word))
+  world = words.remove(0)
+  if words.has(">") { words[2] = "2027-01-07T{words[2]}:00Z" }
+  request = protocol.parse_world_request(words.join(" ")) else panic("malformed: {line}")
+  intake.apply(edit ledger, world, request)
+}
+
+pub fn send_all(edit ledger: Ledger, lines: [Str]) {
+  for line in lines { expect send(edit ledger, line) is :ok(_) }
+}
+
+pub fn ledger_after(lines: [Str]) -> Ledger {
+  var ledger = Ledger.new()
+  send_all(edit ledger, lines)
+  ledger
+}
+
+// Returns the lines of the answer, with times as `send` takes them.
+pub fn ask(ledger: Ledger, line: Str) -> List<Text> {
+  query = protocol.parse_query(line) else panic("malformed: {line}")
+  text = reports.describe(ledger, reports.outline(ledger, query))
+  text.lines().map(each => each.replace("2027-01-07T", "").replace(":00.000Z", ""))
+}

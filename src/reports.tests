@@ -1,0 +1,55 @@
+import ./helpers { ask, ledger_after, send, send_all }
+
+// ## Forks
+
+const create_sword = "seoul CREATE 1 12:00 > sword:moonblade:1:minji"
+const trade_in_seoul = "seoul MOVE 2 12:01 sword@seoul.1 > sword:moonblade:1:jisoo"
+const trade_in_busan = "busan MOVE 1 12:02 sword@seoul.1 > sword:moonblade:1:hana"
+
+test "a version that two events consumed is flagged, in any order" {
+  ledger = ledger_after(
+    each(
+      [create_sword, trade_in_seoul, trade_in_busan],
+      [create_sword, trade_in_busan, trade_in_seoul],
+      [trade_in_busan, create_sword, trade_in_seoul],
+    )
+  )
+  expect ask(ledger, "FORKS") == ["fork sword@seoul.1 consumed 2 surplus 1 moonblade"]
+}
+
+test "a resend isn't flagged, but the same trade under a new serial is" {
+  var ledger = ledger_after([create_sword, trade_in_seoul])
+  expect send(edit ledger, trade_in_seoul) == :ok("2 resent")
+  expect ask(ledger, "FORKS") == []
+
+  expect send(edit ledger, trade_in_seoul.replace("MOVE 2", "MOVE 3")) == :ok("3 new")
+  expect ask(ledger, "FORKS") == ["fork sword@seoul.1 consumed 2 surplus 1 moonblade"]
+}
+
+test "a fork is flagged before its ancestor arrives, which then gives the surplus" {
+  var ledger = ledger_after(["busan CRAFT 1 12:01 g@seoul.1 >", "daegu CRAFT 1 12:01 g@seoul.1 >"])
+  expect ask(ledger, "FORKS") == ["fork g@seoul.1 consumed 2 surplus unknown"]
+  send_all(edit ledger, ["seoul CREATE 1 12:00 > g:gold:70:minji"])
+  expect ask(ledger, "FORKS") == ["fork g@seoul.1 consumed 2 surplus 70 gold"]
+}
+
+test "a stack that's merged with itself is flagged" {
+  ledger = ledger_after([
+    "seoul CREATE 1 12:00 > g:gold:70:minji",
+    "seoul MERGE 2 12:01 g@seoul.1 g@seoul.1 > g:gold:140:minji",
+  ])
+  expect ask(ledger, "FORKS") == ["fork g@seoul.1 consumed 2 surplus 70 gold"]
+}
+
+test "a surplus is exact however large, and the latest abuse is listed last" {
+  ledger = ledger_after([
+    "seoul CREATE 1 12:00 > g:gold:9223372036854775807:minji ore:iron:2:minji",
+    "seoul CRAFT 2 12:01 g@seoul.1 g@seoul.1 >",
+    "seoul CRAFT 3 12:02 ore@seoul.1 ore@seoul.1 >",
+    "seoul CRAFT 4 12:03 g@seoul.1 g@seoul.1 >",
+  ])
+  expect ask(ledger, "FORKS") == [
+    "fork ore@seoul.1 consumed 2 surplus 2 iron",
+    "fork g@seoul.1 consumed 4 surplus 27670116110564327421 gold",
+  ]
+}
