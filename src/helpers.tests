@@ -1,8 +1,11 @@
 // Lets a test use the protocol's lines on a plain Ledger, with no server.
+import ./events { World }
 import ./intake
 import ./ledger { Ledger }
 import ./protocol
 import ./reports
+
+const roster: List<World> = ["busan", "daegu", "seoul"]
 
 // Sends a line that starts with its world, as in "seoul CREATE 1 12:00 > …", and returns the reply.
 // An event's time is only hours and minutes.
@@ -27,6 +30,6 @@ pub fn ledger_after(lines: [Str]) -> Ledger {
 // Returns the lines of the answer, with times as `send` takes them.
 pub fn ask(ledger: Ledger, line: Str) -> List<Text> {
   query = protocol.parse_query(line) else panic("malformed: {line}")
-  text = reports.describe(ledger, reports.outline(ledger, query))
+  text = reports.describe(ledger, roster, reports.outline(ledger, roster, query))
   text.lines().map(each => each.replace("2027-01-07T", "").replace(":00.000Z", ""))
 }

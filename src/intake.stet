@@ -73,5 +73,10 @@ pub fn apply(edit ledger: Ledger, world: World, request: WorldRequest) -> Reply 
         :conflict | :skipped => :refused("{receipt.name} {serial}")
       }
     }
+    :checkpoint => :ok("{ledger.last_arrival}")
+    :caught_up(checkpoint, last_serial) => {
+      if not ledger.catch_up(world, checkpoint, last_serial) { return :refused("ahead") }
+      :ok("caughtup")
+    }
   }
 }

@@ -3,16 +3,20 @@ import server/saved_state
 import server/store
 import ./events { Event, EventId, Label, Stack, Version, World }
 
-// How far a world's stream has got.
-pub data Progress { last_serial: Size = 0 }
-
 // The ledger numbers all the worlds' events from 1, in the order that they reached it.
 pub type Arrival = Size
+
+// How far a world's stream has got.
+pub data Progress {
+  last_serial: Size = 0,
+  caught_up_to: Arrival = 0,  // It has sent all that it had done when this event arrived.
+}
 
 // What's known of a version that some event made or consumed.
 pub data VersionFacts {
   stack: Stack? = none,  // This is none until the event that made it arrives.
   use_count: Size = 0,
+  first_used_at: Arrival = 0,
   last_used_at: Arrival = 0,
 }
 
@@ -25,11 +29,12 @@ fn key_of(version: Version) -> VersionKey { (version.item, version.maker) }
 
 fn version_of(key: VersionKey) -> Version { Version { item: key.0, maker: key.1 } }
 
-data VersionIndexes { forks: store.Index<Arrival> }
+data VersionIndexes { forks: store.Index<Arrival>, gaps: store.Index<Arrival> }
 
 VersionIndexes is store.Indexes<VersionKey, VersionFacts> {
   fn add_keys(edit self, _key: VersionKey, facts: VersionFacts) {
     if facts.is_fork() { @forks.add(facts.last_used_at) }
+    if facts.stack is none { @gaps.add(facts.first_used_at) }
   }
 }
 
@@ -80,6 +85,7 @@ pub fn Ledger.record(edit self, id: EventId, event: Event) -> Receipt {
 
 fn Ledger.consume(edit self, version: Version) {
   var facts = @version(version)
+  if facts.use_count == 0 { facts.first_used_at = @last_arrival }
   facts.use_count += 1
   facts.last_used_at = @last_arrival
   @versions.put(key_of(version), facts)
@@ -87,6 +93,27 @@ fn Ledger.consume(edit self, version: Version) {
 
 fn Ledger.make(edit self, version: Version, stack: Stack) {
   @versions.put(key_of(version), VersionFacts { ..@version(version), stack })
+}
+
+// ## Catching up
+
+// Takes a world's word that `last_serial` was its newest event at some time after it was told of
+// `checkpoint`. Returns false if that event or that checkpoint is unknown here.
+pub fn Ledger.catch_up(edit self, world: World, checkpoint: Arrival, last_serial: Size) -> Bool {
+  progress = @progress(world)
+  if checkpoint > @last_arrival or last_serial > progress.last_serial { return false }
+  if checkpoint > progress.caught_up_to {
+    @worlds.put(world, Progress { ..progress, caught_up_to: checkpoint })
+  }
+
+  true
+}
+
+// Whether an ancestor that hasn't arrived is still to be waited for. It was made before its first
+// consumer arrived, so a world that has caught up to there has no more to say about it.
+pub fn Ledger.is_pending(self, version: Version, roster: [World]) -> Bool {
+  first_used_at = @version(version).first_used_at
+  roster.any(world => @progress(world).caught_up_to < first_used_at)
 }
 
 // ## Reading
@@ -100,4 +127,9 @@ pub fn Ledger.version(self, version: Version) -> VersionFacts {
 // The one that was consumed most recently comes last.
 pub fn Ledger.forks(self) -> List<Version> {
   @versions.all_by(it => it.forks).keys().map(key => version_of(key))
+}
+
+// Returns the versions that were consumed and whose making hasn't arrived, the oldest first.
+pub fn Ledger.gaps(self) -> List<Version> {
+  @versions.all_by(it => it.gaps).keys().map(key => version_of(key))
 }

@@ -150,3 +150,18 @@ test "whatever fails, a trade that's sent again counts once" {
     expect ask("FORKS") == sword_fork
   })
 }
+
+test "a world that has never connected is waited for, even across a restart" {
+  with_server(() => {
+    expect sign_in("busan", "busan") == "OK 0"
+    expect send("busan", "{trade_sword(1)}\nCHECKPOINT") == "OK 1 new\nOK 1"
+    expect send("busan", "CAUGHTUP 1 1") == "OK caughtup"
+
+    power_loss()
+    start([])
+    expect ask("GAPS") == "pending sword@seoul.1\nOK"
+    expect sign_in("seoul", "seoul") == "OK 0"
+    expect send("seoul", "CAUGHTUP 1 0") == "OK caughtup"
+    expect ask("GAPS") == "missing sword@seoul.1\nOK"
+  })
+}

@@ -5,13 +5,18 @@ import ./events { Action, Event, EventId, Label, Quantity, Serial, Stack, Versio
 // There's room for an event with the most inputs and outputs, all with the longest names.
 pub const max_line_size = 64 << 10
 
-pub type WorldRequest = report(serial: Serial, event: Event)
+pub type WorldRequest =
+  | report(serial: Serial, event: Event)
+  | checkpoint
+  | caught_up(checkpoint: Size, last_serial: Size)
 
-pub type Query = forks
+pub type Query = forks | gaps | worlds
 
 pub fn parse_query(line: [u8]) -> Query? {
   match (try line.utf8()).words().list()[..] {
     ["FORKS"] => :forks
+    ["GAPS"] => :gaps
+    ["WORLDS"] => :worlds
     else => none
   }
 }
@@ -19,6 +24,9 @@ pub fn parse_query(line: [u8]) -> Query? {
 pub fn parse_world_request(line: [u8]) -> WorldRequest? {
   words = (try line.utf8()).split(' ').list()
   match words[..] {
+    ["CHECKPOINT"] => :checkpoint
+    ["CAUGHTUP", checkpoint, serial] =>
+      :caught_up(try parse_size(checkpoint), try parse_size(serial))
     [verb, serial, at, ..] =>
       :report(try parse_serial(serial), try parse_event(verb, at, words[3..]))
     else => none
@@ -54,3 +62,5 @@ fn parse_stack(word: Str) -> Stack? {
 }
 
 fn parse_serial(word: Str) -> Serial? { Serial.of(try word.parse_digits(10)) }
+
+fn parse_size(word: Str) -> Size? { Size.of(try word.parse_digits(10)) }

@@ -1,23 +1,28 @@
 // Answers the staff's questions. An answer can be very long, so it's made in two parts: `outline`
 // finds what it's about, and `describe` writes a piece of it at a time.
-import ./events { Version }
+import ./events { Version, World }
 import ./ledger { Ledger }
 import ./protocol { Query }
 
-pub type Topic = fork(Version)
+pub type Topic = fork(Version) | gap(Version) | world(World)
 
-pub fn outline(ledger: Ledger, query: Query) -> List<Topic> {
+// `roster` is every world that may report, including any that never has.
+pub fn outline(ledger: Ledger, roster: [World], query: Query) -> List<Topic> {
   match query {
     :forks => ledger.forks().map(version => Topic.fork(version))
+    :gaps => ledger.gaps().map(version => Topic.gap(version))
+    :worlds => roster.map(world => Topic.world(world))
   }
 }
 
 // Returns whole lines.
-pub fn describe(ledger: Ledger, topics: [Topic]) -> Text {
+pub fn describe(ledger: Ledger, roster: [World], topics: [Topic]) -> Text {
   var text = ""
   for topic in topics {
     match topic {
       :fork(version) => text.add(fork_line(ledger, version))
+      :gap(version) => text.add(gap_line(ledger, roster, version))
+      :world(world) => text.add(world_line(ledger, world))
     }
   }
 
@@ -36,3 +41,12 @@ fn fork_line(ledger: Ledger, version: Version) -> Text {
 
 // The first use was due, and each later one made the whole stack again out of nothing.
 fn surplus(quantity: Int, use_count: Size) -> i128 { i128(quantity) * (use_count - 1) }
+
+fn gap_line(ledger: Ledger, roster: [World], version: Version) -> Text {
+  if ledger.is_pending(version, roster) { "pending {version}\n" } else { "missing {version}\n" }
+}
+
+fn world_line(ledger: Ledger, world: World) -> Text {
+  progress = ledger.progress(world)
+  "world {world} serial {progress.last_serial} behind {ledger.last_arrival - progress.caught_up_to}\n"
+}

@@ -53,3 +53,57 @@ test "a surplus is exact however large, and the latest abuse is listed last" {
     "fork g@seoul.1 consumed 4 surplus 27670116110564327421 gold",
   ]
 }
+
+// ## Gaps
+
+test "a missing ancestor is pending until the last world catches up, and may still turn up" {
+  var ledger = ledger_after([trade_in_busan])
+  for line in ["seoul CAUGHTUP 1 0", "busan CAUGHTUP 1 1", "daegu CAUGHTUP 1 0"] {
+    expect ask(ledger, "GAPS") == ["pending sword@seoul.1"]
+    send_all(edit ledger, [line])
+  }
+
+  expect ask(ledger, "GAPS") == ["missing sword@seoul.1"]
+  send_all(edit ledger, [create_sword])
+  expect ask(ledger, "GAPS") == []
+}
+
+test "catching up before an event arrived says nothing about its ancestors" {
+  var ledger = ledger_after(["daegu CREATE 1 23:59 > ore:iron:1:minji"])
+  expect send(edit ledger, "seoul CHECKPOINT") == :ok("1")
+  send_all(edit ledger, [
+    trade_in_busan,
+    "seoul CAUGHTUP 1 0",
+    "busan CAUGHTUP 2 1",
+    "daegu CAUGHTUP 2 1",
+  ])
+  expect ask(ledger, "GAPS") == ["pending sword@seoul.1"]
+  expect ask(ledger, "WORLDS") == [
+    "world busan serial 1 behind 0",
+    "world daegu serial 1 behind 0",
+    "world seoul serial 0 behind 1",
+  ]
+}
+
+test "a world can't catch up with events still to come, or before its own have arrived" {
+  var ledger = ledger_after([trade_in_busan])
+  expect send(edit ledger, each("seoul CAUGHTUP 2 0", "seoul CAUGHTUP 1 1")) == :refused("ahead")
+  expect ask(ledger, "WORLDS").has("world seoul serial 0 behind 1")
+}
+
+test "an old checkpoint or a second use doesn't make a missing ancestor pending again" {
+  ledger = ledger_after([
+    "busan CRAFT 1 12:00 ghost@seoul.9 >",
+    "seoul CAUGHTUP 1 0",
+    "busan CAUGHTUP 1 1",
+    "daegu CAUGHTUP 1 0",
+    "daegu CAUGHTUP 0 0",
+    "busan CRAFT 2 12:01 ghost@seoul.9 >",
+  ])
+  expect ask(ledger, "GAPS") == ["missing ghost@seoul.9"]
+}
+
+test "an event that made other items doesn't fill a gap" {
+  ledger = ledger_after([trade_in_busan, "seoul CREATE 1 12:00 > ore:iron:1:minji"])
+  expect ask(ledger, "GAPS") == ["pending sword@seoul.1"]
+}

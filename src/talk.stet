@@ -18,21 +18,22 @@ pub const options: listener.Options = listener.Options {
   memory_per_connection: 1 << 20,
 }
 
-// Who may connect.
-pub type Access { world_tokens: config.Tokens, staff_tokens: config.Tokens }
+// Who may connect. `roster` is the names in `world_tokens`.
+pub type Access { world_tokens: config.Tokens, staff_tokens: config.Tokens, roster: List<World> }
 
 pub fn Access.from_env() -> Access {
   world_tokens = config.tokens_from_env("WORLD_TOKENS")
-  if world_tokens.names().any(name => World.of(name) is none) {
-    fail config.invalid("WORLD_TOKENS", "a world's name is 1 to 32 of a-z, 0-9, - and _")
-  }
+  roster = world_tokens.names().map(name => {
+    World.of(name)
+      else fail config.invalid("WORLD_TOKENS", "a world's name is 1 to 32 of a-z, 0-9, - and _")
+  })
 
   staff_tokens = config.tokens_from_env("STAFF_TOKENS")
   if staff_tokens.overlaps(world_tokens) {
     fail config.invalid("STAFF_TOKENS", "a token can't belong to both a world and the staff")
   }
 
-  Access { world_tokens, staff_tokens }
+  Access { world_tokens, staff_tokens, roster }
 }
 
 pub fn handle_connection(edit connection: listener.Connection, access: Access) {
@@ -48,7 +49,7 @@ fn run_session(edit connection: listener.Connection, access: Access) {
   if signed_in_as(connection, line, "WORLD ", access.world_tokens) is some(name) {
     intake.serve(edit connection, World.of(name) else panic("the names were checked at startup"))
   } else if signed_in_as(connection, line, "STAFF ", access.staff_tokens) is not none {
-    staff.serve(edit connection)
+    staff.serve(edit connection, access.roster)
   } else {
     connection.send("ERR denied\n")
   }
