@@ -25,7 +25,14 @@ pub data Version is Ordered, Bytes { item: Label, maker: EventId }
 // An item that an event made. A single sword is a stack of one.
 pub data Stack { item: Label, kind: Label, quantity: Quantity, holder: Label }
 
-pub type Action = create | move | split | merge | craft
+// An action that conserves has to make exactly as much of each kind as it consumes.
+pub table Action | conserves: Bool {
+  create         | false
+  move           | true
+  split          | true
+  merge          | true
+  craft          | false
+}
 
 // `inputs` are the versions that the event consumed.
 pub data Event { at: Moment, action: Action, inputs: List<Version>, outputs: List<Stack> }

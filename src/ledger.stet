@@ -1,6 +1,7 @@
 // The stored data. Only this module can change it.
 import server/saved_state
 import server/store
+import ./balance { Imbalance }
 import ./events { Event, EventId, Label, Stack, Version, World }
 
 // The ledger numbers all the worlds' events from 1, in the order that they reached it.
@@ -38,10 +39,16 @@ VersionIndexes is store.Indexes<VersionKey, VersionFacts> {
   }
 }
 
+data Unsettled {}
+
 pub type Ledger {
   pub readonly last_arrival: Arrival = 0,
   pub readonly events: store.Table<EventId, Event, store.OnDisk> = store.Table(),
   versions: store.Table<VersionKey, VersionFacts, store.OnDisk, VersionIndexes> = store.Table(),
+  // The events that consumed each version, counted from 0 as they arrived.
+  consumers: store.Table<(Version, Size), EventId, store.OnDisk> = store.Table(),
+  // Every event that's unbalanced or can't be checked yet, and a few that have since balanced.
+  unsettled: store.Table<EventId, Unsettled, store.OnDisk> = store.Table(),
   worlds: store.Table<World, Progress> = store.Table(),
 }
 
@@ -78,13 +85,15 @@ pub fn Ledger.record(edit self, id: EventId, event: Event) -> Receipt {
   @worlds.put(id.world, Progress { ..progress, last_serial: id.serial })
   @events.insert(id, event)
   @last_arrival += 1
-  for version in event.inputs { @consume(version) }
+  for version in event.inputs { @consume(version, id) }
   for stack in event.outputs { @make(Version { item: stack.item, maker: id }, stack) }
+  if @verdict(event) is not :sound { @unsettled.put(id, Unsettled {}) }
   :new
 }
 
-fn Ledger.consume(edit self, version: Version) {
+fn Ledger.consume(edit self, version: Version, consumer: EventId) {
   var facts = @version(version)
+  @consumers.put((version, facts.use_count), consumer)
   if facts.use_count == 0 { facts.first_used_at = @last_arrival }
   facts.use_count += 1
   facts.last_used_at = @last_arrival
@@ -92,7 +101,38 @@ fn Ledger.consume(edit self, version: Version) {
 }
 
 fn Ledger.make(edit self, version: Version, stack: Stack) {
-  @versions.put(key_of(version), VersionFacts { ..@version(version), stack })
+  facts = @version(version)
+  @versions.put(key_of(version), VersionFacts { ..facts, stack })
+
+  // A fork can have more consumers than one change could check, so the rest are left to
+  // `unsound_events`.
+  if facts.use_count > 0 { @settle(@consumer(version, 0)) }
+}
+
+fn Ledger.settle(edit self, id: EventId) {
+  if @unsettled.has(id) and @verdict(@event(id)) is :sound { @unsettled.remove(id) }
+}
+
+// ## Conservation
+
+pub type Verdict =
+  | sound
+  | unchecked  // The making of one of its inputs hasn't arrived.
+  | unbalanced(List<Imbalance>)
+
+pub fn Ledger.verdict(self, event: Event) -> Verdict {
+  if not event.action.conserves { return :sound }
+  var consumed = List<Stack>()
+  for version in event.inputs {
+    consumed.push(@version(version).stack else return :unchecked)
+  }
+
+  found = balance.imbalances(consumed, event.outputs)
+  if found.is_empty() { :sound } else { :unbalanced(found) }
+}
+
+pub fn Ledger.unsound_events(self) -> List<EventId> {
+  @unsettled.all().keys().filter(id => @verdict(@event(id)) is not :sound)
 }
 
 // ## Catching up
@@ -119,6 +159,14 @@ pub fn Ledger.is_pending(self, version: Version, roster: [World]) -> Bool {
 // ## Reading
 
 pub fn Ledger.progress(self, world: World) -> Progress { @worlds.get(world) else Progress {} }
+
+pub fn Ledger.event(self, id: EventId) -> Event {
+  @events.get(id) else panic("the id came from the ledger, which removes no event")
+}
+
+fn Ledger.consumer(self, version: Version, number: Size) -> EventId {
+  @consumers.get((version, number)) else panic("each use that's counted has a consumer")
+}
 
 pub fn Ledger.version(self, version: Version) -> VersionFacts {
   @versions.get(key_of(version)) else VersionFacts {}

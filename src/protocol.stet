@@ -1,4 +1,5 @@
-// Parses the lines that clients send. README.md describes them.
+// Parses the lines that clients send, and writes an event in the same form. README.md describes
+// them.
 import time
 import ./events { Action, Event, EventId, Label, Quantity, Serial, Stack, Version, World }
 
@@ -10,12 +11,13 @@ pub type WorldRequest =
   | checkpoint
   | caught_up(checkpoint: Size, last_serial: Size)
 
-pub type Query = forks | gaps | worlds
+pub type Query = forks | gaps | unbalanced | worlds
 
 pub fn parse_query(line: [u8]) -> Query? {
   match (try line.utf8()).words().list()[..] {
     ["FORKS"] => :forks
     ["GAPS"] => :gaps
+    ["UNBALANCED"] => :unbalanced
     ["WORLDS"] => :worlds
     else => none
   }
@@ -31,6 +33,18 @@ pub fn parse_world_request(line: [u8]) -> WorldRequest? {
       :report(try parse_serial(serial), try parse_event(verb, at, words[3..]))
     else => none
   }
+}
+
+// Writes what follows an event's id in a report.
+pub fn event_text(event: Event) -> Text {
+  var text = "{time.format(event.at)} {event.action.name.upper_ascii()}"
+  for version in event.inputs { text.add(" {version}") }
+  text.add(" >")
+  for stack in event.outputs {
+    text.add(" {stack.item}:{stack.kind}:{stack.quantity}:{stack.holder}")
+  }
+
+  text
 }
 
 fn parse_event(verb: Str, at: Str, words: [Str]) -> Event? {

@@ -107,3 +107,60 @@ test "an event that made other items doesn't fill a gap" {
   ledger = ledger_after([trade_in_busan, "seoul CREATE 1 12:00 > ore:iron:1:minji"])
   expect ask(ledger, "GAPS") == ["pending sword@seoul.1"]
 }
+
+// ## Conservation
+
+const create_gold = "seoul CREATE 1 12:00 > g:gold:100:minji h:gold:5:minji ore:iron:5:minji"
+
+fn imbalances_after(lines: [Str]) -> List<Text> {
+  ask(ledger_after(lines), "UNBALANCED").filter(line => not line.starts_with("event "))
+}
+
+test "moves, splits and merges that add up aren't listed, and nor is crafting" {
+  expect imbalances_after([
+    create_gold,
+    "seoul SPLIT 2 12:01 g@seoul.1 > g:gold:99:minji i:gold:1:hana",
+    "seoul MERGE 3 12:02 g@seoul.2 h@seoul.1 > g:gold:104:minji",
+    "busan MOVE 1 12:03 g@seoul.3 > g:gold:104:jisoo",
+    "busan CRAFT 2 12:04 g@busan.1 ore@seoul.1 > axe:axe:1:jisoo",
+  ]) == []
+}
+
+test "one unit too many or too few is listed, whichever event arrives first" {
+  (line, finding) = each(
+    ("busan SPLIT 1 12:01 g@seoul.1 > g:gold:100:minji i:gold:1:hana", "gained 1 gold"),
+    ("busan MERGE 1 12:01 g@seoul.1 h@seoul.1 > g:gold:104:minji", "lost 1 gold"),
+    ("busan MOVE 1 12:01 g@seoul.1 > g:gold:101:hana", "gained 1 gold"),
+  )
+  expect imbalances_after(each([create_gold, line], [line, create_gold]))
+    == ["unbalanced busan.1 {finding}"]
+}
+
+test "a gain in one kind doesn't make up for a loss in another" {
+  ledger =
+    ledger_after([create_gold, "seoul MERGE 2 12:01 g@seoul.1 ore@seoul.1 > g:gold:105:minji"])
+  expect ask(ledger, "UNBALANCED") == [
+    "event seoul.2 12:01 MERGE g@seoul.1 ore@seoul.1 > g:gold:105:minji",
+    "unbalanced seoul.2 gained 5 gold",
+    "unbalanced seoul.2 lost 5 iron",
+  ]
+}
+
+test "quantities that would wrap around don't balance" {
+  most = Int.max_value()
+  expect imbalances_after([
+    create_gold,
+    "seoul SPLIT 2 12:01 h@seoul.1 > a:gold:{most}:minji b:gold:{most}:minji c:gold:7:minji",
+  ]) == ["unbalanced seoul.2 gained 18446744073709551616 gold"]
+}
+
+test "each consumer of a late ancestor is unchecked until it arrives" {
+  trades = [
+    "busan MOVE 1 12:01 g@seoul.1 > g:gold:100:hana",
+    "busan MOVE 2 12:01 g@seoul.1 > g:gold:100:jisoo",
+    "busan MOVE 3 12:01 g@seoul.1 > g:gold:200:yuna",
+  ]
+  expect imbalances_after(trades) == ["unchecked busan.1", "unchecked busan.2", "unchecked busan.3"]
+  expect imbalances_after([trades[0], trades[1], trades[2], create_gold])
+    == ["unbalanced busan.3 gained 100 gold"]
+}
