@@ -172,6 +172,16 @@ pub fn Ledger.version(self, version: Version) -> VersionFacts {
   @versions.get(key_of(version)) else VersionFacts {}
 }
 
+pub fn Ledger.is_made(self, version: Version) -> Bool { @version(version).stack is not none }
+
+pub fn Ledger.consumers_of(self, version: Version) -> List<EventId> {
+  List.filled_by(@version(version).use_count, number => @consumer(version, number))
+}
+
+pub fn Ledger.versions_of(self, item: Label) -> List<Version> {
+  @versions.all().under(item).keys().map(key => version_of(key))
+}
+
 // The one that was consumed most recently comes last.
 pub fn Ledger.forks(self) -> List<Version> {
   @versions.all_by(it => it.forks).keys().map(key => version_of(key))

@@ -165,3 +165,17 @@ test "a world that has never connected is waited for, even across a restart" {
     expect ask("GAPS") == "missing sword@seoul.1\nOK"
   })
 }
+
+test "a long answer arrives whole, and an unknown item doesn't end the session" {
+  with_server(() => {
+    moves =
+      List.filled_by(199, i => "MOVE {i + 2} {noon} sword@seoul.{i + 1} > sword:moonblade:1:hana")
+    expect sign_in("seoul", "seoul") == "OK 0"
+    expect send("seoul", "{create_sword}\n{moves.join("\n")}").ends_with("\nOK 200 new")
+
+    lines = ask("HISTORY axe\nHISTORY sword").lines()
+    expect lines.size == 203 and lines[0] == "ERR unknown"
+    for serial in 1..=200 { expect lines[serial].starts_with("event seoul.{serial} ") }
+    expect lines[201..] == ["held sword@seoul.200 1 moonblade hana", "OK"]
+  })
+}

@@ -11,7 +11,7 @@ pub type WorldRequest =
   | checkpoint
   | caught_up(checkpoint: Size, last_serial: Size)
 
-pub type Query = forks | gaps | unbalanced | worlds
+pub type Query = forks | gaps | unbalanced | worlds | history(item: Label)
 
 pub fn parse_query(line: [u8]) -> Query? {
   match (try line.utf8()).words().list()[..] {
@@ -19,6 +19,7 @@ pub fn parse_query(line: [u8]) -> Query? {
     ["GAPS"] => :gaps
     ["UNBALANCED"] => :unbalanced
     ["WORLDS"] => :worlds
+    ["HISTORY", item] => :history(try Label.of(item))
     else => none
   }
 }

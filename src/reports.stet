@@ -1,19 +1,40 @@
 // Answers the staff's questions. An answer can be very long, so it's made in two parts: `outline`
 // finds what it's about, and `describe` writes a piece of it at a time.
-import ./events { EventId, Version, World }
+import ./events { EventId, Label, Version, World }
 import ./ledger { Ledger }
+import ./lineage
 import ./protocol { Query }
 
-pub type Topic = fork(Version) | gap(Version) | event(EventId) | world(World)
+pub type Topic = fork(Version) | gap(Version) | held(Version) | event(EventId) | world(World)
 
-// `roster` is every world that may report, including any that never has.
-pub fn outline(ledger: Ledger, roster: [World], query: Query) -> List<Topic> {
+// `roster` is every world that may report, including any that never has. Returns none if no event
+// names what was asked about, so that a typing slip doesn't pass for a clean history.
+pub fn outline(ledger: Ledger, roster: [World], query: Query) -> List<Topic>? {
   match query {
     :forks => ledger.forks().map(version => Topic.fork(version))
     :gaps => ledger.gaps().map(version => Topic.gap(version))
     :unbalanced => ledger.unsound_events().map(id => Topic.event(id))
     :worlds => roster.map(world => Topic.world(world))
+    :history(item) => history(ledger, item)
   }
+}
+
+fn history(ledger: Ledger, item: Label) -> List<Topic>? {
+  versions = ledger.versions_of(item)
+  if versions.is_empty() { return none }
+  var topics = lineage.events_touching(ledger, versions).map(id => Topic.event(id))
+  for version in versions { topics.append(findings(ledger, version)) }
+  topics
+}
+
+// There's nothing to say of a version that was made and then consumed once.
+fn findings(ledger: Ledger, version: Version) -> List<Topic> {
+  facts = ledger.version(version)
+  var topics = List<Topic>()
+  if facts.is_fork() { topics.push(:fork(version)) }
+  if facts.stack is none { topics.push(:gap(version)) }
+  if facts.use_count == 0 { topics.push(:held(version)) }
+  topics
 }
 
 // Returns whole lines.
@@ -23,6 +44,7 @@ pub fn describe(ledger: Ledger, roster: [World], topics: [Topic]) -> Text {
     match topic {
       :fork(version) => text.add(fork_line(ledger, version))
       :gap(version) => text.add(gap_line(ledger, roster, version))
+      :held(version) => text.add(held_line(ledger, version))
       :event(id) => text.add(event_lines(ledger, id))
       :world(world) => text.add(world_line(ledger, world))
     }
@@ -32,13 +54,13 @@ pub fn describe(ledger: Ledger, roster: [World], topics: [Topic]) -> Text {
 }
 
 fn fork_line(ledger: Ledger, version: Version) -> Text {
-  known = ledger.version(version)
-  surplus: Text = match known.stack {
-    some(stack) => "{surplus(stack.quantity, known.use_count)} {stack.kind}"
+  facts = ledger.version(version)
+  surplus: Text = match facts.stack {
+    some(stack) => "{surplus(stack.quantity, facts.use_count)} {stack.kind}"
     none => "unknown"
   }
 
-  "fork {version} consumed {known.use_count} surplus {surplus}\n"
+  "fork {version} consumed {facts.use_count} surplus {surplus}\n"
 }
 
 // The first use was due, and each later one made the whole stack again out of nothing.
@@ -46,6 +68,11 @@ fn surplus(quantity: Int, use_count: Size) -> i128 { i128(quantity) * (use_count
 
 fn gap_line(ledger: Ledger, roster: [World], version: Version) -> Text {
   if ledger.is_pending(version, roster) { "pending {version}\n" } else { "missing {version}\n" }
+}
+
+fn held_line(ledger: Ledger, version: Version) -> Text {
+  stack = ledger.version(version).stack else panic("a known version that's unused has been made")
+  "held {version} {stack.quantity} {stack.kind} {stack.holder}\n"
 }
 
 fn event_lines(ledger: Ledger, id: EventId) -> Text {

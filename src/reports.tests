@@ -164,3 +164,40 @@ test "each consumer of a late ancestor is unchecked until it arrives" {
   expect imbalances_after([trades[0], trades[1], trades[2], create_gold])
     == ["unbalanced busan.3 gained 100 gold"]
 }
+
+// ## Histories
+
+test "a history has both branches of a fork, and who holds each copy" {
+  ledger = ledger_after([
+    trade_in_busan,
+    create_sword,
+    trade_in_seoul,
+    "daegu CREATE 1 12:00 > ore:iron:1:minji",
+  ])
+  expect ask(ledger, "HISTORY sword") == [
+    "event seoul.1 12:00 CREATE > sword:moonblade:1:minji",
+    "event seoul.2 12:01 MOVE sword@seoul.1 > sword:moonblade:1:jisoo",
+    "event busan.1 12:02 MOVE sword@seoul.1 > sword:moonblade:1:hana",
+    "held sword@busan.1 1 moonblade hana",
+    "fork sword@seoul.1 consumed 2 surplus 1 moonblade",
+    "held sword@seoul.2 1 moonblade jisoo",
+  ]
+  expect ask(ledger, "HISTORY swor") == ["ERR unknown"]
+}
+
+test "a history follows the links, even when a world's clock is wrong" {
+  ledger = ledger_after([create_sword, "busan CRAFT 1 03:00 sword@seoul.1 >"])
+  expect ask(ledger, "HISTORY sword") == [
+    "event seoul.1 12:00 CREATE > sword:moonblade:1:minji",
+    "event busan.1 03:00 CRAFT sword@seoul.1 >",
+  ]
+}
+
+test "a history shows where it's incomplete" {
+  expect ask(ledger_after([trade_in_busan]), "HISTORY sword") == [
+    "event busan.1 12:02 MOVE sword@seoul.1 > sword:moonblade:1:hana",
+    "unchecked busan.1",
+    "held sword@busan.1 1 moonblade hana",
+    "pending sword@seoul.1",
+  ]
+}

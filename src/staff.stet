@@ -23,6 +23,7 @@ pub fn serve(edit connection: listener.Connection, roster: [World]) {
 fn answer(edit connection: listener.Connection, roster: [World], query: Query) {
   snapshot = database.state()
   topics = store.read_state(copy snapshot, ledger => reports.outline(ledger, roster, query))
+    else return connection.send("ERR unknown\n")
   for piece in topics.chunks(topics_per_read) {
     connection.send(
       store.read_state(copy snapshot, ledger => reports.describe(ledger, roster, piece))
