@@ -172,10 +172,16 @@ pub fn Ledger.version(self, version: Version) -> VersionFacts {
   @versions.get(key_of(version)) else VersionFacts {}
 }
 
+pub fn Ledger.knows(self, version: Version) -> Bool { @versions.has(key_of(version)) }
+
 pub fn Ledger.is_made(self, version: Version) -> Bool { @version(version).stack is not none }
 
 pub fn Ledger.consumers_of(self, version: Version) -> List<EventId> {
   List.filled_by(@version(version).use_count, number => @consumer(version, number))
+}
+
+pub fn Ledger.versions_made_by(self, id: EventId) -> List<Version> {
+  @event(id).outputs.map(stack => Version { item: stack.item, maker: id })
 }
 
 pub fn Ledger.versions_of(self, item: Label) -> List<Version> {

@@ -15,6 +15,30 @@ pub fn events_touching(ledger: Ledger, versions: [Version]) -> List<EventId> {
   in_order(ledger, found.keys())
 }
 
+// Returns the events that consumed a version, or anything that was made from it.
+pub fn descendants(ledger: Ledger, version: Version) -> List<EventId> {
+  var found = Set<EventId>(), waiting: List<Version> = [version]
+  while waiting.pop() is some(next) {
+    for id in ledger.consumers_of(next) {
+      if found.add(id) { waiting.append(ledger.versions_made_by(id)) }
+    }
+  }
+
+  in_order(ledger, found.keys())
+}
+
+// Returns the events that made a version, or anything that it was made from.
+pub fn ancestors(ledger: Ledger, version: Version) -> List<EventId> {
+  var found = Set<EventId>(), waiting: List<Version> = [version]
+  while waiting.pop() is some(next) {
+    if ledger.is_made(next) and found.add(next.maker) {
+      waiting.extend(ledger.event(next.maker).inputs)
+    }
+  }
+
+  in_order(ledger, found.keys())
+}
+
 // An event, and the positions of those that made its inputs.
 type Node { at: Moment, parents: List<Size>, is_reached: Bool = false }
 

@@ -11,7 +11,14 @@ pub type WorldRequest =
   | checkpoint
   | caught_up(checkpoint: Size, last_serial: Size)
 
-pub type Query = forks | gaps | unbalanced | worlds | history(item: Label)
+pub type Query =
+  | forks
+  | gaps
+  | unbalanced
+  | worlds
+  | history(item: Label)
+  | origin(Version)
+  | trace(Version)
 
 pub fn parse_query(line: [u8]) -> Query? {
   match (try line.utf8()).words().list()[..] {
@@ -20,6 +27,8 @@ pub fn parse_query(line: [u8]) -> Query? {
     ["UNBALANCED"] => :unbalanced
     ["WORLDS"] => :worlds
     ["HISTORY", item] => :history(try Label.of(item))
+    ["ORIGIN", version] => :origin(try parse_version(version))
+    ["TRACE", version] => :trace(try parse_version(version))
     else => none
   }
 }

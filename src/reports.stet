@@ -16,6 +16,8 @@ pub fn outline(ledger: Ledger, roster: [World], query: Query) -> List<Topic>? {
     :unbalanced => ledger.unsound_events().map(id => Topic.event(id))
     :worlds => roster.map(world => Topic.world(world))
     :history(item) => history(ledger, item)
+    :origin(version) => origin(ledger, version)
+    :trace(version) => aftermath(ledger, version)
   }
 }
 
@@ -24,6 +26,41 @@ fn history(ledger: Ledger, item: Label) -> List<Topic>? {
   if versions.is_empty() { return none }
   var topics = lineage.events_touching(ledger, versions).map(id => Topic.event(id))
   for version in versions { topics.append(findings(ledger, version)) }
+  topics
+}
+
+// The forks behind a version, each after any that it descends from, so the first fork leads. Then
+// come the gaps, behind which there may be earlier ones.
+fn origin(ledger: Ledger, version: Version) -> List<Topic>? {
+  if not ledger.knows(version) { return none }
+  var forks = Set<Version>(), gaps = Set<Version>()
+  for id in lineage.ancestors(ledger, version) {
+    for input in ledger.event(id).inputs { sort_out(ledger, input, edit forks, edit gaps) }
+  }
+
+  sort_out(ledger, version, edit forks, edit gaps)
+  forks.keys().map(fork => Topic.fork(fork)) + gaps.keys().map(gap => Topic.gap(gap))
+}
+
+fn sort_out(ledger: Ledger, version: Version, edit forks: Set<Version>, edit gaps: Set<Version>) {
+  facts = ledger.version(version)
+  if facts.is_fork() { forks.add(version) }
+  if facts.stack is none { gaps.add(version) }
+}
+
+// A version, and everything later made from it. Nothing tells the original from the copy, so every
+// branch of a fork is followed.
+fn aftermath(ledger: Ledger, version: Version) -> List<Topic>? {
+  if not ledger.knows(version) { return none }
+  var topics = findings(ledger, version)
+  for id in lineage.descendants(ledger, version) {
+    topics.push(:event(id))
+    for made in ledger.versions_made_by(id) {
+      // Only a cycle leads back to it.
+      if made != version { topics.append(findings(ledger, made)) }
+    }
+  }
+
   topics
 }
 

@@ -201,3 +201,64 @@ test "a history shows where it's incomplete" {
     "pending sword@seoul.1",
   ]
 }
+
+// ## Tracing
+
+// Gold is duplicated, split, mixed with honest gold and crafted into a ring, which is duplicated
+// too. Daegu's clock is hours behind.
+const laundering: List<Text> = [
+  "seoul CREATE 1 12:00 > g:gold:100:minji h:gold:5:hana ore:iron:5:hana",
+  "seoul MOVE 2 12:01 g@seoul.1 > g:gold:100:jisoo",
+  "busan SPLIT 1 12:02 g@seoul.1 > g:gold:60:minji i:gold:40:hana",
+  "busan MERGE 2 12:03 i@busan.1 h@seoul.1 > h:gold:45:hana",
+  "daegu CRAFT 1 09:04 h@busan.2 > ring:ring:1:hana",
+  "daegu MOVE 2 09:05 ring@daegu.1 > ring:ring:1:yuna",
+  "daegu MOVE 3 09:06 ring@daegu.1 > ring:ring:1:sora",
+  "seoul MOVE 3 12:07 ore@seoul.1 > ore:iron:5:yuna",
+]
+
+test "a trace follows a fork through splitting, merging and crafting, and leaves out the rest" {
+  expect ask(ledger_after(laundering), "TRACE g@seoul.1") == [
+    "fork g@seoul.1 consumed 2 surplus 100 gold",
+    "event busan.1 12:02 SPLIT g@seoul.1 > g:gold:60:minji i:gold:40:hana",
+    "held g@busan.1 60 gold minji",
+    "event busan.2 12:03 MERGE i@busan.1 h@seoul.1 > h:gold:45:hana",
+    "event daegu.1 09:04 CRAFT h@busan.2 > ring:ring:1:hana",
+    "fork ring@daegu.1 consumed 2 surplus 1 ring",
+    "event daegu.2 09:05 MOVE ring@daegu.1 > ring:ring:1:yuna",
+    "held ring@daegu.2 1 ring yuna",
+    "event daegu.3 09:06 MOVE ring@daegu.1 > ring:ring:1:sora",
+    "held ring@daegu.3 1 ring sora",
+    "event seoul.2 12:01 MOVE g@seoul.1 > g:gold:100:jisoo",
+    "held g@seoul.2 100 gold jisoo",
+  ]
+}
+
+test "the first fork leads an origin, whatever the clocks say" {
+  ledger = ledger_after(laundering)
+  gold = "fork g@seoul.1 consumed 2 surplus 100 gold"
+  expect ask(ledger, "ORIGIN ring@daegu.3") == [gold, "fork ring@daegu.1 consumed 2 surplus 1 ring"]
+  expect ask(ledger, "ORIGIN g@seoul.1") == [gold]
+  expect ask(ledger, "ORIGIN ore@seoul.3") == []
+  expect ask(ledger, "{each("ORIGIN", "TRACE")} ore@seoul.2") == ["ERR unknown"]
+}
+
+test "an origin that isn't all there doesn't look clean" {
+  expect ask(ledger_after([trade_in_busan]), "ORIGIN sword@busan.1") == ["pending sword@seoul.1"]
+}
+
+test "events that descend from each other are each shown once" {
+  ledger = ledger_after([
+    "seoul MOVE 1 12:00 a@busan.1 > a:gold:1:minji",
+    "busan MOVE 1 12:00 a@seoul.1 > a:gold:1:hana",
+    "busan CRAFT 2 12:01 a@seoul.1 >",
+  ])
+  fork = "fork a@seoul.1 consumed 2 surplus 1 gold"
+  expect ask(ledger, "ORIGIN a@seoul.1") == [fork]
+  expect ask(ledger, "TRACE a@seoul.1") == [
+    fork,
+    "event seoul.1 12:00 MOVE a@busan.1 > a:gold:1:minji",
+    "event busan.1 12:00 MOVE a@seoul.1 > a:gold:1:hana",
+    "event busan.2 12:01 CRAFT a@seoul.1 >",
+  ]
+}
