@@ -1,0 +1,123 @@
+#!/usr/bin/env python3
+"""Runs the built collector on real sockets: a long history, the largest events, and a kill.
+
+The test runner sets PROGRAM and PORT. For a heavier run by hand, set MOVES too.
+"""
+import os
+import socket
+import subprocess
+import threading
+import time
+
+PORT = int(os.environ["PORT"])
+MOVES = int(os.environ.get("MOVES", 20_000))  # In each of two worlds.
+NOON = "2027-01-07T12:00:00Z"
+LONG_WORLD = "w" * 32
+WORLDS = ["seoul", "busan", LONG_WORLD]
+
+
+def start_server():
+    settings = {
+        "WORLD_TOKENS": ",".join(f"{world}:token-of-the-world-{world}" for world in WORLDS),
+        "STAFF_TOKENS": "yuna:token-of-the-analyst-yuna",
+    }
+    server = subprocess.Popen(
+        [os.environ["PROGRAM"], "--listen", f"127.0.0.1:{PORT}"],
+        env=os.environ | settings,
+        stdout=subprocess.PIPE,
+    )
+    assert server.stdout.readline().startswith(b"listening on")
+    return server
+
+
+class Client:
+    def __init__(self, sign_in):
+        self.socket = socket.create_connection(("127.0.0.1", PORT), timeout=300)
+        self.replies = self.socket.makefile(encoding="utf-8")
+        self.send([sign_in])
+        self.greeting = self.read()
+
+    def send(self, lines):
+        self.socket.sendall("".join(line + "\n" for line in lines).encode())
+
+    def read(self):
+        line = self.replies.readline()
+        assert line, "the collector hung up"
+        return line.rstrip("\n")
+
+
+def report(world, lines, receipt="new"):
+    client = Client(f"WORLD token-of-the-world-{world}")
+    began = time.monotonic()
+    threading.Thread(target=client.send, args=(lines,), daemon=True).start()
+    for line in lines:
+        reply = client.read()
+        assert reply == f"OK {line.split(' ', 2)[1]} {receipt}", reply
+    print(f"{len(lines)} {receipt} events: {time.monotonic() - began:.1f} s", flush=True)
+
+
+def ask(query):
+    client = Client("STAFF token-of-the-analyst-yuna")
+    began = time.monotonic()
+    client.send([query])
+    lines = []
+    while (line := client.read()) != "OK":
+        assert not line.startswith("ERR"), line
+        lines.append(line)
+    print(f"{query[:30]}, {len(lines)} lines: {time.monotonic() - began:.1f} s", flush=True)
+    return lines
+
+
+def trades(world):
+    """One copy of the sword changes hands again and again. Seoul's first event created it."""
+    makers = ["seoul.1"] + [f"{world}.{serial}" for serial in range(2, MOVES + 1)]
+    return [
+        f"MOVE {serial} {NOON} sword@{maker} > sword:월광검:1:민지"
+        for serial, maker in enumerate(makers, 2)
+    ]
+
+
+def report_long_history():
+    # Busan reports first, so its branch waits for its ancestor.
+    report("busan", [f"CREATE 1 {NOON} > ore:iron:5:하나"] + trades("busan"))
+    assert ask("GAPS") == ["pending sword@seoul.1"]
+    report("seoul", [f"CREATE 1 {NOON} > sword:월광검:1:민지"] + trades("seoul"))
+
+
+def check_long_history():
+    report("seoul", trades("seoul"), "resent")
+    fork = "fork sword@seoul.1 consumed 2 surplus 1 월광검"
+    assert ask("FORKS") == [fork]
+    assert ask("GAPS") == ask("UNBALANCED") == []
+    assert ask(f"ORIGIN sword@busan.{MOVES + 1}") == [fork]
+    assert len(ask("HISTORY sword")) == 2 * MOVES + 4
+    trace = ask("TRACE sword@seoul.1")
+    assert trace[0] == fork and len(trace) == 2 * MOVES + 3
+    assert [line for line in trace if line.startswith("held ")] == [
+        f"held sword@{world}.{MOVES + 1} 1 월광검 민지" for world in ["busan", "seoul"]
+    ]
+
+
+def check_largest_events():
+    items = [f"{number:0128}" for number in range(100)]
+    outputs = " ".join(f"{item}:{item}:{2**63 - 1}:{item}" for item in items)
+    lines = [f"CREATE 1 {NOON} > {outputs}"]
+    for serial in range(2, 22):
+        inputs = " ".join(f"{item}@{LONG_WORLD}.{serial - 1}" for item in items)
+        lines.append(f"CRAFT {serial} {NOON} {inputs} > {outputs}")
+    report(LONG_WORLD, lines)
+    assert len(ask(f"TRACE {items[0]}@{LONG_WORLD}.1")) == 20 + 100
+
+
+server = start_server()
+try:
+    report_long_history()
+    server.kill()
+    server.wait()
+    server = start_server()
+    check_long_history()
+    check_largest_events()
+    server.terminate()
+    assert server.wait(30) == 0
+finally:
+    server.kill()
