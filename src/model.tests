@@ -1,0 +1,207 @@
+// Compares the collector with a slow model that's written from the spec's words. The model keeps
+// only a list of the events, and uses none of the collector's code.
+import random
+import ./helpers { ask, send }
+import ./ledger { Ledger }
+
+const worlds: List<Text> = ["busan", "daegu", "seoul"]
+const kinds: List<Text> = ["gold", "iron"]
+
+data Output { version: Text, kind: Text, quantity: Int }
+data Deed { id: Text, verb: Text, inputs: List<Text>, outputs: List<Output>, line: Text }
+
+// ## A game that duplicates items
+
+// Returns each world's log. Inputs are picked from all that was ever made, so many are used twice.
+fn play(edit rng: random.Rng) -> List<List<Deed>> {
+  var logs: List<List<Deed>> = [[], [], []], versions: List<Text> = ["ghost@seoul.1"]
+  for _ in 0..14 {
+    world = rng.below(3)
+    serial = logs[world].size + 1
+    id = "{worlds[world]}.{serial}"
+    (verb, input_count, output_count) = [
+      ("CREATE", 0, 3),
+      ("MOVE", 1, 1),
+      ("SPLIT", 1, 2),
+      ("MERGE", 2, 1),
+      ("CRAFT", 2, rng.below(2)),
+    ][rng.below(5)]
+
+    inputs = List.filled_by(input_count, _ => versions[rng.below(versions.size)])
+    var line = "{worlds[world]} {verb} {serial} 1{rng.below(3)}:00 {inputs.join(" ")} >"
+    var outputs = List<Output>()
+    for item in ["a", "b", "c"][..output_count] {
+      (kind, quantity) = (kinds[rng.below(5) / 4], 1 + rng.below(2))
+      line.add(" {item}:{kind}:{quantity}:minji")
+      outputs.push(Output { version: "{item}@{id}", kind, quantity })
+      versions.push("{item}@{id}")
+    }
+
+    logs[world].push(Deed { id, verb, inputs, outputs, line })
+  }
+
+  logs
+}
+
+// ## The model
+
+type Model {
+  deeds: List<Deed> = [],
+  // How many deeds there were when each world last caught up.
+  caught_up: List<Int> = [0, 0, 0],
+}
+
+fn Model.versions(self) -> List<Text> {
+  Set.of(@deeds.flat_map(deed => deed.inputs + deed.outputs.map(output => output.version))).keys()
+}
+
+fn Model.output(self, version: Str) -> Output? {
+  @deeds.flat_map(deed => deed.outputs).filter(output => output.version == version).pop()
+}
+
+fn Model.uses(self, version: Str) -> Int {
+  @deeds.sum(deed => deed.inputs.count(input => input == version))
+}
+
+fn Model.fork(self, version: Str) -> Text? {
+  count = @uses(version)
+  if count < 2 { return none }
+  output = @output(version) else return "fork {version} consumed {count} surplus unknown"
+  "fork {version} consumed {count} surplus {(count - 1) * output.quantity} {output.kind}"
+}
+
+fn Model.gap(self, version: Str) -> Text? {
+  if @output(version) is not none { return none }
+  all_caught_up = @caught_up.all(count => @deeds[..count].any(deed => deed.inputs.has(version)))
+  if all_caught_up { "missing {version}" } else { "pending {version}" }
+}
+
+fn Model.held(self, version: Str) -> Text? {
+  output = try @output(version)
+  if @uses(version) == 0 { "held {version} {output.quantity} {output.kind} minji" } else { none }
+}
+
+fn Model.imbalances(self, deed: Deed) -> List<Text> {
+  if deed.verb is "CREATE" | "CRAFT" { return [] }
+  consumed = deed.inputs.filter_map(input => @output(input))
+  if consumed.size < deed.inputs.size { return ["unchecked {deed.id}"] }
+
+  var lines = List<Text>()
+  for kind in kinds {
+    gain = units(deed.outputs, kind) - units(consumed, kind)
+    if gain > 0 { lines.push("unbalanced {deed.id} gained {gain} {kind}") }
+    if gain < 0 { lines.push("unbalanced {deed.id} lost {-gain} {kind}") }
+  }
+
+  lines
+}
+
+fn units(outputs: [Output], kind: Str) -> Int {
+  outputs.filter(output => output.kind == kind).sum(output => output.quantity)
+}
+
+// Returns a version and all that's made from it.
+fn Model.lineage(self, version: Str) -> Set<Text> {
+  var found = Set<Text>()
+  found.add(version)
+  for _ in @deeds {
+    for deed in @deeds {
+      if deed.inputs.any(input => found.has(input)) {
+        for output in deed.outputs { found.add(output.version) }
+      }
+    }
+  }
+
+  found
+}
+
+// ## Comparing them
+
+// Returns the lines that begin with any of these words, in a standard order.
+fn lines_of(answer: [Text], words: [Str]) -> List<Text> {
+  answer.filter(line => words.any(word => line.starts_with("{word} "))).sorted()
+}
+
+// Checks that an answer has just these events, each after those that made its inputs.
+fn expect_events(model: Model, answer: [Text], deeds: [Deed]) {
+  ids = answer.filter_map(line => line.strip_prefix("event ")).map(rest => Text(rest.cut(' ').0))
+  expect ids.sorted() == deeds.map(deed => deed.id).sorted()
+  for deed in deeds {
+    for input in deed.inputs {
+      if model.output(input) is none { continue }
+      maker = deeds.first_where(other => input.ends_with("@{other.id}")) else continue
+      expect ids.find(maker.id) is some(earlier) and ids[earlier + 1..].has(deed.id)
+    }
+  }
+}
+
+fn expect_same_lists(ledger: Ledger, model: Model) {
+  versions = model.versions()
+  expect ask(ledger, "FORKS").sorted() == versions.filter_map(each => model.fork(each)).sorted()
+  expect ask(ledger, "GAPS").sorted() == versions.filter_map(each => model.gap(each)).sorted()
+  expect lines_of(ask(ledger, "UNBALANCED"), ["unbalanced", "unchecked"])
+    == model.deeds.flat_map(deed => model.imbalances(deed)).sorted()
+}
+
+fn expect_same_traces(ledger: Ledger, model: Model) {
+  lineages = Map.of(model.versions(), version => (version, model.lineage(version)))
+  for version, lineage in lineages {
+    answer = ask(ledger, "TRACE {version}")
+    later = lineage.keys()
+    expect_events(
+      model,
+      answer,
+      model.deeds.filter(deed => deed.inputs.any(each => lineage.has(each))),
+    )
+    expect lines_of(answer, ["held"]) == later.filter_map(each => model.held(each)).sorted()
+    expect lines_of(answer, ["fork"]) == later.filter_map(each => model.fork(each)).sorted()
+
+    origin = ask(ledger, "ORIGIN {version}")
+    earlier = lineages.keys().filter(each => lineages[each].has(version))
+    expect lines_of(origin, ["fork"]) == earlier.filter_map(each => model.fork(each)).sorted()
+    expect lines_of(origin, ["pending", "missing"])
+      == earlier.filter_map(each => model.gap(each)).sorted()
+
+    // No fork is listed before one that it descends from.
+    forks = origin.filter_map(line => line.strip_prefix("fork ")).map(rest => Text(rest.cut(' ').0))
+    for at, fork in forks {
+      expect not forks[..at].any(other => lineages[fork].has(other))
+    }
+  }
+}
+
+fn expect_same_history(ledger: Ledger, model: Model, item: Str) {
+  prefix = "{item}@"
+  deeds = model.deeds.filter(deed => {
+    deed.inputs.any(input => input.starts_with(prefix))
+      or deed.outputs.any(output => output.version.starts_with(prefix))
+  })
+
+  expect_events(model, ask(ledger, "HISTORY {item}"), deeds)
+}
+
+test "the collector agrees with the model, however the worlds lag and resend" (seed: u64) {
+  set_time_limit(120s)
+  var rng = random.new(seed), ledger = Ledger.new(), model = Model {}, sent = [0, 0, 0]
+  logs = play(edit rng)
+  for _ in 0..30 {
+    world = rng.below(3)
+    if rng.below(4) == 0 {
+      line = "{worlds[world]} CAUGHTUP {model.deeds.size} {sent[world]}"
+      expect send(edit ledger, line) == :ok("caughtup")
+      model.caught_up[world] = model.deeds.size
+    } else if rng.below(4) == 0 and sent[world] > 0 {
+      at = rng.below(sent[world])
+      expect send(edit ledger, logs[world][at].line) == :ok("{at + 1} resent")
+    } else if logs[world].get(sent[world]) is some(deed) {
+      sent[world] += 1
+      expect send(edit ledger, deed.line) == :ok("{sent[world]} new")
+      model.deeds.push(deed)
+    }
+
+    expect_same_lists(ledger, model)
+  }
+
+  expect_same_traces(ledger, model)
+  for item in ["a", "b", "ghost"] { expect_same_history(ledger, model, item) }
+}
