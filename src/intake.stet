@@ -49,6 +49,9 @@ fn read_batch(edit connection: listener.Connection) -> List<WorldRequest?> {
 
 // Stops at the first refusal.
 fn apply_all(edit ledger: Ledger, world: World, batch: [WorldRequest?]) -> List<Reply> {
+  claim if (old ledger).misses_no_fork() { ledger.misses_no_fork() }
+  claim if (old ledger).invents_no_use() { ledger.invents_no_use() }
+
   var replies = List<Reply>()
   for request in batch {
     reply = if request is some(parsed) {

@@ -63,7 +63,48 @@ pub Ledger is saved_state.Stored {
   fn rules(before: Ledger, after: Ledger, edit tx: saved_state.Tx) {
     events_are_fixed = after.events.all_old_rows(before.events, _ => false)
     tx.guard_rule("an event is never changed or removed", events_are_fixed)
+
+    if not tx.skips_proof {
+      proved require if before.misses_no_fork() { after.misses_no_fork() }
+      proved require if before.invents_no_use() { after.invents_no_use() }
+    }
   }
+}
+
+// ## What the flags mean
+
+spec fn Ledger.uses(self, version: Version) -> Int {
+  @versions.row((version.item, version.maker))?.use_count else 0
+}
+
+spec fn Ledger.did_consume(self, id: EventId, version: Version) -> Bool {
+  @events.row(id) is some(event) and event.inputs.has(version)
+}
+
+spec fn Ledger.is_flagged(self, version: Version) -> Bool {
+  @versions.row((version.item, version.maker)) is some(facts) and facts.is_fork()
+}
+
+// No duplicate goes unflagged.
+pub spec fn Ledger.misses_no_fork(self) -> Bool {
+  (every id: EventId, version: Version {
+    if @did_consume(id, version) { @uses(version) >= 1 }
+  })
+    and (every a: EventId, b: EventId, version: Version {
+      if a != b and @did_consume(a, version) and @did_consume(b, version) { @is_flagged(version) }
+    })
+}
+
+// No flag is false, and a version's count is the number of times that the stored events name it.
+pub spec fn Ledger.invents_no_use(self) -> Bool {
+  every version: Version {
+    times_named = @events.sum(event => event.inputs.count(input => input == version))
+    @uses(version) == times_named and @is_flagged(version) == (times_named >= 2)
+  }
+}
+
+pub proof fn new_ledger_is_right() {
+  claim Ledger {}.misses_no_fork() and Ledger {}.invents_no_use()
 }
 
 // ## Recording
@@ -76,6 +117,25 @@ pub type Receipt =
   | skipped   // An earlier event of this world hasn't arrived.
 
 pub fn Ledger.record(edit self, id: EventId, event: Event) -> Receipt {
+  // The next event of a world is always taken, and one that's sent again changes nothing.
+  spec stored_before = old @events.row(id)
+  spec is_next = id.serial == (old @worlds.row(id.world)?.last_serial else 0) + 1
+  claim (result is :new) == (stored_before is none and is_next)
+  claim (result is :resent) == (stored_before == some(event))
+  claim if result is not :new { identical(self, old self) }
+
+  // A new event is stored, and counts as one use for each time that it names a version.
+  claim if result is :new { @events.row(id) == some(event) }
+  claim @events.differs_only_at(old @events, id)
+  claim if result is :new {
+    every version: Version {
+      @uses(version) == (old self).uses(version) + event.inputs.count(input => input == version)
+    }
+  }
+
+  claim if (old self).misses_no_fork() { @misses_no_fork() }
+  claim if (old self).invents_no_use() { @invents_no_use() }
+
   if @events.get(id) is some(stored) {
     return if stored == event { :resent } else { :conflict }
   }
@@ -85,10 +145,34 @@ pub fn Ledger.record(edit self, id: EventId, event: Event) -> Receipt {
   @worlds.put(id.world, Progress { ..progress, last_serial: id.serial })
   @events.insert(id, event)
   @last_arrival += 1
-  for version in event.inputs { @consume(version, id) }
-  for stack in event.outputs { @make(Version { item: stack.item, maker: id }, stack) }
+  @consume_all(event.inputs, id)
+  @make_all(event.outputs, id)
   if @verdict(event) is not :sound { @unsettled.put(id, Unsettled {}) }
   :new
+}
+
+fn Ledger.consume_all(edit self, inputs: [Version], consumer: EventId) {
+  claim every version: Version {
+    @uses(version) == (old self).uses(version) + inputs.count(input => input == version)
+  }
+
+  for done, next in inputs {
+    invariant every version: Version {
+      @uses(version) == (old self).uses(version) + inputs[..done].count(input => input == version)
+    }
+
+    @consume(next, consumer)
+  }
+}
+
+fn Ledger.make_all(edit self, outputs: [Stack], maker: EventId) {
+  claim every version: Version { @uses(version) == (old self).uses(version) }
+
+  for stack in outputs {
+    invariant every version: Version { @uses(version) == (old self).uses(version) }
+
+    @make(Version { item: stack.item, maker }, stack)
+  }
 }
 
 fn Ledger.consume(edit self, version: Version, consumer: EventId) {
