@@ -4,13 +4,30 @@ import ./events { Label, Stack }
 // How many more units of a kind came out than went in. It's negative for a loss.
 pub data Imbalance { kind: Label, change: i128 }
 
-pub fn imbalances(consumed: [Stack], made: [Stack]) -> List<Imbalance> {
-  var kinds = List<Label>()
-  for stack in consumed { kinds.push_unique(stack.kind) }
-  for stack in made { kinds.push_unique(stack.kind) }
+pub spec fn units(stacks: [Stack], kind: Str) -> Int {
+  stacks.sum(stack => if stack.kind == kind { stack.quantity } else { 0 })
+}
 
-  var found = List<Imbalance>()
-  for kind in kinds {
+pub fn imbalances(consumed: [Stack], made: [Stack]) -> List<Imbalance> {
+  // Every kind that's off by even one unit is listed, with the exact difference, and no other is.
+  claim every kind: Label {
+    (units(made, kind) != units(consumed, kind)) == result.any(each => each.kind == kind)
+  }
+
+  claim every each in result {
+    each.change == units(made, each.kind) - units(consumed, each.kind)
+  }
+
+  var kinds = List<Label>(), found = List<Imbalance>()
+  add_kinds(edit kinds, consumed)
+  add_kinds(edit kinds, made)
+  for done, kind in kinds {
+    invariant every earlier in kinds[..done] {
+      if units(made, earlier) != units(consumed, earlier) {
+        found.any(each => each.kind == earlier)
+      }
+    }
+
     change = total(made, kind) - total(consumed, kind)
     if change != 0 { found.push(Imbalance { kind, change }) }
   }
@@ -18,6 +35,22 @@ pub fn imbalances(consumed: [Stack], made: [Stack]) -> List<Imbalance> {
   found
 }
 
+fn add_kinds(edit kinds: List<Label>, stacks: [Stack]) {
+  claim every kind: Label {
+    kinds.has(kind) or (not (old kinds).has(kind) and units(stacks, kind) == 0)
+  }
+
+  for done, stack in stacks {
+    invariant every kind: Label {
+      kinds.has(kind) or (not (old kinds).has(kind) and units(stacks[..done], kind) == 0)
+    }
+
+    kinds.push_unique(stack.kind)
+  }
+}
+
 fn total(stacks: [Stack], kind: Str) -> i128 {
+  claim result == units(stacks, kind)
+
   stacks.sum(stack => if stack.kind == kind { i128(stack.quantity) } else { 0 })
 }

@@ -51,6 +51,7 @@ fn read_batch(edit connection: listener.Connection) -> List<WorldRequest?> {
 fn apply_all(edit ledger: Ledger, world: World, batch: [WorldRequest?]) -> List<Reply> {
   claim if (old ledger).misses_no_fork() { ledger.misses_no_fork() }
   claim if (old ledger).invents_no_use() { ledger.invents_no_use() }
+  claim if (old ledger).has_no_world_ahead() { ledger.has_no_world_ahead() }
 
   var replies = List<Reply>()
   for request in batch {

@@ -67,6 +67,7 @@ pub Ledger is saved_state.Stored {
     if not tx.skips_proof {
       proved require if before.misses_no_fork() { after.misses_no_fork() }
       proved require if before.invents_no_use() { after.invents_no_use() }
+      proved require if before.has_no_world_ahead() { after.has_no_world_ahead() }
     }
   }
 }
@@ -104,7 +105,7 @@ pub spec fn Ledger.invents_no_use(self) -> Bool {
 }
 
 pub proof fn new_ledger_is_right() {
-  claim Ledger {}.misses_no_fork() and Ledger {}.invents_no_use()
+  claim Ledger {}.misses_no_fork() and Ledger {}.invents_no_use() and Ledger {}.has_no_world_ahead()
 }
 
 // ## Recording
@@ -136,6 +137,21 @@ pub fn Ledger.record(edit self, id: EventId, event: Event) -> Receipt {
   claim if (old self).misses_no_fork() { @misses_no_fork() }
   claim if (old self).invents_no_use() { @invents_no_use() }
 
+  // Every world still has to catch up with a version that's consumed for the first time. An event
+  // moves neither a world's mark nor the one that an earlier version is waiting for.
+  claim if (old self).has_no_world_ahead() {
+    @has_no_world_ahead() and every version: Version, world: World {
+      if (old self).uses(version) == 0 and @uses(version) > 0 {
+        @caught_up_to(world) < @first_used_at(version)
+      }
+    }
+  }
+
+  claim every world: World { @caught_up_to(world) == (old self).caught_up_to(world) }
+  claim every version: Version {
+    if (old self).uses(version) > 0 { @first_used_at(version) == (old self).first_used_at(version) }
+  }
+
   if @events.get(id) is some(stored) {
     return if stored == event { :resent } else { :conflict }
   }
@@ -156,7 +172,19 @@ fn Ledger.consume_all(edit self, inputs: [Version], consumer: EventId) {
     @uses(version) == (old self).uses(version) + inputs.count(input => input == version)
   }
 
+  claim every version: Version {
+    is_first = (old self).uses(version) == 0 and @uses(version) > 0
+    @first_used_at(version)
+      == if is_first { @last_arrival } else { (old self).first_used_at(version) }
+  }
+
   for done, next in inputs {
+    invariant every version: Version {
+      is_first = (old self).uses(version) == 0 and @uses(version) > 0
+      @first_used_at(version)
+        == if is_first { @last_arrival } else { (old self).first_used_at(version) }
+    }
+
     invariant every version: Version {
       @uses(version) == (old self).uses(version) + inputs[..done].count(input => input == version)
     }
@@ -167,8 +195,13 @@ fn Ledger.consume_all(edit self, inputs: [Version], consumer: EventId) {
 
 fn Ledger.make_all(edit self, outputs: [Stack], maker: EventId) {
   claim every version: Version { @uses(version) == (old self).uses(version) }
+  claim every version: Version { @first_used_at(version) == (old self).first_used_at(version) }
 
   for stack in outputs {
+    invariant every version: Version {
+      @first_used_at(version) == (old self).first_used_at(version)
+    }
+
     invariant every version: Version { @uses(version) == (old self).uses(version) }
 
     @make(Version { item: stack.item, maker }, stack)
@@ -221,9 +254,32 @@ pub fn Ledger.unsound_events(self) -> List<EventId> {
 
 // ## Catching up
 
+spec fn Ledger.caught_up_to(self, world: World) -> Int { @worlds.row(world)?.caught_up_to else 0 }
+
+spec fn Ledger.first_used_at(self, version: Version) -> Int {
+  @versions.row((version.item, version.maker))?.first_used_at else 0
+}
+
+// No world counts as having caught up with an event before that event arrives.
+pub spec fn Ledger.has_no_world_ahead(self) -> Bool {
+  every world: World { @caught_up_to(world) <= @last_arrival }
+}
+
 // Takes a world's word that `last_serial` was its newest event at some time after it was told of
 // `checkpoint`. Returns false if that event or that checkpoint is unknown here.
 pub fn Ledger.catch_up(edit self, world: World, checkpoint: Arrival, last_serial: Size) -> Bool {
+  // A world speaks only for itself, and never for events that are still to arrive.
+  claim result
+    == (checkpoint <= @last_arrival and last_serial <= (old self).progress(world).last_serial)
+  claim @caught_up_to(world)
+    == if result {
+      max((old self).caught_up_to(world), checkpoint)
+    } else {
+      (old self).caught_up_to(world)
+    }
+
+  claim @worlds.differs_only_at(old @worlds, world)
+
   progress = @progress(world)
   if checkpoint > @last_arrival or last_serial > progress.last_serial { return false }
   if checkpoint > progress.caught_up_to {
@@ -236,6 +292,8 @@ pub fn Ledger.catch_up(edit self, world: World, checkpoint: Arrival, last_serial
 // Whether an ancestor that hasn't arrived is still to be waited for. It was made before its first
 // consumer arrived, so a world that has caught up to there has no more to say about it.
 pub fn Ledger.is_pending(self, version: Version, roster: [World]) -> Bool {
+  claim result == any world in roster { @caught_up_to(world) < @first_used_at(version) }
+
   first_used_at = @version(version).first_used_at
   roster.any(world => @progress(world).caught_up_to < first_used_at)
 }

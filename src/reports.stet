@@ -101,7 +101,11 @@ fn fork_line(ledger: Ledger, version: Version) -> Text {
 }
 
 // The first use was due, and each later one made the whole stack again out of nothing.
-fn surplus(quantity: Int, use_count: Size) -> i128 { i128(quantity) * (use_count - 1) }
+fn surplus(quantity: Int, use_count: Size) -> i128 {
+  claim quantity + result == quantity * use_count
+
+  i128(quantity) * (use_count - 1)
+}
 
 fn gap_line(ledger: Ledger, roster: [World], version: Version) -> Text {
   if ledger.is_pending(version, roster) { "pending {version}\n" } else { "missing {version}\n" }
