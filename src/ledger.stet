@@ -232,15 +232,39 @@ fn Ledger.settle(edit self, id: EventId) {
 
 // ## Conservation
 
+spec fn Ledger.stack_of(self, version: Version) -> Stack? {
+  @versions.row((version.item, version.maker))?.stack
+}
+
+spec fn Ledger.units_in(self, versions: [Version], kind: Str) -> Int {
+  versions.sum(version => {
+    if @stack_of(version) is some(stack) and stack.kind == kind { stack.quantity } else { 0 }
+  })
+}
+
+spec fn Ledger.adds_up(self, event: Event) -> Bool {
+  (every input in event.inputs { @stack_of(input) is not none })
+    and (every kind: Label {
+      balance.units(event.outputs, kind) == @units_in(event.inputs, kind)
+    })
+}
+
 pub type Verdict =
   | sound
   | unchecked  // The making of one of its inputs hasn't arrived.
   | unbalanced(List<Imbalance>)
 
 pub fn Ledger.verdict(self, event: Event) -> Verdict {
+  claim (result is :sound) == (event.action is :create | :craft or @adds_up(event))
+
   if not event.action.conserves { return :sound }
   var consumed = List<Stack>()
-  for version in event.inputs {
+  for done, version in event.inputs {
+    invariant every earlier in event.inputs[..done] { @stack_of(earlier) is not none }
+    invariant every kind: Label {
+      balance.units(consumed, kind) == @units_in(event.inputs[..done], kind)
+    }
+
     consumed.push(@version(version).stack else return :unchecked)
   }
 
