@@ -49,9 +49,7 @@ fn read_batch(edit connection: listener.Connection) -> List<WorldRequest?> {
 
 // Stops at the first refusal.
 fn apply_all(edit ledger: Ledger, world: World, batch: [WorldRequest?]) -> List<Reply> {
-  claim if (old ledger).misses_no_fork() { ledger.misses_no_fork() }
-  claim if (old ledger).invents_no_use() { ledger.invents_no_use() }
-  claim if (old ledger).has_no_world_ahead() { ledger.has_no_world_ahead() }
+  claim if (old ledger).is_valid() { ledger.is_valid() }
 
   var replies = List<Reply>()
   for request in batch {

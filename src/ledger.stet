@@ -1,4 +1,6 @@
 // The stored data. Only this module can change it.
+part ledger_terms
+
 import server/saved_state
 import server/store
 import ./balance { Imbalance }
@@ -65,47 +67,9 @@ pub Ledger is saved_state.Stored {
     tx.guard_rule("an event is never changed or removed", events_are_fixed)
 
     if not tx.skips_proof {
-      proved require if before.misses_no_fork() { after.misses_no_fork() }
-      proved require if before.invents_no_use() { after.invents_no_use() }
-      proved require if before.has_no_world_ahead() { after.has_no_world_ahead() }
+      proved require if before.is_valid() { after.is_valid() }
     }
   }
-}
-
-// ## What the flags mean
-
-spec fn Ledger.uses(self, version: Version) -> Int {
-  @versions.row((version.item, version.maker))?.use_count else 0
-}
-
-spec fn Ledger.did_consume(self, id: EventId, version: Version) -> Bool {
-  @events.row(id) is some(event) and event.inputs.has(version)
-}
-
-spec fn Ledger.is_flagged(self, version: Version) -> Bool {
-  @versions.row((version.item, version.maker)) is some(facts) and facts.is_fork()
-}
-
-// No duplicate goes unflagged.
-pub spec fn Ledger.misses_no_fork(self) -> Bool {
-  (every id: EventId, version: Version {
-    if @did_consume(id, version) { @uses(version) >= 1 }
-  })
-    and (every a: EventId, b: EventId, version: Version {
-      if a != b and @did_consume(a, version) and @did_consume(b, version) { @is_flagged(version) }
-    })
-}
-
-// No flag is false, and a version's count is the number of times that the stored events name it.
-pub spec fn Ledger.invents_no_use(self) -> Bool {
-  every version: Version {
-    times_named = @events.sum(event => event.inputs.count(input => input == version))
-    @uses(version) == times_named and @is_flagged(version) == (times_named >= 2)
-  }
-}
-
-pub proof fn new_ledger_is_right() {
-  claim Ledger {}.misses_no_fork() and Ledger {}.invents_no_use() and Ledger {}.has_no_world_ahead()
 }
 
 // ## Recording
@@ -134,13 +98,12 @@ pub fn Ledger.record(edit self, id: EventId, event: Event) -> Receipt {
     }
   }
 
-  claim if (old self).misses_no_fork() { @misses_no_fork() }
-  claim if (old self).invents_no_use() { @invents_no_use() }
+  claim if (old self).is_valid() { @is_valid() }
 
   // Every world still has to catch up with a version that's consumed for the first time. An event
   // moves neither a world's mark nor the one that an earlier version is waiting for.
-  claim if (old self).has_no_world_ahead() {
-    @has_no_world_ahead() and every version: Version, world: World {
+  claim if (old self).is_valid() {
+    every version: Version, world: World {
       if (old self).uses(version) == 0 and @uses(version) > 0 {
         @caught_up_to(world) < @first_used_at(version)
       }
@@ -232,23 +195,6 @@ fn Ledger.settle(edit self, id: EventId) {
 
 // ## Conservation
 
-spec fn Ledger.stack_of(self, version: Version) -> Stack? {
-  @versions.row((version.item, version.maker))?.stack
-}
-
-spec fn Ledger.units_in(self, versions: [Version], kind: Str) -> Int {
-  versions.sum(version => {
-    if @stack_of(version) is some(stack) and stack.kind == kind { stack.quantity } else { 0 }
-  })
-}
-
-spec fn Ledger.adds_up(self, event: Event) -> Bool {
-  (every input in event.inputs { @stack_of(input) is not none })
-    and (every kind: Label {
-      balance.units(event.outputs, kind) == @units_in(event.inputs, kind)
-    })
-}
-
 pub type Verdict =
   | sound
   | unchecked  // The making of one of its inputs hasn't arrived.
@@ -277,17 +223,6 @@ pub fn Ledger.unsound_events(self) -> List<EventId> {
 }
 
 // ## Catching up
-
-spec fn Ledger.caught_up_to(self, world: World) -> Int { @worlds.row(world)?.caught_up_to else 0 }
-
-spec fn Ledger.first_used_at(self, version: Version) -> Int {
-  @versions.row((version.item, version.maker))?.first_used_at else 0
-}
-
-// No world counts as having caught up with an event before that event arrives.
-pub spec fn Ledger.has_no_world_ahead(self) -> Bool {
-  every world: World { @caught_up_to(world) <= @last_arrival }
-}
 
 // Takes a world's word that `last_serial` was its newest event at some time after it was told of
 // `checkpoint`. Returns false if that event or that checkpoint is unknown here.

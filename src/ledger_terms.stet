@@ -1,0 +1,73 @@
+// The terms of the ledger's claims. They read the stored rows directly, and are never built.
+part of ledger
+
+// What's true of a new ledger, and after every change to one.
+pub spec fn Ledger.is_valid(self) -> Bool {
+  @misses_no_fork() and @invents_no_use() and @has_no_world_ahead()
+}
+
+pub proof fn new_ledger_is_valid() { claim Ledger {}.is_valid() }
+
+// ## Forks
+
+spec fn Ledger.uses(self, version: Version) -> Int {
+  @versions.row((version.item, version.maker))?.use_count else 0
+}
+
+spec fn Ledger.did_consume(self, id: EventId, version: Version) -> Bool {
+  @events.row(id) is some(event) and event.inputs.has(version)
+}
+
+spec fn Ledger.is_flagged(self, version: Version) -> Bool {
+  @versions.row((version.item, version.maker)) is some(facts) and facts.is_fork()
+}
+
+// No duplicate goes unflagged.
+spec fn Ledger.misses_no_fork(self) -> Bool {
+  (every id: EventId, version: Version {
+    if @did_consume(id, version) { @uses(version) >= 1 }
+  })
+    and (every a: EventId, b: EventId, version: Version {
+      if a != b and @did_consume(a, version) and @did_consume(b, version) { @is_flagged(version) }
+    })
+}
+
+// No flag is false, and a version's count is the number of times that the stored events name it.
+spec fn Ledger.invents_no_use(self) -> Bool {
+  every version: Version {
+    times_named = @events.sum(event => event.inputs.count(input => input == version))
+    @uses(version) == times_named and @is_flagged(version) == (times_named >= 2)
+  }
+}
+
+// ## Catching up
+
+spec fn Ledger.caught_up_to(self, world: World) -> Int { @worlds.row(world)?.caught_up_to else 0 }
+
+spec fn Ledger.first_used_at(self, version: Version) -> Int {
+  @versions.row((version.item, version.maker))?.first_used_at else 0
+}
+
+// No world counts as having caught up with an event before that event arrives.
+spec fn Ledger.has_no_world_ahead(self) -> Bool {
+  every world: World { @caught_up_to(world) <= @last_arrival }
+}
+
+// ## Conservation
+
+spec fn Ledger.stack_of(self, version: Version) -> Stack? {
+  @versions.row((version.item, version.maker))?.stack
+}
+
+spec fn Ledger.units_in(self, versions: [Version], kind: Str) -> Int {
+  versions.sum(version => {
+    if @stack_of(version) is some(stack) and stack.kind == kind { stack.quantity } else { 0 }
+  })
+}
+
+spec fn Ledger.adds_up(self, event: Event) -> Bool {
+  (every input in event.inputs { @stack_of(input) is not none })
+    and (every kind: Label {
+      balance.units(event.outputs, kind) == @units_in(event.inputs, kind)
+    })
+}
