@@ -127,6 +127,8 @@ pub fn Ledger.record(edit self, id: EventId, event: Event) -> Receipt {
   @consume_all(event.inputs, id)
   @make_all(event.outputs, id)
   if @verdict(event) is not :sound { @unsettled.put(id, Unsettled {}) }
+  @settle_consumers(event.outputs, id)
+  proof if (old self).is_valid() { sound_events_stay_sound(old self, self) }
   :new
 }
 
@@ -140,6 +142,8 @@ fn Ledger.consume_all(edit self, inputs: [Version], consumer: EventId) {
     @first_used_at(version)
       == if is_first { @last_arrival } else { (old self).first_used_at(version) }
   }
+
+  claim every version: Version { @stack_of(version) == (old self).stack_of(version) }
 
   for done, next in inputs {
     invariant every version: Version {
@@ -159,6 +163,10 @@ fn Ledger.consume_all(edit self, inputs: [Version], consumer: EventId) {
 fn Ledger.make_all(edit self, outputs: [Stack], maker: EventId) {
   claim every version: Version { @uses(version) == (old self).uses(version) }
   claim every version: Version { @first_used_at(version) == (old self).first_used_at(version) }
+
+  claim every version: Version {
+    version.maker == maker or @stack_of(version) == (old self).stack_of(version)
+  }
 
   for stack in outputs {
     invariant every version: Version {
@@ -181,16 +189,22 @@ fn Ledger.consume(edit self, version: Version, consumer: EventId) {
 }
 
 fn Ledger.make(edit self, version: Version, stack: Stack) {
-  facts = @version(version)
-  @versions.put(key_of(version), VersionFacts { ..facts, stack })
-
-  // A fork can have more consumers than one change could check, so the rest are left to
-  // `unsound_events`.
-  if facts.use_count > 0 { @settle(@consumer(version, 0)) }
+  @versions.put(key_of(version), VersionFacts { ..@version(version), stack })
 }
 
-fn Ledger.settle(edit self, id: EventId) {
-  if @unsettled.has(id) and @verdict(@event(id)) is :sound { @unsettled.remove(id) }
+// Checks the events that were waiting for these outputs. A fork can have more consumers than one
+// change could check, so all but its first are left to `unsound_events`.
+fn Ledger.settle_consumers(edit self, outputs: [Stack], maker: EventId) {
+  claim every id: EventId {
+    if @unsettled.row(id) is none and old @unsettled.row(id) is not none {
+      @events.row(id) is some(event) and @is_sound(event)
+    }
+  }
+
+  for stack in outputs {
+    id = @consumers.get((Version { item: stack.item, maker }, 0)) else continue
+    if @unsettled.has(id) and @verdict(@event(id)) is :sound { @unsettled.remove(id) }
+  }
 }
 
 // ## Conservation
@@ -201,7 +215,7 @@ pub type Verdict =
   | unbalanced(List<Imbalance>)
 
 pub fn Ledger.verdict(self, event: Event) -> Verdict {
-  claim (result is :sound) == (event.action is :create | :craft or @adds_up(event))
+  claim (result is :sound) == @is_sound(event)
 
   if not event.action.conserves { return :sound }
   var consumed = List<Stack>()

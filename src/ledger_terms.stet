@@ -3,7 +3,7 @@ part of ledger
 
 // What's true of a new ledger, and after every change to one.
 pub spec fn Ledger.is_valid(self) -> Bool {
-  @misses_no_fork() and @invents_no_use() and @has_no_world_ahead()
+  @misses_no_fork() and @invents_no_use() and @has_no_world_ahead() and @hides_no_imbalance()
 }
 
 pub proof fn new_ledger_is_valid() { claim Ledger {}.is_valid() }
@@ -70,4 +70,29 @@ spec fn Ledger.adds_up(self, event: Event) -> Bool {
     and (every kind: Label {
       balance.units(event.outputs, kind) == @units_in(event.inputs, kind)
     })
+}
+
+spec fn Ledger.is_sound(self, event: Event) -> Bool {
+  event.action is :create | :craft or @adds_up(event)
+}
+
+// An event is left out of `unsettled` only if it's sound. It stays sound, since only a version's
+// maker gives it a stack.
+spec fn Ledger.hides_no_imbalance(self) -> Bool {
+  (every id: EventId {
+    if @events.row(id) is some(event) and @unsettled.row(id) is none { @is_sound(event) }
+  })
+    and (every version: Version {
+      if @stack_of(version) is not none { @events.row(version.maker) is not none }
+    })
+}
+
+proof fn sound_events_stay_sound(before: Ledger, after: Ledger) {
+  require every version: Version {
+    if before.stack_of(version) is not none { after.stack_of(version) == before.stack_of(version) }
+  }
+
+  claim every event: Event {
+    if before.is_sound(event) { after.is_sound(event) }
+  }
 }
