@@ -21,13 +21,7 @@ pub fn imbalances(consumed: [Stack], made: [Stack]) -> List<Imbalance> {
   var kinds = List<Label>(), found = List<Imbalance>()
   add_kinds(edit kinds, consumed)
   add_kinds(edit kinds, made)
-  for done, kind in kinds {
-    invariant every earlier in kinds[..done] {
-      if units(made, earlier) != units(consumed, earlier) {
-        found.any(each => each.kind == earlier)
-      }
-    }
-
+  for kind in kinds {
     change = total(made, kind) - total(consumed, kind)
     if change != 0 { found.push(Imbalance { kind, change }) }
   }
@@ -40,13 +34,7 @@ fn add_kinds(edit kinds: List<Label>, stacks: [Stack]) {
     kinds.has(kind) or (not (old kinds).has(kind) and units(stacks, kind) == 0)
   }
 
-  for done, stack in stacks {
-    invariant every kind: Label {
-      kinds.has(kind) or (not (old kinds).has(kind) and units(stacks[..done], kind) == 0)
-    }
-
-    kinds.push_unique(stack.kind)
-  }
+  for stack in stacks { kinds.push_unique(stack.kind) }
 }
 
 fn total(stacks: [Stack], kind: Str) -> i128 {

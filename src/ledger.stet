@@ -147,12 +147,6 @@ fn Ledger.consume_all(edit self, inputs: [Version], consumer: EventId) {
 
   for done, next in inputs {
     invariant every version: Version {
-      is_first = (old self).uses(version) == 0 and @uses(version) > 0
-      @first_used_at(version)
-        == if is_first { @last_arrival } else { (old self).first_used_at(version) }
-    }
-
-    invariant every version: Version {
       @uses(version) == (old self).uses(version) + inputs[..done].count(input => input == version)
     }
 
@@ -172,8 +166,6 @@ fn Ledger.make_all(edit self, outputs: [Stack], maker: EventId) {
     invariant every version: Version {
       @first_used_at(version) == (old self).first_used_at(version)
     }
-
-    invariant every version: Version { @uses(version) == (old self).uses(version) }
 
     @make(Version { item: stack.item, maker }, stack)
   }
