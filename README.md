@@ -1,2 +1,90 @@
 # Duplicated Item Detector
-Collects item events from a game's world servers over TCP, to find the items that were duplicated.
+Collects item events from a game's world servers over TCP, links them into histories, and flags each item version that was consumed twice: a *fork*. Economy staff can read the first fork behind an item, the surplus that it created, and everything later made from it.
+
+## Running it
+    stet build
+    export WORLD_TOKENS=seoul:change-me-seoul-0001,busan:change-me-busan-0002
+    export STAFF_TOKENS=yuna:change-me-yuna-00003
+    tmp/main --listen 127.0.0.1:7000
+
+The names in WORLD_TOKENS are the worlds to wait for. The data goes in the folder DATA, or ./data. Nothing is encrypted, so use a private network, and random tokens of 16 bytes or more.
+
+In another bash, let two worlds trade the same sword, and then trace it:
+
+    talk() { exec 3<>/dev/tcp/127.0.0.1/7000; printf '%s\n' "$@" >&3; timeout 1 cat <&3; }
+    talk 'WORLD change-me-seoul-0001' \
+      'CREATE 1 2027-01-07T12:00:00Z > sword7:월광검:1:민지' \
+      'MOVE 2 2027-01-07T12:01:00Z sword7@seoul.1 > sword7:월광검:1:지수'
+    talk 'WORLD change-me-busan-0002' \
+      'MOVE 1 2027-01-07T12:02:00Z sword7@seoul.1 > sword7:월광검:1:하나'
+    talk 'STAFF change-me-yuna-00003' 'TRACE sword7@seoul.1'
+
+The last command prints:
+
+    OK
+    fork sword7@seoul.1 consumed 2 surplus 1 월광검
+    event seoul.2 2027-01-07T12:01:00.000Z MOVE sword7@seoul.1 > sword7:월광검:1:지수
+    held sword7@seoul.2 1 월광검 지수
+    event busan.1 2027-01-07T12:02:00.000Z MOVE sword7@seoul.1 > sword7:월광검:1:하나
+    held sword7@busan.1 1 월광검 하나
+    OK
+
+## The protocol for worlds
+Requests and replies are lines of UTF-8, with one space between words. A world sends `WORLD token`, and gets `OK serial`: its last event that's saved, or 0. It goes on from the next. It needn't wait for each reply, but has to keep reading them.
+
+    ACTION serial time input… > output…
+
+- A world numbers its events 1, 2, 3 and so on. The time is RFC 3339, and is used only for sorting.
+- An output is `item:kind:quantity:holder`. The quantity is a whole number from 1 to 2^63 − 1. The other parts have 1 to 128 bytes, with no space, `:`, `@` or control character. An event's outputs have different items.
+- An input is a version, `item@world.serial`: the item as that event left it.
+- `CREATE` has no inputs, `MOVE` turns one stack into one, `SPLIT` one into several, and `MERGE` several into one. `CRAFT` turns one or more into any number, which is none for a failed craft or an item that's used up. Each side has 100 stacks at most.
+
+The reply is `OK serial new` once the event is on disk, or `OK serial resent`. With no reply, send it again.
+
+**Catching up.** Every few seconds, even when it's idle, a world sends `CHECKPOINT` and gets `OK n`. *After that,* it looks up its newest serial, sends its events up to there, and sends `CAUGHTUP n serial`, which gets `OK caughtup`. For this to be exact, a world has to number an event before it lets another world have the item.
+
+An error closes the connection, and no later line is run:
+
+| `ERR …` | Meaning |
+|-|-|
+| `conflict serial` | That serial belongs to a different event. |
+| `skipped serial` | An earlier event hasn't arrived. |
+| `ahead` | CAUGHTUP names a checkpoint or an event that the collector doesn't have. |
+| `malformed`, `long` | The line breaks the rules above, or is over 64 KB. |
+| `denied`, `busy` | The token is wrong, or the collector has no room for the connection. |
+| `down` | The store failed, and may or may not have saved the lines that got no `OK`. |
+
+## The protocol for staff
+Send `STAFF token`, and then queries. An answer shows one moment, and is complete only when it ends with `OK`. A bad query gets `ERR malformed`, and an item or a version that no event names gets `ERR unknown`. Neither closes the connection.
+
+| Query | Answer |
+|-|-|
+| `FORKS` | Every fork, with the one that was consumed most recently last. |
+| `ORIGIN version` | The forks behind a version, the first fork first, and then any gaps in its ancestry. |
+| `TRACE version` | Its surplus if it's a fork, each event that descends from it, and who holds the results. |
+| `HISTORY item` | The events that made or consumed that item, and then its forks, gaps and holders. |
+| `GAPS` | The versions that were consumed, and whose making hasn't arrived. |
+| `UNBALANCED` | The moves, splits and merges that don't add up, or can't be checked for a gap. |
+| `WORLDS` | Each world's last serial, and how many events have arrived since it caught up. |
+
+    fork VERSION consumed TIMES surplus QUANTITY KIND    (or `surplus unknown`, while it's a gap)
+    event ID TIME ACTION INPUT… > OUTPUT…
+    held VERSION QUANTITY KIND HOLDER
+    pending VERSION                                      (a gap, and some world hasn't caught up)
+    missing VERSION                                      (a gap, and every world has)
+    unbalanced ID gained|lost QUANTITY KIND
+    unchecked ID
+    world NAME serial SERIAL behind EVENTS
+
+In one run on a small machine, it saved about 40,000 moves a second, at 200 bytes of disk each. A trace through three million events took a minute and 700 MB of memory, and the worlds went on reporting meanwhile. A query that runs out of memory loses its connection.
+
+## What's proved
+These hold for the stored data after any sequence of events, given that the store's library works.
+- A version that two different events consumed is flagged. One is flagged only if the stored events name it at least twice, and its count of uses is exact.
+- A resent or refused event changes nothing, and a new one with its world's next serial is always recorded.
+- A gap is pending exactly while some world hasn't caught up to its first consumer's arrival. Every world still has to when it arrives, and a world's CAUGHTUP counts only for itself.
+- A move, a split or a merge is kept for UNBALANCED to look at, unless all its inputs are known and each kind adds up exactly.
+
+The arithmetic of a surplus and of an imbalance is proved too. That a stored event is never changed or removed is checked on every save.
+
+The rest is only tested: parsing, sign-in, surviving crashes, keeping count of each world's serials, that a version has the stack that its event reported, and finding and writing each answer, which includes the lists of forks and gaps, histories, origins and traces. Every query but WORLDS is compared with a slow model on random games.
