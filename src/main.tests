@@ -1,6 +1,9 @@
 // These tests run the real main on a simulated network, disk and clock.
 import tasks
-import server/scenarios { close, power_loss, set_disk_fault, start, write_bytes }
+import server/scenarios {
+  checkpoint, close, power_loss, send_sigterm, set_disk_fault, start, write_bytes,
+  write_bytes_until,
+}
 
 with scenarios
 
@@ -33,10 +36,16 @@ fn sign_in(connection: Str, world: Str) -> Text {
   send(connection, "WORLD token-of-the-world-{world}")
 }
 
+// An answer comes in pieces, so this reads on through any pause until its last line.
+fn read_answer(connection: Str, query: Str) -> Text {
+  reply = write_bytes_until(connection, "{query}\n", 1m, so_far => so_far.bytes().ends_with("OK\n"))
+  reply.bytes().utf8_lossy().trim_end()
+}
+
 // Returns the answer to a query on a new connection, without the sign-in's reply.
 fn ask(query: Str) -> Text {
   expect send("staff", "STAFF token-of-the-analyst-yuna") == "OK"
-  answer = send("staff", query)
+  answer = read_answer("staff", query)
   close("staff")
   answer
 }
@@ -177,5 +186,41 @@ test "a long answer arrives whole, and an unknown item doesn't end the session" 
     expect lines.size == 203 and lines[0] == "ERR unknown"
     for serial in 1..=200 { expect lines[serial].starts_with("event seoul.{serial} ") }
     expect lines[201..] == ["held sword@seoul.200 1 moonblade hana", "OK"]
+  })
+}
+
+test "an answer shows one moment, while the world goes on reporting" {
+  with_server(() => {
+    moves =
+      List.filled_by(100, i => "MOVE {i + 2} {noon} sword@seoul.{i + 1} > sword:moonblade:1:hana")
+    expect sign_in("seoul", "seoul") == "OK 0"
+    expect send("seoul", "{create_sword}\n{moves.join("\n")}").ends_with("\nOK 101 new")
+    before = ask("TRACE sword@seoul.1")
+
+    expect send("reader", "STAFF token-of-the-analyst-yuna") == "OK"
+    (during, reply) = simulate(
+      only: [],
+      () => tasks.all(
+        () => read_answer("reader", "TRACE sword@seoul.1"),
+        () => send("seoul", "CRAFT 102 {noon} sword@seoul.101 sword@seoul.101 >"),
+      ),
+    )
+    after = ask("TRACE sword@seoul.1")
+    expect reply == "OK 102 new" and after != before
+    expect during == before or during == after
+  })
+}
+
+test "it doesn't start with a bad world name, or a token that has both roles" {
+  with_server(() => {
+    send_sigterm()
+    since = checkpoint()
+    start([
+      each(
+        "WORLD_TOKENS=Seoul.1:token-of-the-world-seoul",
+        "STAFF_TOKENS=yuna:token-of-the-world-seoul",
+      ),
+    ])
+    expect since.exit_codes() == [2]
   })
 }
