@@ -29,6 +29,8 @@
 - A trace follows every branch of a fork, and all of a merge or a craft that any of it went into.
 - Events are listed by time, except that one is moved up to come before any that consumed its
   output. Forks that don't descend from each other come in the order of their consumers.
+- GAPS begins with the version that was first consumed longest ago. Ties there and in FORKS, and
+  the versions in a HISTORY, go by item, world and serial.
 - Crafting isn't checked against recipes, and a move may change an item's id.
 - A missing ancestor that turns up after all is linked like any other.
 - A world that has never connected is waited for. Taking a world out of WORLD_TOKENS ends the wait

@@ -6,9 +6,34 @@ import ./ledger { Ledger }
 
 const worlds: List<Text> = ["busan", "daegu", "seoul"]
 const kinds: List<Text> = ["gold", "iron"]
+const holders: List<Text> = ["hana", "jisoo", "minji"]
 
-data Output { version: Text, kind: Text, quantity: Int }
-data Deed { id: Text, verb: Text, inputs: List<Text>, outputs: List<Output>, line: Text }
+data Output { version: Text, kind: Text, quantity: Int, holder: Text }
+
+data Deed {
+  id: Text,
+  time: Text,
+  verb: Text,
+  inputs: List<Text>,
+  outputs: List<Output>,
+  stacks: Text,  // Its inputs and outputs, as a line has them.
+}
+
+fn Deed.line(self) -> Text {
+  (world, serial) = split_id(@id)
+  "{world} {@verb} {serial} {@time} {@stacks}"
+}
+
+// Serials are compared as numbers.
+fn split_id(id: Str) -> (Text, Int) {
+  (world, serial) = id.cut('.')
+  (world, (serial else "").to_int() else panic("not an id: {id}"))
+}
+
+fn split_version(version: Str) -> (Text, (Text, Int)) {
+  (item, id) = version.cut('@')
+  (item, split_id(id else ""))
+}
 
 // ## A game that duplicates items
 
@@ -28,16 +53,17 @@ fn play(edit rng: random.Rng) -> List<List<Deed>> {
     ][rng.below(5)]
 
     inputs = List.filled_by(input_count, _ => versions[rng.below(versions.size)])
-    var line = "{worlds[world]} {verb} {serial} 1{rng.below(3)}:00 {inputs.join(" ")} >"
-    var outputs = List<Output>()
+    var words = inputs + [">"], outputs = List<Output>()
     for item in ["a", "b", "c"][..output_count] {
       (kind, quantity) = (kinds[rng.below(5) / 4], 1 + rng.below(2))
-      line.add(" {item}:{kind}:{quantity}:minji")
-      outputs.push(Output { version: "{item}@{id}", kind, quantity })
+      holder = holders[rng.below(holders.size)]
+      words.push("{item}:{kind}:{quantity}:{holder}")
+      outputs.push(Output { version: "{item}@{id}", kind, quantity, holder })
       versions.push("{item}@{id}")
     }
 
-    logs[world].push(Deed { id, verb, inputs, outputs, line })
+    time = "1{rng.below(6)}:00"
+    logs[world].push(Deed { id, time, verb, inputs, outputs, stacks: words.join(" ") })
   }
 
   logs
@@ -78,7 +104,35 @@ fn Model.gap(self, version: Str) -> Text? {
 
 fn Model.held(self, version: Str) -> Text? {
   output = try @output(version)
-  if @uses(version) == 0 { "held {version} {output.quantity} {output.kind} minji" } else { none }
+  if @uses(version) > 0 { return none }
+  "held {version} {output.quantity} {output.kind} {output.holder}"
+}
+
+fn Model.findings(self, version: Str) -> List<Text> {
+  [@fork(version), @gap(version), @held(version)].filter_map(line => line)
+}
+
+// The fork that was consumed most recently comes last.
+fn Model.forks(self) -> List<Text> {
+  @versions()
+    .sorted_by(
+      each => (@deeds.find_last_where(deed => deed.inputs.has(each)) else 0, split_version(each))
+    )
+    .filter_map(each => @fork(each))
+}
+
+// The gap that has been open for longest comes first.
+fn Model.gaps(self) -> List<Text> {
+  @versions()
+    .sorted_by(
+      each => (@deeds.find_where(deed => deed.inputs.has(each)) else 0, split_version(each))
+    )
+    .filter_map(each => @gap(each))
+}
+
+fn Model.progress(self, world: Size) -> Text {
+  serial = @deeds.count(deed => deed.id.starts_with("{worlds[world]}."))
+  "world {worlds[world]} serial {serial} behind {@deeds.size - @caught_up[world]}"
 }
 
 fn Model.imbalances(self, deed: Deed) -> List<Text> {
@@ -136,9 +190,9 @@ fn expect_events(model: Model, answer: [Text], deeds: [Deed]) {
 }
 
 fn expect_same_lists(ledger: Ledger, model: Model) {
-  versions = model.versions()
-  expect ask(ledger, "FORKS").sorted() == versions.filter_map(each => model.fork(each)).sorted()
-  expect ask(ledger, "GAPS").sorted() == versions.filter_map(each => model.gap(each)).sorted()
+  expect ask(ledger, "FORKS") == model.forks()
+  expect ask(ledger, "GAPS") == model.gaps()
+  expect ask(ledger, "WORLDS") == List.filled_by(worlds.size, world => model.progress(world))
   expect lines_of(ask(ledger, "UNBALANCED"), ["unbalanced", "unchecked"])
     == model.deeds.flat_map(deed => model.imbalances(deed)).sorted()
 }
@@ -177,7 +231,11 @@ fn expect_same_history(ledger: Ledger, model: Model, item: Str) {
       or deed.outputs.any(output => output.version.starts_with(prefix))
   })
 
-  expect_events(model, ask(ledger, "HISTORY {item}"), deeds)
+  answer = ask(ledger, "HISTORY {item}")
+  expect_events(model, answer, deeds)
+  versions = model.versions().filter(each => each.starts_with(prefix))
+  expect answer.filter(line => line.cut(' ').0 is "fork" | "pending" | "missing" | "held")
+    == versions.sorted_by(each => split_version(each)).flat_map(each => model.findings(each))
 }
 
 test "the collector agrees with the model, however the worlds lag and resend" (seed: u64) {
@@ -192,10 +250,10 @@ test "the collector agrees with the model, however the worlds lag and resend" (s
       model.caught_up[world] = model.deeds.size
     } else if rng.below(4) == 0 and sent[world] > 0 {
       at = rng.below(sent[world])
-      expect send(edit ledger, logs[world][at].line) == :ok("{at + 1} resent")
+      expect send(edit ledger, logs[world][at].line()) == :ok("{at + 1} resent")
     } else if logs[world].get(sent[world]) is some(deed) {
       sent[world] += 1
-      expect send(edit ledger, deed.line) == :ok("{sent[world]} new")
+      expect send(edit ledger, deed.line()) == :ok("{sent[world]} new")
       model.deeds.push(deed)
     }
 
