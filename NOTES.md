@@ -28,7 +28,10 @@
 - A surplus is the version's quantity for each use after the first. A later fork has its own.
 - A trace follows every branch of a fork, and all of a merge or a craft that any of it went into.
 - Events are listed by time, except that one is moved up to come before any that consumed its
-  output. Forks that don't descend from each other come in the order of their consumers.
+  output. Those that are moved up go by the same rule among themselves, and a tie goes by world and
+  serial. Only events that descend from each other can come before their makers.
+- In an ORIGIN, forks that don't descend from each other come in the order of the events that
+  consumed them on the way to that version.
 - GAPS begins with the version that was first consumed longest ago. Ties there and in FORKS, and
   the versions in a HISTORY, go by item, world and serial.
 - Crafting isn't checked against recipes, and a move may change an item's id.

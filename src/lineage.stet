@@ -3,6 +3,7 @@
 // an event twice.
 import ./events { EventId, Label, Version }
 import ./ledger { Ledger }
+import ./timeline { Node }
 
 // Returns the events that made or consumed any of these versions.
 pub fn events_touching(ledger: Ledger, versions: [Version]) -> List<EventId> {
@@ -39,27 +40,9 @@ pub fn ancestors(ledger: Ledger, version: Version) -> List<EventId> {
   in_order(ledger, found.keys())
 }
 
-// An event, and the positions of those that made its inputs.
-type Node { at: Moment, parents: List<Size>, is_reached: Bool = false }
-
-// Sorts events by time. The worlds' clocks may disagree, so where that would put an event after
-// one that consumed its output, it's moved up.
 fn in_order(ledger: Ledger, ids: [EventId]) -> List<EventId> {
-  var nodes = link(ledger, ids), ordered = List<EventId>()
-  for start in List.filled_by(ids.size, i => i).sorted_by(i => (nodes[i].at, ids[i])) {
-    if replace(edit nodes[start].is_reached, true) { continue }
-    var path: List<Size> = [start]
-    while path.last() is some(current) {
-      if nodes[current].parents.pop() is some(parent) {
-        if not replace(edit nodes[parent].is_reached, true) { path.push(parent) }
-      } else {
-        ordered.push(ids[current])
-        _ = path.pop()
-      }
-    }
-  }
-
-  ordered
+  places = timeline.places(link(ledger, ids), ids)
+  List.filled_by(ids.size, i => i).sorted_by(i => places[i]).map(i => ids[i])
 }
 
 fn link(ledger: Ledger, ids: [EventId]) -> List<Node> {

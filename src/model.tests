@@ -147,7 +147,7 @@ fn Model.imbalances(self, deed: Deed) -> List<Text> {
     if gain < 0 { lines.push("unbalanced {deed.id} lost {-gain} {kind}") }
   }
 
-  lines
+  lines.sorted()
 }
 
 fn units(outputs: [Output], kind: Str) -> Int {
@@ -169,52 +169,92 @@ fn Model.lineage(self, version: Str) -> Set<Text> {
   found
 }
 
-// ## Comparing them
+// Whether one deed consumed an output of the other.
+fn Deed.feeds(self, other: Deed) -> Bool { @outputs.any(each => other.inputs.has(each.version)) }
 
-// Returns the lines that begin with any of these words, in a standard order.
-fn lines_of(answer: [Text], words: [Str]) -> List<Text> {
-  answer.filter(line => words.any(word => line.starts_with("{word} "))).sorted()
+// Returns those of `deeds` that lead to `last`.
+fn leading_to(last: Deed, deeds: [Deed]) -> List<Deed> {
+  var found = List<Deed>()
+  for _ in deeds {
+    found = deeds.filter(deed => deed.feeds(last) or found.any(other => deed.feeds(other)))
+  }
+
+  found
 }
 
-// Checks that an answer has just these events, each after those that made its inputs.
-fn expect_events(model: Model, answer: [Text], deeds: [Deed]) {
-  ids = answer.filter_map(line => line.strip_prefix("event ")).map(rest => Text(rest.cut(' ').0))
-  expect ids.sorted() == deeds.map(deed => deed.id).sorted()
-  for deed in deeds {
-    for input in deed.inputs {
-      if model.output(input) is none { continue }
-      maker = deeds.first_where(other => input.ends_with("@{other.id}")) else continue
-      expect ids.find(maker.id) is some(earlier) and ids[earlier + 1..].has(deed.id)
-    }
+// The earliest deed comes next, after only those that lead to it, which go by the same rule.
+fn listed(deeds: [Deed]) -> List<Deed> {
+  earliest = deeds.min_by(deed => (deed.time[..], split_id(deed.id))) else return []
+  moved_up = leading_to(earliest, deeds)
+  rest = deeds.filter(deed => deed != earliest and not moved_up.has(deed))
+  listed(moved_up) + [earliest] + listed(rest)
+}
+
+fn Model.describe(self, deed: Deed) -> List<Text> {
+  heading: List<Text> = ["event {deed.id} {deed.time} {deed.verb} {deed.stacks}"]
+  heading + @imbalances(deed)
+}
+
+fn Model.unbalanced(self) -> List<Text> {
+  @deeds
+    .filter(deed => not @imbalances(deed).is_empty())
+    .sorted_by(deed => split_id(deed.id))
+    .flat_map(deed => @describe(deed))
+}
+
+fn Model.history(self, item: Str) -> List<Text> {
+  versions = @versions().filter(each => each.starts_with("{item}@"))
+  if versions.is_empty() { return ["ERR unknown"] }
+  deeds = @deeds.filter(deed => {
+    deed.inputs.any(input => versions.has(input))
+      or deed.outputs.any(output => versions.has(output.version))
+  })
+
+  listed(deeds).flat_map(deed => @describe(deed))
+    + versions.sorted_by(each => split_version(each)).flat_map(each => @findings(each))
+}
+
+// `later` is the version and all that's made from it.
+fn Model.trace(self, version: Str, later: Set<Text>) -> List<Text> {
+  var lines = @findings(version)
+  for deed in listed(@deeds.filter(deed => deed.inputs.any(input => later.has(input)))) {
+    lines.append(@describe(deed))
+    for output in deed.outputs { lines.append(@findings(output.version)) }
   }
+
+  lines
+}
+
+// `earlier` is the version and all that it's made from.
+fn Model.origin(self, version: Str, earlier: [Text]) -> List<Text> {
+  deeds = @deeds.filter(deed => deed.outputs.any(output => earlier.has(output.version)))
+  versions = Set.of(listed(deeds).flat_map(deed => deed.inputs) + [Text(version)]).keys()
+  versions.filter_map(each => @fork(each)) + versions.filter_map(each => @gap(each))
+}
+
+// ## Comparing them
+
+// An event's imbalances may come in any order, so this sorts each run of them.
+fn answer(ledger: Ledger, query: Str) -> List<Text> {
+  runs = ask(ledger, query).chunks_by(line => line.starts_with("unbalanced ")).list()
+  runs.flat_map(run => if run[0].starts_with("unbalanced ") { run.sorted() } else { copy run })
 }
 
 fn expect_same_lists(ledger: Ledger, model: Model) {
-  expect ask(ledger, "FORKS") == model.forks()
-  expect ask(ledger, "GAPS") == model.gaps()
-  expect ask(ledger, "WORLDS") == List.filled_by(worlds.size, world => model.progress(world))
-  expect lines_of(ask(ledger, "UNBALANCED"), ["unbalanced", "unchecked"])
-    == model.deeds.flat_map(deed => model.imbalances(deed)).sorted()
+  expect answer(ledger, "FORKS") == model.forks()
+  expect answer(ledger, "GAPS") == model.gaps()
+  expect answer(ledger, "UNBALANCED") == model.unbalanced()
+  expect answer(ledger, "WORLDS") == List.filled_by(worlds.size, world => model.progress(world))
 }
 
 fn expect_same_traces(ledger: Ledger, model: Model) {
   lineages = Map.of(model.versions(), version => (version, model.lineage(version)))
-  for version, lineage in lineages {
-    answer = ask(ledger, "TRACE {version}")
-    later = lineage.keys()
-    expect_events(
-      model,
-      answer,
-      model.deeds.filter(deed => deed.inputs.any(each => lineage.has(each))),
-    )
-    expect lines_of(answer, ["held"]) == later.filter_map(each => model.held(each)).sorted()
-    expect lines_of(answer, ["fork"]) == later.filter_map(each => model.fork(each)).sorted()
+  for version, later in lineages {
+    expect answer(ledger, "TRACE {version}") == model.trace(version, later)
 
-    origin = ask(ledger, "ORIGIN {version}")
+    origin = answer(ledger, "ORIGIN {version}")
     earlier = lineages.keys().filter(each => lineages[each].has(version))
-    expect lines_of(origin, ["fork"]) == earlier.filter_map(each => model.fork(each)).sorted()
-    expect lines_of(origin, ["pending", "missing"])
-      == earlier.filter_map(each => model.gap(each)).sorted()
+    expect origin == model.origin(version, earlier)
 
     // No fork is listed before one that it descends from.
     forks = origin.filter_map(line => line.strip_prefix("fork ")).map(rest => Text(rest.cut(' ').0))
@@ -222,20 +262,6 @@ fn expect_same_traces(ledger: Ledger, model: Model) {
       expect not forks[..at].any(other => lineages[fork].has(other))
     }
   }
-}
-
-fn expect_same_history(ledger: Ledger, model: Model, item: Str) {
-  prefix = "{item}@"
-  deeds = model.deeds.filter(deed => {
-    deed.inputs.any(input => input.starts_with(prefix))
-      or deed.outputs.any(output => output.version.starts_with(prefix))
-  })
-
-  answer = ask(ledger, "HISTORY {item}")
-  expect_events(model, answer, deeds)
-  versions = model.versions().filter(each => each.starts_with(prefix))
-  expect answer.filter(line => line.cut(' ').0 is "fork" | "pending" | "missing" | "held")
-    == versions.sorted_by(each => split_version(each)).flat_map(each => model.findings(each))
 }
 
 test "the collector agrees with the model, however the worlds lag and resend" (seed: u64) {
@@ -261,5 +287,7 @@ test "the collector agrees with the model, however the worlds lag and resend" (s
   }
 
   expect_same_traces(ledger, model)
-  for item in ["a", "b", "ghost"] { expect_same_history(ledger, model, item) }
+  for item in ["a", "b", "c", "ghost"] {
+    expect answer(ledger, "HISTORY {item}") == model.history(item)
+  }
 }

@@ -243,6 +243,21 @@ test "the first fork leads an origin, whatever the clocks say" {
   expect ask(ledger, "{each("ORIGIN", "TRACE")} ore@seoul.2") == ["ERR unknown"]
 }
 
+test "of two unrelated forks the earlier leads, even if a world with a slow clock crafted them" {
+  inputs = each("gem@seoul.6 ore@seoul.3", "ore@seoul.3 gem@seoul.6")
+  ledger = ledger_after([
+    "seoul CREATE 1 12:00 > gem:ruby:1:minji ore:iron:5:minji",
+    "seoul CRAFT 2 12:01 gem@seoul.1 ore@seoul.1 >",
+    "seoul MOVE 3 12:03 ore@seoul.1 > ore:iron:5:hana",
+    "seoul MOVE 4 12:02 gem@seoul.1 > gem:ruby:1:jisoo",
+    "seoul MOVE 5 12:04 gem@seoul.4 > gem:ruby:1:yuna",
+    "seoul MOVE 6 12:05 gem@seoul.5 > gem:ruby:1:hana",
+    "daegu CRAFT 1 {each("12:06", "09:06")} {inputs} > ring:ring:1:hana",
+  ])
+  expect ask(ledger, "ORIGIN ring@daegu.1")
+    == ["fork gem@seoul.1 consumed 2 surplus 1 ruby", "fork ore@seoul.1 consumed 2 surplus 5 iron"]
+}
+
 test "an origin that isn't all there doesn't look clean" {
   expect ask(ledger_after([trade_in_busan]), "ORIGIN sword@busan.1") == ["pending sword@seoul.1"]
 }

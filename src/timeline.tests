@@ -1,0 +1,31 @@
+// The model's games have no cycles, so this tries every way of linking a few events.
+const size = 4
+
+fn descends_from(nodes: [Node], later: Size, earlier: Size) -> Bool {
+  var found = copy nodes[later].parents
+  for _ in nodes {
+    found = Set.of(found + found.flat_map(each => nodes[each].parents)).keys()
+  }
+
+  found.has(earlier)
+}
+
+test "each event gets its own place, after any maker that doesn't descend from it" {
+  set_time_limit(120s)
+  positions = List<Size>.filled_by(size, i => i)
+  ids = positions.map(i => EventId { world: "seoul", serial: i + 1 })
+  for links in 0..1 << (size * size) {
+    nodes = positions.map(child => Node {
+      at: Moment.epoch(),
+      parents: positions.filter(parent => ((links >> (child * size + parent)) & 1) == 1),
+    })
+
+    found = places(nodes, ids)
+    expect found.sorted() == positions
+    for child, node in nodes {
+      for parent in node.parents {
+        expect found[parent] < found[child] or descends_from(nodes, parent, child)
+      }
+    }
+  }
+}
