@@ -67,6 +67,8 @@ fn apply_all(edit ledger: Ledger, world: World, batch: [WorldRequest?]) -> List<
 }
 
 pub fn apply(edit ledger: Ledger, world: World, request: WorldRequest) -> Reply {
+  claim if (old ledger).is_valid() { ledger.is_valid() }
+
   match request {
     :report(serial, event) => {
       receipt = ledger.record(EventId { world, serial }, event)

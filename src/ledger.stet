@@ -84,8 +84,9 @@ pub type Receipt =
 pub fn Ledger.record(edit self, id: EventId, event: Event) -> Receipt {
   // The next event of a world is always taken, and one that's sent again changes nothing.
   spec stored_before = old @events.row(id)
-  spec is_next = id.serial == (old @worlds.row(id.world)?.last_serial else 0) + 1
+  spec is_next = id.serial == (old self).last_serial(id.world) + 1
   claim (result is :new) == (stored_before is none and is_next)
+  claim if (old self).is_valid() { (result is :new) == is_next }
   claim (result is :resent) == (stored_before == some(event))
   claim if result is not :new { identical(self, old self) }
 
@@ -245,6 +246,15 @@ pub fn Ledger.catch_up(edit self, world: World, checkpoint: Arrival, last_serial
 
   claim @worlds.differs_only_at(old @worlds, world)
 
+  // Its word isn't taken while any of the events that it speaks of is still on its way.
+  claim if result and (old self).is_valid() {
+    every id: EventId {
+      if id.world == world and id.serial <= last_serial { @events.row(id) is not none }
+    }
+  }
+
+  claim if (old self).is_valid() { @is_valid() }
+
   progress = @progress(world)
   if checkpoint > @last_arrival or last_serial > progress.last_serial { return false }
   if checkpoint > progress.caught_up_to {
@@ -265,7 +275,18 @@ pub fn Ledger.is_pending(self, version: Version, roster: [World]) -> Bool {
 
 // ## Reading
 
-pub fn Ledger.progress(self, world: World) -> Progress { @worlds.get(world) else Progress {} }
+pub fn Ledger.progress(self, world: World) -> Progress {
+  // A world that resumes after this serial skips no event, and sends none again.
+  claim if @is_valid() {
+    every id: EventId {
+      if id.world == world {
+        (@events.row(id) is not none) == (id.serial <= result.last_serial)
+      }
+    }
+  }
+
+  @worlds.get(world) else Progress {}
+}
 
 pub fn Ledger.event(self, id: EventId) -> Event {
   @events.get(id) else panic("the id came from the ledger, which removes no event")

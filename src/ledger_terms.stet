@@ -3,10 +3,25 @@ part of ledger
 
 // What's true of a new ledger, and after every change to one.
 pub spec fn Ledger.is_valid(self) -> Bool {
-  @misses_no_fork() and @invents_no_use() and @has_no_world_ahead() and @hides_no_imbalance()
+  @counts_serials()
+    and @misses_no_fork()
+    and @invents_no_use()
+    and @has_no_world_ahead()
+    and @hides_no_imbalance()
 }
 
 pub proof fn new_ledger_is_valid() { claim Ledger {}.is_valid() }
+
+// ## Serials
+
+pub spec fn Ledger.last_serial(self, world: World) -> Int { @worlds.row(world)?.last_serial else 0 }
+
+// A world's stored events are just those from 1 to its last serial, so that is also their count.
+spec fn Ledger.counts_serials(self) -> Bool {
+  every id: EventId {
+    (@events.row(id) is not none) == (id.serial <= @last_serial(id.world))
+  }
+}
 
 // ## Forks
 
