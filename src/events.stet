@@ -38,6 +38,9 @@ pub table Action | conserves: Bool {
 pub data Event { at: Moment, action: Action, inputs: List<Version>, outputs: List<Stack> }
   where inputs.size <= max_stacks_per_side and outputs.size <= max_stacks_per_side
 
+// An event that can be recorded. Two outputs with one id would be the same version.
+pub type CheckedEvent = Event where has_distinct_items(it.outputs)
+
 pub EventId is Shown {
   fn text(self) -> Text { "{@world}.{@serial}" }
 }
@@ -52,13 +55,27 @@ pub fn Event.checked(
   action: Action,
   take inputs: List<Version>,
   take outputs: List<Stack>,
-) -> Event? {
+) -> CheckedEvent? {
   if inputs.size > max_stacks_per_side or outputs.size > max_stacks_per_side { return none }
   if not has_shape(action, inputs.size, outputs.size) { return none }
+  CheckedEvent.of(Event { at, action, inputs, outputs })
+}
 
-  // Two outputs with one id would be the same version.
-  if Set.of(outputs.map(stack => stack.item)).size < outputs.size { return none }
-  Event { at, action, inputs, outputs }
+fn has_distinct_items(stacks: [Stack]) -> Bool {
+  claim result == stacks.all_distinct(stack => stack.item)
+
+  var seen = Set<Label>()
+  for done, stack in stacks {
+    invariant every item: Label {
+      seen.has(item) == stacks[..done].any(each => each.item == item)
+    }
+
+    invariant stacks[..done].all_distinct(each => each.item)
+
+    if not seen.add(stack.item) { return false }
+  }
+
+  true
 }
 
 fn has_shape(action: Action, inputs: Size, outputs: Size) -> Bool {

@@ -4,7 +4,7 @@ part ledger_terms
 import server/saved_state
 import server/store
 import ./balance { Imbalance }
-import ./events { Event, EventId, Label, Stack, Version, World }
+import ./events { CheckedEvent, Event, EventId, Label, Stack, Version, World }
 
 // The ledger numbers all the worlds' events from 1, in the order that they reached it.
 pub type Arrival = Size
@@ -81,7 +81,7 @@ pub type Receipt =
   | conflict  // The world has used this serial for a different event.
   | skipped   // An earlier event of this world hasn't arrived.
 
-pub fn Ledger.record(edit self, id: EventId, event: Event) -> Receipt {
+pub fn Ledger.record(edit self, id: EventId, event: CheckedEvent) -> Receipt {
   // The next event of a world is always taken, and one that's sent again changes nothing.
   spec stored_before = old @events.row(id)
   spec is_next = id.serial == (old self).last_serial(id.world) + 1
@@ -160,7 +160,17 @@ fn Ledger.make_all(edit self, outputs: [Stack], maker: EventId) {
   claim every version: Version { @first_used_at(version) == (old self).first_used_at(version) }
 
   claim every version: Version {
-    version.maker == maker or @stack_of(version) == (old self).stack_of(version)
+    @stack_of(version) == (old self).stack_of(version)
+      or (version.maker == maker
+        and @stack_of(version) is some(stack)
+        and stack.item == version.item
+        and outputs.has(stack))
+  }
+
+  claim if outputs.all_distinct(stack => stack.item) {
+    every stack in outputs {
+      @stack_of(Version { item: stack.item, maker }) == some(stack)
+    }
   }
 
   for stack in outputs {

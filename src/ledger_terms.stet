@@ -4,6 +4,7 @@ part of ledger
 // What's true of a new ledger, and after every change to one.
 pub spec fn Ledger.is_valid(self) -> Bool {
   @counts_serials()
+    and @keeps_reported_stacks()
     and @misses_no_fork()
     and @invents_no_use()
     and @has_no_world_ahead()
@@ -21,6 +22,30 @@ spec fn Ledger.counts_serials(self) -> Bool {
   every id: EventId {
     (@events.row(id) is not none) == (id.serial <= @last_serial(id.world))
   }
+}
+
+// ## Stacks
+
+pub spec fn Ledger.stack_of(self, version: Version) -> Stack? {
+  @versions.row((version.item, version.maker))?.stack
+}
+
+// Each output of a stored event is its version's stack, and no other version has one.
+spec fn Ledger.keeps_reported_stacks(self) -> Bool {
+  (every id: EventId {
+    if @events.row(id) is some(event) {
+      every stack in event.outputs {
+        @stack_of(Version { item: stack.item, maker: id }) == some(stack)
+      }
+    }
+  })
+    and (every version: Version {
+      if @stack_of(version) is some(stack) {
+        stack.item == version.item
+          and @events.row(version.maker) is some(event)
+          and event.outputs.has(stack)
+      }
+    })
 }
 
 // ## Forks
@@ -70,10 +95,6 @@ spec fn Ledger.has_no_world_ahead(self) -> Bool {
 
 // ## Conservation
 
-spec fn Ledger.stack_of(self, version: Version) -> Stack? {
-  @versions.row((version.item, version.maker))?.stack
-}
-
 spec fn Ledger.units_in(self, versions: [Version], kind: Str) -> Int {
   versions.sum(version => {
     if @stack_of(version) is some(stack) and stack.kind == kind { stack.quantity } else { 0 }
@@ -94,12 +115,9 @@ spec fn Ledger.is_sound(self, event: Event) -> Bool {
 // An event is left out of `unsettled` only if it's sound. It stays sound, since only a version's
 // maker gives it a stack.
 spec fn Ledger.hides_no_imbalance(self) -> Bool {
-  (every id: EventId {
+  every id: EventId {
     if @events.row(id) is some(event) and @unsettled.row(id) is none { @is_sound(event) }
-  })
-    and (every version: Version {
-      if @stack_of(version) is not none { @events.row(version.maker) is not none }
-    })
+  }
 }
 
 proof fn sound_events_stay_sound(before: Ledger, after: Ledger) {

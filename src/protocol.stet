@@ -1,13 +1,15 @@
 // Parses the lines that clients send, and writes an event in the same form. README.md describes
 // them.
 import time
-import ./events { Action, Event, EventId, Label, Quantity, Serial, Stack, Version, World }
+import ./events {
+  Action, CheckedEvent, Event, EventId, Label, Quantity, Serial, Stack, Version, World,
+}
 
 // There's room for an event with the most inputs and outputs, all with the longest names.
 pub const max_line_size = 64 << 10
 
 pub type WorldRequest =
-  | report(serial: Serial, event: Event)
+  | report(serial: Serial, event: CheckedEvent)
   | checkpoint
   | caught_up(checkpoint: Size, last_serial: Size)
 
@@ -57,7 +59,7 @@ pub fn event_text(event: Event) -> Text {
   text
 }
 
-fn parse_event(verb: Str, at: Str, words: [Str]) -> Event? {
+fn parse_event(verb: Str, at: Str, words: [Str]) -> CheckedEvent? {
   action = try Action.all.first_where(action => action.name.upper_ascii() == verb)
   arrow = try words.find(">")
   var inputs = List<Version>(), outputs = List<Stack>()
