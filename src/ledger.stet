@@ -101,6 +101,14 @@ pub fn Ledger.record(edit self, id: EventId, event: CheckedEvent) -> Receipt {
 
   claim if (old self).is_valid() { @is_valid() }
 
+  // A new event takes the next arrival, which is what its inputs wait for if it's their first use.
+  claim if result is :new { @last_arrival == old @last_arrival + 1 }
+  claim every version: Version {
+    if (old self).uses(version) == 0 and @uses(version) > 0 {
+      @first_used_at(version) == @last_arrival
+    }
+  }
+
   // Every world still has to catch up with a version that's consumed for the first time. An event
   // moves neither a world's mark nor the one that an earlier version is waiting for.
   claim if (old self).is_valid() {
@@ -307,6 +315,10 @@ fn Ledger.consumer(self, version: Version, number: Size) -> EventId {
 }
 
 pub fn Ledger.version(self, version: Version) -> VersionFacts {
+  claim if @is_valid() {
+    result.stack == @reported_stack(version) and result.use_count == @times_named(version)
+  }
+
   @versions.get(key_of(version)) else VersionFacts {}
 }
 

@@ -26,8 +26,14 @@ spec fn Ledger.counts_serials(self) -> Bool {
 
 // ## Stacks
 
-pub spec fn Ledger.stack_of(self, version: Version) -> Stack? {
+spec fn Ledger.stack_of(self, version: Version) -> Stack? {
   @versions.row((version.item, version.maker))?.stack
+}
+
+// What a version's maker says that it made, going by the stored events alone.
+pub spec fn Ledger.reported_stack(self, version: Version) -> Stack? {
+  event = @events.row(version.maker) else return none
+  event.outputs.first_where(stack => stack.item == version.item)
 }
 
 // Each output of a stored event is its version's stack, and no other version has one.
@@ -54,7 +60,11 @@ spec fn Ledger.uses(self, version: Version) -> Int {
   @versions.row((version.item, version.maker))?.use_count else 0
 }
 
-spec fn Ledger.did_consume(self, id: EventId, version: Version) -> Bool {
+pub spec fn Ledger.times_named(self, version: Version) -> Int {
+  @events.sum(event => event.inputs.count(input => input == version))
+}
+
+pub spec fn Ledger.did_consume(self, id: EventId, version: Version) -> Bool {
   @events.row(id) is some(event) and event.inputs.has(version)
 }
 
@@ -75,16 +85,17 @@ spec fn Ledger.misses_no_fork(self) -> Bool {
 // No flag is false, and a version's count is the number of times that the stored events name it.
 spec fn Ledger.invents_no_use(self) -> Bool {
   every version: Version {
-    times_named = @events.sum(event => event.inputs.count(input => input == version))
-    @uses(version) == times_named and @is_flagged(version) == (times_named >= 2)
+    @uses(version) == @times_named(version) and @is_flagged(version) == (@times_named(version) >= 2)
   }
 }
 
 // ## Catching up
 
-spec fn Ledger.caught_up_to(self, world: World) -> Int { @worlds.row(world)?.caught_up_to else 0 }
+pub spec fn Ledger.caught_up_to(self, world: World) -> Int {
+  @worlds.row(world)?.caught_up_to else 0
+}
 
-spec fn Ledger.first_used_at(self, version: Version) -> Int {
+pub spec fn Ledger.first_used_at(self, version: Version) -> Int {
   @versions.row((version.item, version.maker))?.first_used_at else 0
 }
 

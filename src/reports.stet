@@ -91,6 +91,19 @@ pub fn describe(ledger: Ledger, roster: [World], topics: [Topic]) -> Text {
 }
 
 fn fork_line(ledger: Ledger, version: Version) -> Text {
+  // The numbers that staff read follow from the stored events alone.
+  claim every count: Size, extra: i128 {
+    if ledger.is_valid() and count == ledger.times_named(version) {
+      if ledger.reported_stack(version) is some(stack) {
+        if extra == stack.quantity * (count - 1) {
+          result == "fork {version} consumed {count} surplus {extra} {stack.kind}\n"
+        }
+      } else {
+        result == "fork {version} consumed {count} surplus unknown\n"
+      }
+    }
+  }
+
   facts = ledger.version(version)
   surplus: Text = match facts.stack {
     some(stack) => "{surplus(stack.quantity, facts.use_count)} {stack.kind}"
@@ -108,10 +121,21 @@ fn surplus(quantity: Int, use_count: Size) -> i128 {
 }
 
 fn gap_line(ledger: Ledger, roster: [World], version: Version) -> Text {
+  spec is_awaited = any world in roster {
+    ledger.caught_up_to(world) < ledger.first_used_at(version)
+  }
+
+  claim result == if is_awaited { "pending {version}\n" } else { "missing {version}\n" }
+
   if ledger.is_pending(version, roster) { "pending {version}\n" } else { "missing {version}\n" }
 }
 
 fn held_line(ledger: Ledger, version: Version) -> Text {
+  claim if ledger.is_valid() {
+    ledger.reported_stack(version) is some(made)
+      and result == "held {version} {made.quantity} {made.kind} {made.holder}\n"
+  }
+
   stack = ledger.version(version).stack else panic("a known version that's unused has been made")
   "held {version} {stack.quantity} {stack.kind} {stack.holder}\n"
 }
