@@ -154,7 +154,19 @@ fn Ledger.consume_all(edit self, inputs: [Version], consumer: EventId) {
 
   claim every version: Version { @stack_of(version) == (old self).stack_of(version) }
 
+  claim if (old self).numbers_each_use() { @numbers_each_use() }
+  claim every id: EventId, version: Version {
+    @is_listed(id, version)
+      == ((old self).is_listed(id, version) or (id == consumer and inputs.has(version)))
+  }
+
   for done, next in inputs {
+    invariant if (old self).numbers_each_use() { @numbers_each_use() }
+    invariant every id: EventId, version: Version {
+      @is_listed(id, version)
+        == ((old self).is_listed(id, version) or (id == consumer and inputs[..done].has(version)))
+    }
+
     invariant every version: Version {
       @uses(version) == (old self).uses(version) + inputs[..done].count(input => input == version)
     }
@@ -191,6 +203,11 @@ fn Ledger.make_all(edit self, outputs: [Stack], maker: EventId) {
 }
 
 fn Ledger.consume(edit self, version: Version, consumer: EventId) {
+  claim every id: EventId, other: Version {
+    @is_listed(id, other)
+      == ((old self).is_listed(id, other) or (id == consumer and other == version))
+  }
+
   var facts = @version(version)
   @consumers.put((version, facts.use_count), consumer)
   if facts.use_count == 0 { facts.first_used_at = @last_arrival }
@@ -311,6 +328,8 @@ pub fn Ledger.event(self, id: EventId) -> Event {
 }
 
 fn Ledger.consumer(self, version: Version, number: Size) -> EventId {
+  claim @consumers.row((version, number)) == some(result)
+
   @consumers.get((version, number)) else panic("each use that's counted has a consumer")
 }
 
@@ -327,6 +346,10 @@ pub fn Ledger.knows(self, version: Version) -> Bool { @versions.has(key_of(versi
 pub fn Ledger.is_made(self, version: Version) -> Bool { @version(version).stack is not none }
 
 pub fn Ledger.consumers_of(self, version: Version) -> List<EventId> {
+  claim if @is_valid() {
+    every id: EventId { result.has(id) == @did_consume(id, version) }
+  }
+
   List.filled_by(@version(version).use_count, number => @consumer(version, number))
 }
 

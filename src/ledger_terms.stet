@@ -7,6 +7,7 @@ pub spec fn Ledger.is_valid(self) -> Bool {
     and @keeps_reported_stacks()
     and @misses_no_fork()
     and @invents_no_use()
+    and @lists_consumers()
     and @has_no_world_ahead()
     and @hides_no_imbalance()
 }
@@ -86,6 +87,28 @@ spec fn Ledger.misses_no_fork(self) -> Bool {
 spec fn Ledger.invents_no_use(self) -> Bool {
   every version: Version {
     @uses(version) == @times_named(version) and @is_flagged(version) == (@times_named(version) >= 2)
+  }
+}
+
+// ## Consumers
+
+spec fn Ledger.is_listed(self, id: EventId, version: Version) -> Bool {
+  any number: Size {
+    number < @uses(version) and @consumers.row((version, number)) == some(id)
+  }
+}
+
+// Each use has a consumer, and a version's consumers are just the events that named it.
+spec fn Ledger.lists_consumers(self) -> Bool {
+  @numbers_each_use()
+    and (every id: EventId, version: Version {
+      @is_listed(id, version) == @did_consume(id, version)
+    })
+}
+
+spec fn Ledger.numbers_each_use(self) -> Bool {
+  every version: Version, number: Size {
+    if number < @uses(version) { @consumers.row((version, number)) is not none }
   }
 }
 
