@@ -343,7 +343,11 @@ pub fn Ledger.version(self, version: Version) -> VersionFacts {
 
 pub fn Ledger.knows(self, version: Version) -> Bool { @versions.has(key_of(version)) }
 
-pub fn Ledger.is_made(self, version: Version) -> Bool { @version(version).stack is not none }
+pub fn Ledger.is_made(self, version: Version) -> Bool {
+  claim if @is_valid() { result == @was_made(version) }
+
+  @version(version).stack is not none
+}
 
 pub fn Ledger.consumers_of(self, version: Version) -> List<EventId> {
   claim if @is_valid() {
@@ -354,6 +358,10 @@ pub fn Ledger.consumers_of(self, version: Version) -> List<EventId> {
 }
 
 pub fn Ledger.versions_made_by(self, id: EventId) -> List<Version> {
+  claim every version: Version {
+    result.has(version) == (version.maker == id and @was_made(version))
+  }
+
   @event(id).outputs.map(stack => Version { item: stack.item, maker: id })
 }
 

@@ -37,6 +37,8 @@ pub spec fn Ledger.reported_stack(self, version: Version) -> Stack? {
   event.outputs.first_where(stack => stack.item == version.item)
 }
 
+pub spec fn Ledger.was_made(self, version: Version) -> Bool { @reported_stack(version) is not none }
+
 // Each output of a stored event is its version's stack, and no other version has one.
 spec fn Ledger.keeps_reported_stacks(self) -> Bool {
   (every id: EventId {
