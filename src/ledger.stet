@@ -153,6 +153,7 @@ fn Ledger.consume_all(edit self, inputs: [Version], consumer: EventId) {
   }
 
   claim every version: Version { @stack_of(version) == (old self).stack_of(version) }
+  claim if (old self).has_no_empty_version() { @has_no_empty_version() }
 
   claim if (old self).numbers_each_use() { @numbers_each_use() }
   claim every id: EventId, version: Version {
@@ -176,6 +177,7 @@ fn Ledger.consume_all(edit self, inputs: [Version], consumer: EventId) {
 }
 
 fn Ledger.make_all(edit self, outputs: [Stack], maker: EventId) {
+  claim if (old self).has_no_empty_version() { @has_no_empty_version() }
   claim every version: Version { @uses(version) == (old self).uses(version) }
   claim every version: Version { @first_used_at(version) == (old self).first_used_at(version) }
 
@@ -341,7 +343,11 @@ pub fn Ledger.version(self, version: Version) -> VersionFacts {
   @versions.get(key_of(version)) else VersionFacts {}
 }
 
-pub fn Ledger.knows(self, version: Version) -> Bool { @versions.has(key_of(version)) }
+pub fn Ledger.knows(self, version: Version) -> Bool {
+  claim if @is_valid() { result == @mentions(version) }
+
+  @versions.has(key_of(version))
+}
 
 pub fn Ledger.is_made(self, version: Version) -> Bool {
   claim if @is_valid() { result == @was_made(version) }
@@ -366,6 +372,12 @@ pub fn Ledger.versions_made_by(self, id: EventId) -> List<Version> {
 }
 
 pub fn Ledger.versions_of(self, item: Label) -> List<Version> {
+  claim if @is_valid() {
+    every version: Version {
+      result.has(version) == (version.item == item and @mentions(version))
+    }
+  }
+
   @versions.all().under(item).keys().map(key => version_of(key))
 }
 

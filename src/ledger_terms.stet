@@ -8,6 +8,7 @@ pub spec fn Ledger.is_valid(self) -> Bool {
     and @misses_no_fork()
     and @invents_no_use()
     and @lists_consumers()
+    and @has_no_empty_version()
     and @has_no_world_ahead()
     and @hides_no_imbalance()
 }
@@ -89,6 +90,17 @@ spec fn Ledger.misses_no_fork(self) -> Bool {
 spec fn Ledger.invents_no_use(self) -> Bool {
   every version: Version {
     @uses(version) == @times_named(version) and @is_flagged(version) == (@times_named(version) >= 2)
+  }
+}
+
+// Whether any stored event made or consumed a version.
+pub spec fn Ledger.mentions(self, version: Version) -> Bool {
+  @was_made(version) or @times_named(version) > 0
+}
+
+spec fn Ledger.has_no_empty_version(self) -> Bool {
+  every key: VersionKey {
+    if @versions.row(key) is some(facts) { facts.stack is not none or facts.use_count > 0 }
   }
 }
 

@@ -1,5 +1,7 @@
 // Answers the staff's questions. An answer can be very long, so it's made in two parts: `outline`
 // finds what it's about, and `describe` writes a piece of it at a time.
+part report_terms
+
 import ./events { EventId, Label, Version, World }
 import ./ledger { Ledger }
 import ./lineage
@@ -22,43 +24,128 @@ pub fn outline(ledger: Ledger, roster: [World], query: Query) -> List<Topic>? {
 }
 
 fn history(ledger: Ledger, item: Label) -> List<Topic>? {
+  claim if ledger.is_valid() {
+    (result is not none)
+      == any version: Version { version.item == item and ledger.mentions(version) }
+  }
+
+  claim if ledger.is_valid() and result is some(found) {
+    every topic: Topic { found.has(topic) == is_in_history(ledger, item, topic) }
+  }
+
   versions = ledger.versions_of(item)
   if versions.is_empty() { return none }
-  var topics = lineage.events_touching(ledger, versions).map(id => Topic.event(id))
-  for version in versions { topics.append(findings(ledger, version)) }
-  topics
+  prove if ledger.is_valid() { versions[0].item == item and ledger.mentions(versions[0]) }
+  topics = lineage.events_touching(ledger, versions).map(id => Topic.event(id))
+  prove every topic: Topic {
+    if ledger.is_valid() {
+      topics.has(topic) == (topic is :event(_) and is_in_history(ledger, item, topic))
+    }
+  }
+
+  topics + all_findings(ledger, versions)
 }
 
 // The forks behind a version, each after any that it descends from, so the first fork leads. Then
 // come the gaps, behind which there may be earlier ones.
 fn origin(ledger: Ledger, version: Version) -> List<Topic>? {
-  if not ledger.knows(version) { return none }
-  var forks = Set<Version>(), gaps = Set<Version>()
-  for id in lineage.ancestors(ledger, version) {
-    for input in ledger.event(id).inputs { sort_out(ledger, input, edit forks, edit gaps) }
+  claim if ledger.is_valid() { (result is not none) == ledger.mentions(version) }
+  claim if ledger.is_valid() and result is some(found) {
+    every topic: Topic { found.has(topic) == is_in_origin(ledger, version, topic) }
   }
 
-  sort_out(ledger, version, edit forks, edit gaps)
+  if not ledger.knows(version) { return none }
+  var forks = Set<Version>(), gaps = Set<Version>()
+  ids = lineage.ancestors(ledger, version)
+  for done, id in ids {
+    invariant if ledger.is_valid() {
+      every each: Version {
+        is_input = any earlier in ids[..done] { ledger.did_consume(earlier, each) }
+        forks.has(each) == (is_input and ledger.times_named(each) >= 2)
+          and gaps.has(each) == (is_input and not ledger.was_made(each))
+      }
+    }
+
+    sort_out(ledger, ledger.event(id).inputs, edit forks, edit gaps)
+  }
+
+  sort_out(ledger, [version], edit forks, edit gaps)
+  prove if ledger.is_valid() {
+    every each: Version {
+      forks.has(each) == (is_behind(ledger, each, version) and ledger.times_named(each) >= 2)
+        and gaps.has(each) == (is_behind(ledger, each, version) and not ledger.was_made(each))
+    }
+  }
+
   forks.keys().map(fork => Topic.fork(fork)) + gaps.keys().map(gap => Topic.gap(gap))
 }
 
-fn sort_out(ledger: Ledger, version: Version, edit forks: Set<Version>, edit gaps: Set<Version>) {
-  facts = ledger.version(version)
-  if facts.is_fork() { forks.add(version) }
-  if facts.stack is none { gaps.add(version) }
+fn sort_out(
+  ledger: Ledger,
+  versions: [Version],
+  edit forks: Set<Version>,
+  edit gaps: Set<Version>,
+) {
+  claim if ledger.is_valid() {
+    every each: Version {
+      forks.has(each)
+          == ((old forks).has(each) or (versions.has(each) and ledger.times_named(each) >= 2))
+        and gaps.has(each)
+          == ((old gaps).has(each) or (versions.has(each) and not ledger.was_made(each)))
+    }
+  }
+
+  for version in versions {
+    facts = ledger.version(version)
+    if facts.is_fork() { forks.add(version) }
+    if facts.stack is none { gaps.add(version) }
+  }
 }
 
 // A version, and everything later made from it. Nothing tells the original from the copy, so every
 // branch of a fork is followed.
 fn aftermath(ledger: Ledger, version: Version) -> List<Topic>? {
+  claim if ledger.is_valid() { (result is not none) == ledger.mentions(version) }
+  claim if ledger.is_valid() and result is some(found) {
+    every topic: Topic { found.has(topic) == is_in_aftermath(ledger, version, topic) }
+  }
+
   if not ledger.knows(version) { return none }
   var topics = findings(ledger, version)
-  for id in lineage.descendants(ledger, version) {
-    topics.push(:event(id))
-    for made in ledger.versions_made_by(id) {
-      // Only a cycle leads back to it.
-      if made != version { topics.append(findings(ledger, made)) }
+  ids = lineage.descendants(ledger, version)
+  for done, id in ids {
+    invariant if ledger.is_valid() {
+      every topic: Topic {
+        topics.has(topic) == is_about(ledger, version, ids[..done], topic)
+      }
     }
+
+    topics.push(:event(id))
+
+    // Only a cycle leads back to the version itself.
+    topics.append(all_findings(ledger, ledger.versions_made_by(id).filter(made => made != version)))
+  }
+
+  topics
+}
+
+fn all_findings(ledger: Ledger, versions: [Version]) -> List<Topic> {
+  claim if ledger.is_valid() {
+    every topic: Topic {
+      result.has(topic) == (finding_about(ledger, topic) is some(version) and versions.has(version))
+    }
+  }
+
+  var topics = List<Topic>()
+  for done, version in versions {
+    invariant if ledger.is_valid() {
+      every topic: Topic {
+        topics.has(topic)
+          == (finding_about(ledger, topic) is some(each) and versions[..done].has(each))
+      }
+    }
+
+    topics.append(findings(ledger, version))
   }
 
   topics
@@ -66,6 +153,12 @@ fn aftermath(ledger: Ledger, version: Version) -> List<Topic>? {
 
 // There's nothing to say of a version that was made and then consumed once.
 fn findings(ledger: Ledger, version: Version) -> List<Topic> {
+  claim if ledger.is_valid() {
+    every topic: Topic {
+      result.has(topic) == (finding_about(ledger, topic) == some(version))
+    }
+  }
+
   facts = ledger.version(version)
   var topics = List<Topic>()
   if facts.is_fork() { topics.push(:fork(version)) }

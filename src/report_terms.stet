@@ -1,0 +1,51 @@
+// What belongs in each answer. These terms go by the stored events alone.
+part of reports
+
+// The version that a finding is about, if the finding is true.
+spec fn finding_about(ledger: Ledger, topic: Topic) -> Version? {
+  match topic {
+    :fork(version) if ledger.times_named(version) >= 2 => version
+    :gap(version) if not ledger.was_made(version) => version
+    :held(version) if ledger.times_named(version) == 0 => version
+    else => none
+  }
+}
+
+spec fn is_in_history(ledger: Ledger, item: Label, topic: Topic) -> Bool {
+  if topic is :event(id) {
+    return any version: Version {
+      version.item == item and lineage.touches(ledger, id, version)
+    }
+  }
+
+  finding_about(ledger, topic) is some(version)
+    and version.item == item
+    and ledger.mentions(version)
+}
+
+// Whether `earlier` is the version itself, or went into it.
+spec fn is_behind(ledger: Ledger, earlier: Version, version: Version) -> Bool {
+  earlier == version or any id: EventId {
+    lineage.is_ancestor(ledger, id, version) and ledger.did_consume(id, earlier)
+  }
+}
+
+spec fn is_in_origin(ledger: Ledger, version: Version, topic: Topic) -> Bool {
+  topic is not :held(_)
+    and finding_about(ledger, topic) is some(earlier)
+    and is_behind(ledger, earlier, version)
+}
+
+spec fn is_in_aftermath(ledger: Ledger, version: Version, topic: Topic) -> Bool {
+  if topic is :event(id) { return lineage.is_descendant(ledger, id, version) }
+  later = finding_about(ledger, topic) else return false
+  later == version
+    or (ledger.was_made(later) and lineage.is_descendant(ledger, later.maker, version))
+}
+
+// The part of an aftermath that some of its events account for.
+spec fn is_about(ledger: Ledger, version: Version, ids: [EventId], topic: Topic) -> Bool {
+  if topic is :event(id) { return ids.has(id) }
+  later = finding_about(ledger, topic) else return false
+  later == version or (ledger.was_made(later) and ids.has(later.maker))
+}
