@@ -41,6 +41,9 @@ VersionIndexes is store.Indexes<VersionKey, VersionFacts> {
   }
 }
 
+type Versions<In: store.Place<VersionFacts>> =
+  store.Table<VersionKey, VersionFacts, In, VersionIndexes>
+
 data Unsettled {}
 
 pub type Ledger {
@@ -246,6 +249,16 @@ pub type Verdict =
 
 pub fn Ledger.verdict(self, event: Event) -> Verdict {
   claim (result is :sound) == @is_sound(event)
+  claim if result is not :sound {
+    (result is :unchecked) == any input in event.inputs { @stack_of(input) is none }
+  }
+
+  // It names each kind that's off, with the exact difference.
+  claim if result is :unbalanced(listed) {
+    (every kind: Label {
+      listed.any(each => each.kind == kind) == (@gain(event, kind) != 0)
+    }) and (every each in listed { each.change == @gain(event, each.kind) })
+  }
 
   if not event.action.conserves { return :sound }
   var consumed = List<Stack>()
@@ -263,7 +276,24 @@ pub fn Ledger.verdict(self, event: Event) -> Verdict {
 }
 
 pub fn Ledger.unsound_events(self) -> List<EventId> {
-  @unsettled.all().keys().filter(id => @verdict(@event(id)) is not :sound)
+  claim if @is_valid() {
+    every id: EventId {
+      result.has(id) == (@events.row(id) is some(event) and not @is_sound(event))
+    }
+  }
+
+  var found = List<EventId>()
+  ids = @unsettled.all().keys()
+  for done, next in ids {
+    invariant every id: EventId {
+      found.has(id)
+        == (ids[..done].has(id) and @events.row(id) is some(event) and not @is_sound(event))
+    }
+
+    if @verdict(@event(next)) is not :sound { found.push(next) }
+  }
+
+  found
 }
 
 // ## Catching up
@@ -383,10 +413,39 @@ pub fn Ledger.versions_of(self, item: Label) -> List<Version> {
 
 // The one that was consumed most recently comes last.
 pub fn Ledger.forks(self) -> List<Version> {
-  @versions.all_by(it => it.forks).keys().map(key => version_of(key))
+  claim if @is_valid() {
+    every version in result { @times_named(version) >= 2 }
+  }
+
+  found = forks_in(@versions)
+  for version in found {
+    if not @version(version).is_fork() { panic("the index of forks has only forks") }
+  }
+
+  found
 }
 
 // Returns the versions that were consumed and whose making hasn't arrived, the oldest first.
 pub fn Ledger.gaps(self) -> List<Version> {
-  @versions.all_by(it => it.gaps).keys().map(key => version_of(key))
+  claim if @is_valid() {
+    every version in result { @times_named(version) >= 1 and not @was_made(version) }
+  }
+
+  found = gaps_in(@versions)
+  for version in found {
+    if @is_made(version) { panic("the index of gaps has only gaps") }
+  }
+
+  found
+}
+
+// These two take a table in either place, for the sake of `indexes_list_just_forks_and_gaps`.
+fn forks_in<In: store.Place<VersionFacts>>(versions: Versions<In>) -> List<Version> {
+  versions.all_by(it => it.forks).keys().map(key => version_of(key))
+}
+
+fn gaps_in<In: store.Place<VersionFacts>>(versions: Versions<In>) -> List<Version> {
+  claim every version in result { versions.row(key_of(version)) is not none }
+
+  versions.all_by(it => it.gaps).keys().map(key => version_of(key))
 }

@@ -104,6 +104,22 @@ spec fn Ledger.has_no_empty_version(self) -> Bool {
   }
 }
 
+// ## Indexes
+
+// A proof doesn't know which rows an index on disk has. So this is about the same code on a table
+// in memory, and we take the store's word that the two kinds of index agree.
+pub proof fn indexes_list_just_forks_and_gaps(versions: Versions<store.InMemory>) {
+  claim every version: Version {
+    forks_in(versions).has(version)
+      == (versions.row((version.item, version.maker)) is some(facts) and facts.use_count >= 2)
+  }
+
+  claim every version: Version {
+    gaps_in(versions).has(version)
+      == (versions.row((version.item, version.maker)) is some(facts) and facts.stack is none)
+  }
+}
+
 // ## Consumers
 
 spec fn Ledger.is_listed(self, id: EventId, version: Version) -> Bool {
@@ -149,14 +165,16 @@ spec fn Ledger.units_in(self, versions: [Version], kind: Str) -> Int {
   })
 }
 
-spec fn Ledger.adds_up(self, event: Event) -> Bool {
-  (every input in event.inputs { @stack_of(input) is not none })
-    and (every kind: Label {
-      balance.units(event.outputs, kind) == @units_in(event.inputs, kind)
-    })
+spec fn Ledger.gain(self, event: Event, kind: Str) -> Int {
+  balance.units(event.outputs, kind) - @units_in(event.inputs, kind)
 }
 
-spec fn Ledger.is_sound(self, event: Event) -> Bool {
+spec fn Ledger.adds_up(self, event: Event) -> Bool {
+  (every input in event.inputs { @stack_of(input) is not none })
+    and (every kind: Label { @gain(event, kind) == 0 })
+}
+
+pub spec fn Ledger.is_sound(self, event: Event) -> Bool {
   event.action is :create | :craft or @adds_up(event)
 }
 

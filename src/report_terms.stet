@@ -1,6 +1,28 @@
 // What belongs in each answer. These terms go by the stored events alone.
 part of reports
 
+spec fn is_known(ledger: Ledger, query: Query) -> Bool {
+  match query {
+    :forks | :gaps | :unbalanced | :worlds => true
+    :history(item) => any version: Version { version.item == item and ledger.mentions(version) }
+    :origin(version) | :trace(version) => ledger.mentions(version)
+  }
+}
+
+spec fn belongs(ledger: Ledger, roster: [World], query: Query, topic: Topic) -> Bool {
+  match query {
+    :forks => topic is :fork(version) and ledger.times_named(version) >= 2
+    :gaps =>
+      topic is :gap(version) and ledger.times_named(version) >= 1 and not ledger.was_made(version)
+    :unbalanced =>
+      topic is :event(id) and ledger.events.row(id) is some(event) and not ledger.is_sound(event)
+    :worlds => topic is :world(world) and roster.has(world)
+    :history(item) => is_in_history(ledger, item, topic)
+    :origin(version) => is_in_origin(ledger, version, topic)
+    :trace(version) => is_in_aftermath(ledger, version, topic)
+  }
+}
+
 // The version that a finding is about, if the finding is true.
 spec fn finding_about(ledger: Ledger, topic: Topic) -> Version? {
   match topic {

@@ -12,6 +12,18 @@ pub type Topic = fork(Version) | gap(Version) | held(Version) | event(EventId) |
 // `roster` is every world that may report, including any that never has. Returns none if no event
 // names what was asked about, so that a typing slip doesn't pass for a clean history.
 pub fn outline(ledger: Ledger, roster: [World], query: Query) -> List<Topic>? {
+  claim if ledger.is_valid() { (result is not none) == is_known(ledger, query) }
+  claim if ledger.is_valid() and result is some(found) {
+    every topic in found { belongs(ledger, roster, query, topic) }
+  }
+
+  // FORKS and GAPS come from indexes. For those, see `indexes_list_just_forks_and_gaps`.
+  claim if ledger.is_valid() and result is some(found) and query is not :forks | :gaps {
+    every topic: Topic {
+      if belongs(ledger, roster, query, topic) { found.has(topic) }
+    }
+  }
+
   match query {
     :forks => ledger.forks().map(version => Topic.fork(version))
     :gaps => ledger.gaps().map(version => Topic.gap(version))
