@@ -13,6 +13,8 @@ const max_batch_size = 32 << 10
 pub type Reply = ok(Text) | refused(Text)
 
 pub fn serve(edit connection: listener.Connection, world: World) {
+  claim before apply_all(_, reporter, _) { reporter == world }
+
   connection.send("OK {database.state().progress(world).last_serial}\n")
   loop {
     connection.mark_idle()
@@ -50,9 +52,21 @@ fn read_batch(edit connection: listener.Connection) -> List<WorldRequest?> {
 // Stops at the first refusal.
 fn apply_all(edit ledger: Ledger, world: World, batch: [WorldRequest?]) -> List<Reply> {
   claim if (old ledger).is_valid() { ledger.is_valid() }
+  claim speaks_for_itself(old ledger, ledger, world)
+
+  // Each event that gets an OK is stored as it was sent, and only a refusal cuts a batch short.
+  claim result.size <= batch.size
+  claim result.size == batch.size or result.last() is some(:refused(_))
+  claim every at, reply in result {
+    if reply is :ok(_) { is_stored(ledger, world, batch[at]) }
+  }
 
   var replies = List<Reply>()
-  for request in batch {
+  for done, request in batch {
+    invariant replies.size == done
+    invariant speaks_for_itself(old ledger, ledger, world)
+    invariant every at in 0..done { is_stored(ledger, world, batch[at]) }
+
     reply = if request is some(parsed) {
       apply(edit ledger, world, parsed)
     } else {
@@ -68,6 +82,10 @@ fn apply_all(edit ledger: Ledger, world: World, batch: [WorldRequest?]) -> List<
 
 pub fn apply(edit ledger: Ledger, world: World, request: WorldRequest) -> Reply {
   claim if (old ledger).is_valid() { ledger.is_valid() }
+  claim speaks_for_itself(old ledger, ledger, world)
+  claim if result is :ok(_) { is_stored(ledger, world, request) }
+  claim if result is :refused(_) { identical(ledger, old ledger) }
+  claim if (old ledger).is_valid() { is_due(old ledger, world, request, result) }
 
   match request {
     :report(serial, event) => {
@@ -81,6 +99,43 @@ pub fn apply(edit ledger: Ledger, world: World, request: WorldRequest) -> Reply 
     :caught_up(checkpoint, last_serial) => {
       if not ledger.catch_up(world, checkpoint, last_serial) { return :refused("ahead") }
       :ok("caughtup")
+    }
+  }
+}
+
+// No stored event is changed or lost, and no other world gains an event or catches up.
+spec fn speaks_for_itself(before: Ledger, after: Ledger, world: World) -> Bool {
+  (every id: EventId {
+    if id.world != world or before.events.row(id) is not none {
+      after.events.row(id) == before.events.row(id)
+    }
+  })
+    and (every other: World {
+      other == world or after.caught_up_to(other) == before.caught_up_to(other)
+    })
+}
+
+spec fn is_stored(ledger: Ledger, world: World, request: WorldRequest?) -> Bool {
+  if request is some(:report(serial, event)) {
+    ledger.events.row(EventId { world, serial }) == some(event)
+  }
+}
+
+// A reply depends only on the world's own events and on how many have arrived in all, so it gives
+// away no finding.
+spec fn is_due(ledger: Ledger, world: World, request: WorldRequest, reply: Reply) -> Bool {
+  last_serial = ledger.last_serial(world)
+  match request {
+    :report(serial, event) => {
+      if serial > last_serial + 1 { return reply == :refused("skipped {serial}") }
+      if serial > last_serial { return reply == :ok("{serial} new") }
+      is_same = ledger.events.row(EventId { world, serial }) == some(event)
+      if is_same { reply == :ok("{serial} resent") } else { reply == :refused("conflict {serial}") }
+    }
+    :checkpoint => reply == :ok("{ledger.last_arrival}")
+    :caught_up(checkpoint, serial) => {
+      is_ahead = checkpoint > ledger.last_arrival or serial > last_serial
+      if is_ahead { reply == :refused("ahead") } else { reply == :ok("caughtup") }
     }
   }
 }

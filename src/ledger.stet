@@ -67,7 +67,8 @@ pub Ledger is saved_state.Stored {
   // This runs after every change, and nothing is saved if a rule is broken.
   fn rules(before: Ledger, after: Ledger, edit tx: saved_state.Tx) {
     events_are_fixed = after.events.all_old_rows(before.events, _ => false)
-    tx.guard_rule("an event is never changed or removed", events_are_fixed)
+    kept_events_fixed = tx.keeps_rule("an event is never changed or removed", events_are_fixed)
+    proved require kept_events_fixed
 
     if not tx.skips_proof {
       proved require if before.is_valid() { after.is_valid() }
