@@ -44,6 +44,19 @@ pub fn handle_connection(edit connection: listener.Connection, access: Access) {
 }
 
 fn run_session(edit connection: listener.Connection, access: Access) {
+  // Each role needs one of its own tokens, and a world reports under the name on its token.
+  claim before intake.serve(_, world) {
+    any auth_throttle.verify_token_text(_, _, tokens) returned outcome {
+      identical(tokens, access.world_tokens) and outcome is :valid(name) and name == world
+    }
+  }
+
+  claim before staff.serve(_, roster) {
+    roster == access.roster and any auth_throttle.verify_token_text(_, _, tokens) returned outcome {
+      identical(tokens, access.staff_tokens) and outcome is :valid(_)
+    }
+  }
+
   connection.mark_idle()
   line = connection.read_line(max_sign_in_size).utf8_lossy()
   if signed_in_as(connection, line, "WORLD ", access.world_tokens) is some(name) {
