@@ -1,9 +1,11 @@
 #!/usr/bin/env python3
-"""Runs the built collector on real sockets: a long history, the largest events, and a kill.
+"""Runs the built collector on real sockets: long histories and lists, large events, and a kill.
 
 The test runner sets PROGRAM and PORT. For a heavier run by hand, set MOVES too.
 """
+import collections
 import os
+import random
 import socket
 import subprocess
 import threading
@@ -11,9 +13,11 @@ import time
 
 PORT = int(os.environ["PORT"])
 MOVES = int(os.environ.get("MOVES", 20_000))  # In each of two worlds.
+GEMS = int(os.environ.get("GEMS", 40_000))  # Enough for the indexes to span several files.
 NOON = "2027-01-07T12:00:00Z"
+SWORD_FORK = "fork sword@seoul.1 consumed 2 surplus 1 월광검"
 LONG_WORLD = "w" * 32
-WORLDS = ["seoul", "busan", LONG_WORLD]
+WORLDS = ["seoul", "busan", "daegu", "jeju", LONG_WORLD]
 
 
 def start_server():
@@ -28,6 +32,13 @@ def start_server():
     )
     assert server.stdout.readline().startswith(b"listening on")
     return server
+
+
+def restart():
+    global server
+    server.kill()
+    server.wait()
+    server = start_server()
 
 
 class Client:
@@ -86,13 +97,12 @@ def report_long_history():
 
 def check_long_history():
     report("seoul", trades("seoul"), "resent")
-    fork = "fork sword@seoul.1 consumed 2 surplus 1 월광검"
-    assert ask("FORKS") == [fork]
+    assert ask("FORKS") == [SWORD_FORK]
     assert ask("GAPS") == ask("UNBALANCED") == []
-    assert ask(f"ORIGIN sword@busan.{MOVES + 1}") == [fork]
+    assert ask(f"ORIGIN sword@busan.{MOVES + 1}") == [SWORD_FORK]
     assert len(ask("HISTORY sword")) == 2 * MOVES + 4
     trace = ask("TRACE sword@seoul.1")
-    assert trace[0] == fork and len(trace) == 2 * MOVES + 3
+    assert trace[0] == SWORD_FORK and len(trace) == 2 * MOVES + 3
     assert [line for line in trace if line.startswith("held ")] == [
         f"held sword@{world}.{MOVES + 1} 1 월광검 민지" for world in ["busan", "seoul"]
     ]
@@ -109,14 +119,53 @@ def check_largest_events():
     assert len(ask(f"TRACE {items[0]}@{LONG_WORLD}.1")) == 20 + 100
 
 
+def use_gems(first_serial, numbers):
+    """Daegu uses up gems that Jeju made. Gem n came from Jeju's event n, and weighs n."""
+    lines = [
+        f"CRAFT {serial} {NOON} gem{number}@jeju.{number} >"
+        for serial, number in enumerate(numbers, first_serial)
+    ]
+    report("daegu", lines)
+
+
+def make_gems(numbers):
+    report("jeju", [f"CREATE {n} {NOON} > gem{n}:ruby:{n}:민지" for n in numbers])
+
+
+def expect_gem_lists(uses, made):
+    """No proof sees into the indexes on disk, so this compares them with the uses, in order."""
+    counts = collections.Counter(uses)
+    by_last_use = reversed(dict.fromkeys(reversed(uses)))
+    forks = []
+    for n in by_last_use:
+        surplus = f"{n * (counts[n] - 1)} ruby" if n <= made else "unknown"
+        if counts[n] >= 2:
+            forks.append(f"fork gem{n}@jeju.{n} consumed {counts[n]} surplus {surplus}")
+    assert [line for line in ask("FORKS") if line != SWORD_FORK] == forks
+    assert ask("GAPS") == [f"pending gem{n}@jeju.{n}" for n in counts if n > made]
+
+
+def check_long_lists():
+    """Forks and gaps are added, reordered and filled, with a kill after each round."""
+    rng = random.Random(5)
+    uses, made = [], 0
+    for _ in range(3):
+        more = [rng.randint(1, GEMS) for _ in range(GEMS)]
+        use_gems(len(uses) + 1, more)
+        make_gems(range(made + 1, made + GEMS // 4 + 1))
+        uses, made = uses + more, made + GEMS // 4
+        expect_gem_lists(uses, made)
+        restart()
+        expect_gem_lists(uses, made)
+
+
 server = start_server()
 try:
     report_long_history()
-    server.kill()
-    server.wait()
-    server = start_server()
+    restart()
     check_long_history()
     check_largest_events()
+    check_long_lists()
     server.terminate()
     assert server.wait(30) == 0
 finally:
