@@ -1,7 +1,7 @@
 // These tests run the real main on a simulated network, disk and clock.
 import tasks
 import server/scenarios {
-  checkpoint, close, power_loss, send_sigterm, set_disk_fault, start, write_bytes,
+  checkpoint, close, power_loss, send_sigterm, set_disk_fault, start, wait, write_bytes,
   write_bytes_until,
 }
 
@@ -77,6 +77,26 @@ test "a refused line ends the session, and the lines after it aren't run" {
   })
 }
 
+test "a serial that's used again is logged, and its first event stands" {
+  with_server(() => {
+    expect send("first", "WORLD token-of-the-world-seoul\n{create_sword}") == "OK 0\nOK 1 new"
+    before = ask("HISTORY sword")
+    since = checkpoint()
+    expect send_last("first", create_sword.replace("minji", "jisoo")) == "ERR conflict 1"
+    expect since.was_logged("conflict 1") and ask("HISTORY sword") == before
+  })
+}
+
+test "a connection is closed after five minutes of silence" {
+  with_server(() => {
+    expect sign_in("seoul", "seoul") == "OK 0"
+    wait(290s)
+    expect send("seoul", "CHECKPOINT") == "OK 0"
+    wait(301s)
+    expect write_bytes("seoul", "", 1s).is_closed()
+  })
+}
+
 test "nothing is recorded without a world's token" {
   with_server(() => {
     first_line =
@@ -115,6 +135,25 @@ test "whatever fails, an acknowledged event is kept" {
     start([])
     replies = send("after", "WORLD token-of-the-world-seoul\n{create_sword}")
     expect replies == "OK 1\nOK 1 resent" or (replies == "OK 0\nOK 1 new" and reply != "OK 1 new")
+  })
+}
+
+test "whatever fails, an event is kept once a second connection has been told of it" {
+  with_server(() => {
+    for connection in ["a", "b"] { expect sign_in(connection, "seoul") == "OK 0" }
+    (first, second, greeting) = simulate(
+      () => tasks.all(
+        () => send("a", create_sword),
+        () => send("b", create_sword),
+        () => sign_in("c", "seoul"),
+      )
+    )
+
+    power_loss()
+    start([])
+    was_told = [first, second, greeting].any(reply => reply.starts_with("OK 1"))
+    resumed = sign_in("after", "seoul")
+    expect resumed == "OK 1" or (resumed == "OK 0" and not was_told)
   })
 }
 
@@ -172,6 +211,22 @@ test "a world that has never connected is waited for, even across a restart" {
     expect sign_in("seoul", "seoul") == "OK 0"
     expect send("seoul", "CAUGHTUP 1 0") == "OK caughtup"
     expect ask("GAPS") == "missing sword@seoul.1\nOK"
+  })
+}
+
+test "a gap waits for just the worlds that have tokens now" {
+  with_server(() => {
+    expect sign_in("busan", "busan") == "OK 0"
+    expect send("busan", "{trade_sword(1)}\nCAUGHTUP 1 1") == "OK 1 new\nOK caughtup"
+    expect ask("GAPS") == "pending sword@seoul.1\nOK"
+
+    send_sigterm()
+    start(["WORLD_TOKENS=busan:token-of-the-world-busan"])
+    expect ask("GAPS") == "missing sword@seoul.1\nOK"
+
+    send_sigterm()
+    start(["WORLD_TOKENS=busan:token-of-the-world-busan,jeju:token-of-the-world-jeju"])
+    expect ask("GAPS") == "pending sword@seoul.1\nOK"
   })
 }
 

@@ -61,6 +61,22 @@ test "an event has up to 100 stacks on each side" {
   expect is_accepted("CREATE", "> {outputs}") == (count == 100)
 }
 
+test "the earliest, latest and finest times are shown to staff" {
+  (sent, shown) = each(
+    ("0001-01-01T00:00:00Z", "0001-01-01T00:00:00.000Z"),
+    ("1969-12-31T23:59:59.999Z", "1969-12-31T23:59:59.999Z"),
+    ("9999-12-31T23:59:59Z", "9999-12-31T23:59:59.000Z"),
+    ("2027-01-07T12:00:00.123456789Z", "2027-01-07T12:00:00.123456Z"),
+  )
+  :report(_, event) = parse_world_request("CRAFT 1 {sent} a@w.1 >") else panic("refused: {sent}")
+  expect event_text(event) == "{shown} CRAFT a@w.1 >"
+}
+
+test "a time that UTC has no four-digit year for is refused" {
+  at = each("9999-12-31T23:59:59-23:59", "0000-01-01T00:00:00+23:59")
+  expect parse_world_request("CRAFT 1 {at} a@w.1 >") is none
+}
+
 test "no line makes the parser panic" (line: [u8]) {
   _ = parse_world_request(line)
   _ = parse_query(line)

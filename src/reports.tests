@@ -41,6 +41,16 @@ test "a stack that's merged with itself is flagged" {
   expect ask(ledger, "FORKS") == ["fork g@seoul.1 consumed 2 surplus 70 gold"]
 }
 
+test "names that only look alike are different items" {
+  // The same syllable, as one character and as three.
+  ledger = ledger_after([
+    "seoul CREATE 1 12:00 > \u{ac80}:sword:1:minji \u{1100}\u{1165}\u{11b7}:sword:1:minji",
+    "seoul CRAFT 2 12:01 \u{ac80}@seoul.1 >",
+    "seoul CRAFT 3 12:02 \u{1100}\u{1165}\u{11b7}@seoul.1 >",
+  ])
+  expect ask(ledger, "FORKS") == [] and ask(ledger, "GAPS") == []
+}
+
 test "a surplus is exact however large, and the latest abuse is listed last" {
   ledger = ledger_after([
     "seoul CREATE 1 12:00 > g:gold:9223372036854775807:minji ore:iron:2:minji",
