@@ -418,6 +418,8 @@ pub fn Ledger.forks(self) -> List<Version> {
     every version in result { @times_named(version) >= 2 }
   }
 
+  claim any forks_in(_) returned listed { result == listed }
+
   found = forks_in(@versions)
   for version in found {
     if not @version(version).is_fork() { panic("the index of forks has only forks") }
@@ -431,6 +433,8 @@ pub fn Ledger.gaps(self) -> List<Version> {
   claim if @is_valid() {
     every version in result { @times_named(version) >= 1 and not @was_made(version) }
   }
+
+  claim any gaps_in(_) returned listed { result == listed }
 
   found = gaps_in(@versions)
   for version in found {

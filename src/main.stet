@@ -9,6 +9,7 @@ import tasks
 import server/listener
 import server/saved_state
 import server/saved_state_disk
+import server/store
 import ./intake
 import ./ledger { database }
 import ./reports
@@ -18,6 +19,7 @@ import ./talk
 // There's no way to the findings or to the ledger's changes but through a sign-in.
 claim never uses reports.outline except [staff.serve]
 claim never uses reports.describe except [staff.serve]
+claim never uses store.read_state except [staff.serve]
 claim never uses saved_state.Database.change except [intake.serve]
 claim never uses staff.serve except [talk.run_session]
 claim never uses intake.serve except [talk.run_session]

@@ -17,10 +17,22 @@ pub fn outline(ledger: Ledger, roster: [World], query: Query) -> List<Topic>? {
     every topic in found { belongs(ledger, roster, query, topic) }
   }
 
-  // FORKS and GAPS come from indexes. For those, see `indexes_list_just_forks_and_gaps`.
   claim if ledger.is_valid() and result is some(found) and query is not :forks | :gaps {
     every topic: Topic {
       if belongs(ledger, roster, query, topic) { found.has(topic) }
+    }
+  }
+
+  // Those two have all that their indexes give (see `indexes_list_just_forks_and_gaps`).
+  claim if query is :forks and result is some(found) {
+    any Ledger.forks(_) returned listed {
+      every version in listed { found.has(:fork(version)) }
+    }
+  }
+
+  claim if query is :gaps and result is some(found) {
+    any Ledger.gaps(_) returned listed {
+      every version in listed { found.has(:gap(version)) }
     }
   }
 
