@@ -246,10 +246,11 @@ test "a long answer arrives whole, and an unknown item doesn't end the session" 
 
 test "an answer shows one moment, while the world goes on reporting" {
   with_server(() => {
-    moves =
-      List.filled_by(100, i => "MOVE {i + 2} {noon} sword@seoul.{i + 1} > sword:moonblade:1:hana")
+    // The answer takes two pieces, and the new event changes the second.
+    shards = List.filled_by(70, i => "s{i}:shard:1:hana").join(" ")
+    shatter = "CRAFT 2 {noon} sword@seoul.1 > {shards}"
     expect sign_in("seoul", "seoul") == "OK 0"
-    expect send("seoul", "{create_sword}\n{moves.join("\n")}").ends_with("\nOK 101 new")
+    expect send("seoul", "{create_sword}\n{shatter}") == "OK 1 new\nOK 2 new"
     before = ask("TRACE sword@seoul.1")
 
     expect send("reader", "STAFF token-of-the-analyst-yuna") == "OK"
@@ -257,12 +258,38 @@ test "an answer shows one moment, while the world goes on reporting" {
       only: [],
       () => tasks.all(
         () => read_answer("reader", "TRACE sword@seoul.1"),
-        () => send("seoul", "CRAFT 102 {noon} sword@seoul.101 sword@seoul.101 >"),
+        () => send("seoul", "CRAFT 3 {noon} s69@seoul.2 s69@seoul.2 >"),
       ),
     )
     after = ask("TRACE sword@seoul.1")
-    expect reply == "OK 102 new" and after != before
+    expect reply == "OK 3 new" and after != before
     expect during == before or during == after
+  })
+}
+
+test "an answer shows the moment of its query, however long the reader takes" {
+  with_server(() => {
+    // The answer is far more than a connection holds, so the server has to wait partway through.
+    long = "x".repeat(120)
+    shards = List.filled_by(100, i => "{long}{i}:{long}:1:{long}").join(" ")
+    expect send("seoul", "WORLD token-of-the-world-seoul\n{create_sword}") == "OK 0\nOK 1 new"
+    for serial in 2..=5 {
+      expect send("seoul", "CRAFT {serial} {noon} sword@seoul.1 > {shards}") == "OK {serial} new"
+    }
+
+    // Its last event is unchecked until Busan reports the gem.
+    merge = "MERGE 6 {noon} sword@seoul.1 gem@busan.1 > sword:moonblade:1:hana"
+    expect send("seoul", merge) == "OK 6 new"
+    before = ask("TRACE sword@seoul.1")
+
+    expect send("reader", "STAFF token-of-the-analyst-yuna") == "OK"
+    first_part = write_bytes("reader", "TRACE sword@seoul.1\n", 0s).bytes()
+    wait(1s)
+    expect sign_in("busan", "busan") == "OK 0"
+    expect send("busan", "CREATE 1 {noon} > gem:ruby:1:hana") == "OK 1 new"
+    rest = write_bytes_until("reader", "", 1m, so_far => so_far.bytes().ends_with("OK\n")).bytes()
+    expect (first_part + rest).utf8_lossy().trim_end() == before
+    expect ask("TRACE sword@seoul.1") != before
   })
 }
 
