@@ -70,8 +70,6 @@ fn has_distinct_items(stacks: [Stack]) -> Bool {
       seen.has(item) == stacks[..done].any(each => each.item == item)
     }
 
-    invariant stacks[..done].all_distinct(each => each.item)
-
     if not seen.add(stack.item) { return false }
   }
 

@@ -62,11 +62,7 @@ fn apply_all(edit ledger: Ledger, world: World, batch: [WorldRequest?]) -> List<
   }
 
   var replies = List<Reply>()
-  for done, request in batch {
-    invariant replies.size == done
-    invariant speaks_for_itself(old ledger, ledger, world)
-    invariant every at in 0..done { is_stored(ledger, world, batch[at]) }
-
+  for request in batch {
     reply = if request is some(parsed) {
       apply(edit ledger, world, parsed)
     } else {

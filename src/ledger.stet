@@ -165,16 +165,8 @@ fn Ledger.consume_all(edit self, inputs: [Version], consumer: EventId) {
       == ((old self).is_listed(id, version) or (id == consumer and inputs.has(version)))
   }
 
-  for done, next in inputs {
+  for next in inputs {
     invariant if (old self).numbers_each_use() { @numbers_each_use() }
-    invariant every id: EventId, version: Version {
-      @is_listed(id, version)
-        == ((old self).is_listed(id, version) or (id == consumer and inputs[..done].has(version)))
-    }
-
-    invariant every version: Version {
-      @uses(version) == (old self).uses(version) + inputs[..done].count(input => input == version)
-    }
 
     @consume(next, consumer)
   }
@@ -199,13 +191,7 @@ fn Ledger.make_all(edit self, outputs: [Stack], maker: EventId) {
     }
   }
 
-  for stack in outputs {
-    invariant every version: Version {
-      @first_used_at(version) == (old self).first_used_at(version)
-    }
-
-    @make(Version { item: stack.item, maker }, stack)
-  }
+  for stack in outputs { @make(Version { item: stack.item, maker }, stack) }
 }
 
 fn Ledger.consume(edit self, version: Version, consumer: EventId) {

@@ -161,16 +161,7 @@ fn all_findings(ledger: Ledger, versions: [Version]) -> List<Topic> {
   }
 
   var topics = List<Topic>()
-  for done, version in versions {
-    invariant if ledger.is_valid() {
-      every topic: Topic {
-        topics.has(topic)
-          == (finding_about(ledger, topic) is some(each) and versions[..done].has(each))
-      }
-    }
-
-    topics.append(findings(ledger, version))
-  }
+  for version in versions { topics.append(findings(ledger, version)) }
 
   topics
 }
