@@ -79,12 +79,33 @@ Send `STAFF token`, and then queries. An answer shows one moment, and is complet
 In one run on a small machine, it saved about 40,000 moves a second, at 200 bytes of disk each. A trace through three million events took a minute and 700 MB of memory, and the worlds went on reporting meanwhile. A query that runs out of memory loses its connection.
 
 ## What's proved
-These hold for the stored data after any sequence of events, given that the store's library works.
-- A version that two different events consumed is flagged. One is flagged only if the stored events name it at least twice, and its count of uses is exact.
-- A resent or refused event changes nothing, and a new one with its world's next serial is always recorded.
-- A gap is pending exactly while some world hasn't caught up to its first consumer's arrival. Every world still has to when it arrives, and a world's CAUGHTUP counts only for itself.
-- A move, a split or a merge is kept for UNBALANCED to look at, unless all its inputs are known and each kind adds up exactly.
+These hold after any sequence of parsed requests, given that the libraries for the store and for tokens work.
 
-The arithmetic of a surplus and of an imbalance is proved too. That a stored event is never changed or removed is checked on every save.
+**Recording**
+- A world's stored events are just those from 1 to its last serial. So its next serial is always recorded, and CAUGHTUP is taken only once every event that it speaks of is stored.
+- An event that gets an `OK` is stored as it was parsed, and no change alters or removes it. That last rule is also checked on every save.
+- A resent or refused event changes nothing.
+- A version's stack is the output that its maker reported, and no other version has one.
+- A version that two different events consumed is flagged. One is flagged only if the stored events name it at least twice.
 
-The rest is only tested: parsing, sign-in, surviving crashes, keeping count of each world's serials, that a version has the stack that its event reported, and finding and writing each answer, which includes the lists of forks and gaps, histories, origins and traces. Every query but WORLDS is compared with a slow model on random games.
+**Answers**
+- TRACE has every event that descends from the version, the forks and holders of what they made, what's true of the version itself, and nothing else.
+- ORIGIN has just the forks and gaps behind the version. HISTORY has just the events that made or consumed the item, and its forks, gaps and holders. All three refuse only what no event names.
+- UNBALANCED has every move, split and merge that has an unknown input or a kind that doesn't add up, and no other event. Each difference is worked out exactly.
+- A `fork` line has the exact count and surplus that the stored events give, and a `held` line has the stack that was reported.
+- A gap's line says `pending` exactly while some world hasn't caught up to its first consumer's arrival, and every world still has to when that arrives.
+- FORKS and GAPS are proved only in part, since a proof can't see into an index on disk. That they list nothing false is checked on every call. That they leave nothing out is proved of the same code on a table in memory, and only tested on disk.
+
+**Access**
+- A session serves a world only after a world's token, and staff only after a staff token. Only staff's sessions make answers.
+- A world can add events and catch up only under the name on its token.
+- The reply to a world's request depends only on its own events and on the count of all events, so it gives away no finding.
+
+## What's only tested
+- The order of an answer's lines, and so which fork leads an ORIGIN, and that no line comes twice.
+- Turning what was found into lines and sending them, apart from the text of `fork`, `held`, `pending` and `missing`.
+- That an answer shows one moment.
+- Parsing, reading the settings, and that a good token is let in.
+- That a world is sent its replies and its last serial only once they're on disk, and that events survive a crash.
+
+Every query's whole answer is compared with a slow model on random games. Scenes run the real server through faults, races and power cuts, and test/load.py runs the built one on long histories and lists.
