@@ -79,7 +79,7 @@ Send `STAFF token`, and then queries. An answer shows one moment, and is complet
 In one run on a small machine, it saved about 40,000 moves a second, at 200 bytes of disk each. A trace through three million events took a minute and 700 MB of memory, and the worlds went on reporting meanwhile. A query that runs out of memory loses its connection.
 
 ## What's proved
-These hold after any sequence of parsed requests, given that the libraries for the store and for tokens work.
+These hold after any sequence of parsed requests, given that the libraries for the store and for tokens work. They're about the requests that get an answer: that none panics or runs forever is only tested.
 
 **Recording**
 - A world's stored events are just those from 1 to its last serial. So its next serial is always recorded, and CAUGHTUP is taken only once every event that it speaks of is stored.

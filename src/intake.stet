@@ -61,6 +61,11 @@ fn apply_all(edit ledger: Ledger, world: World, batch: [WorldRequest?]) -> List<
     if reply is :ok(_) { is_stored(ledger, world, batch[at]) }
   }
 
+  // Each reply is one that `apply` gave, so nothing else from the ledger gets into it.
+  claim every reply in result {
+    reply == :refused("malformed") or any apply(_, _, _) returned given { given == reply }
+  }
+
   var replies = List<Reply>()
   for request in batch {
     reply = if request is some(parsed) {

@@ -299,6 +299,7 @@ pub fn Ledger.catch_up(edit self, world: World, checkpoint: Arrival, last_serial
     }
 
   claim @worlds.differs_only_at(old @worlds, world)
+  claim identical(self, Ledger { ..old self, worlds: @worlds })
 
   // Its word isn't taken while any of the events that it speaks of is still on its way.
   claim if result and (old self).is_valid() {
