@@ -1,9 +1,10 @@
 #!/usr/bin/env python3
-"""Runs the built collector on real sockets: long histories and lists, large events, and a kill.
+"""Runs the built collector on real sockets: long answers, large events, crowds and a kill.
 
 The test runner sets PROGRAM and PORT. For a heavier run by hand, set MOVES too.
 """
 import collections
+import concurrent.futures
 import os
 import random
 import socket
@@ -14,6 +15,7 @@ import time
 PORT = int(os.environ["PORT"])
 MOVES = int(os.environ.get("MOVES", 20_000))  # In each of two worlds.
 GEMS = int(os.environ.get("GEMS", 40_000))  # Enough for the indexes to span several files.
+CROWD = 60  # How many staff ask at once.
 NOON = "2027-01-07T12:00:00Z"
 SWORD_FORK = "fork sword@seoul.1 consumed 2 surplus 1 월광검"
 LONG_WORLD = "w" * 32
@@ -56,6 +58,13 @@ class Client:
         assert line, "the collector hung up"
         return line.rstrip("\n")
 
+    def read_answer(self):
+        lines = []
+        while (line := self.read()) != "OK":
+            assert not line.startswith("ERR"), line
+            lines.append(line)
+        return lines
+
 
 def report(world, lines, receipt="new"):
     client = Client(f"WORLD token-of-the-world-{world}")
@@ -71,10 +80,7 @@ def ask(query):
     client = Client("STAFF token-of-the-analyst-yuna")
     began = time.monotonic()
     client.send([query])
-    lines = []
-    while (line := client.read()) != "OK":
-        assert not line.startswith("ERR"), line
-        lines.append(line)
+    lines = client.read_answer()
     print(f"{query[:30]}, {len(lines)} lines: {time.monotonic() - began:.1f} s", flush=True)
     return lines
 
@@ -159,6 +165,27 @@ def check_long_lists():
         expect_gem_lists(uses, made)
 
 
+def reconnect_world():
+    client = Client("WORLD token-of-the-world-busan")
+    serial = int(client.greeting.removeprefix("OK ")) + 1
+    client.send([f"CREATE {serial} {NOON} > ore{serial}:iron:5:하나"])
+    assert client.read() == f"OK {serial} new"
+
+
+def check_crowd():
+    """A world doesn't wait for the staff. The limit is relative, so that it suits any machine."""
+    began, longest_wait = time.monotonic(), 0
+    with concurrent.futures.ThreadPoolExecutor(CROWD) as pool:
+        answers = [pool.submit(ask, f"ORIGIN sword@busan.{MOVES // 4}") for _ in range(CROWD)]
+        while concurrent.futures.wait(answers, timeout=0.1).not_done:
+            arrived = time.monotonic()
+            reconnect_world()
+            longest_wait = max(longest_wait, time.monotonic() - arrived)
+    total = time.monotonic() - began
+    assert all(answer.result() == [SWORD_FORK] for answer in answers)
+    assert longest_wait < total / 4, f"a world waited {longest_wait:.1f} s of {total:.1f} s"
+
+
 server = start_server()
 try:
     report_long_history()
@@ -166,6 +193,7 @@ try:
     check_long_history()
     check_largest_events()
     check_long_lists()
+    check_crowd()
     server.terminate()
     assert server.wait(30) == 0
 finally:
