@@ -172,18 +172,51 @@ def reconnect_world():
     assert client.read() == f"OK {serial} new"
 
 
+def ask_for_checkpoint(client):
+    client.send(["CHECKPOINT"])
+    assert client.read().startswith("OK ")
+
+
+def list_worlds():
+    assert len(ask("WORLDS")) == len(WORLDS)
+
+
+def longest_wait(errand, crowd):
+    """Runs a short errand again and again, until the crowd has been served."""
+    longest = 0
+    while concurrent.futures.wait(crowd, timeout=0.1).not_done:
+        began = time.monotonic()
+        errand()
+        longest = max(longest, time.monotonic() - began)
+    return longest
+
+
 def check_crowd():
-    """A world doesn't wait for the staff. The limit is relative, so that it suits any machine."""
-    began, longest_wait = time.monotonic(), 0
-    with concurrent.futures.ThreadPoolExecutor(CROWD) as pool:
-        answers = [pool.submit(ask, f"ORIGIN sword@busan.{MOVES // 4}") for _ in range(CROWD)]
-        while concurrent.futures.wait(answers, timeout=0.1).not_done:
-            arrived = time.monotonic()
-            reconnect_world()
-            longest_wait = max(longest_wait, time.monotonic() - arrived)
+    """Nothing short waits for long queries. The limit is relative, so that it suits any machine."""
+    queries = [
+        f"ORIGIN sword@busan.{MOVES // 2}",
+        f"TRACE sword@busan.{MOVES // 2}",
+        "FORKS",
+        "GAPS",
+    ]
+    expected = {query: ask(query) for query in queries}
+    asked = random.Random(5).choices(queries, k=CROWD)
+    connected = Client("WORLD token-of-the-world-seoul")
+    errands = {
+        "a world that reconnects": reconnect_world,
+        "a world that's connected": lambda: ask_for_checkpoint(connected),
+        "a short query": list_worlds,
+    }
+
+    began = time.monotonic()
+    with concurrent.futures.ThreadPoolExecutor(CROWD + len(errands)) as pool:
+        crowd = [pool.submit(ask, query) for query in asked]
+        waits = {name: pool.submit(longest_wait, errand, crowd) for name, errand in errands.items()}
     total = time.monotonic() - began
-    assert all(answer.result() == [SWORD_FORK] for answer in answers)
-    assert longest_wait < total / 4, f"a world waited {longest_wait:.1f} s of {total:.1f} s"
+
+    assert [answer.result() for answer in crowd] == [expected[query] for query in asked]
+    held_up = {name: wait.result() for name, wait in waits.items() if wait.result() > total / 4}
+    assert not held_up, f"of {total:.1f} s, these waited: {held_up}"
 
 
 server = start_server()
