@@ -16,6 +16,8 @@ pub const options: listener.Options = listener.Options {
   shutdown_timeout: 4s,
   files_per_connection: 0,
   memory_per_connection: 1 << 20,
+  // The listener can't tell a world from staff, so its line would put worlds behind long queries.
+  queues_new_callers: false,
 }
 
 // Who may connect. `roster` is the names in `world_tokens`.
