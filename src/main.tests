@@ -118,6 +118,15 @@ test "an event that can't be saved isn't acknowledged" {
   })
 }
 
+test "a world's greeting doesn't wait for the disk" {
+  with_server(() => {
+    set_disk_fault(:slow(3s))
+    reply = write_bytes("seoul", "WORLD token-of-the-world-seoul\n{create_sword}\n", 1s)
+    expect reply.bytes().utf8_lossy() == "OK 0\n"
+    set_disk_fault(:ok)
+  })
+}
+
 test "an event that arrives on two connections at once is new only once" {
   with_server(() => {
     for connection in ["a", "b"] { expect sign_in(connection, "seoul") == "OK 0" }

@@ -114,6 +114,20 @@ def check_long_history():
     ]
 
 
+def check_queries_sent_together():
+    """An answer that's ready doesn't wait for the queries behind it."""
+    client = Client("STAFF token-of-the-analyst-yuna")
+    slow_queries = [f"ORIGIN sword@busan.{MOVES}"] * 8
+    began = time.monotonic()
+    client.send(["FORKS"] + slow_queries)
+    assert client.read_answer() == [SWORD_FORK]
+    first = time.monotonic() - began
+    for _ in slow_queries:
+        assert client.read_answer() == [SWORD_FORK]
+    total = time.monotonic() - began
+    assert first < total / 2, f"the first answer took {first:.1f} s of {total:.1f} s"
+
+
 def check_largest_events():
     items = [f"{number:0128}" for number in range(100)]
     outputs = " ".join(f"{item}:{item}:{2**63 - 1}:{item}" for item in items)
@@ -224,6 +238,7 @@ try:
     report_long_history()
     restart()
     check_long_history()
+    check_queries_sent_together()
     check_largest_events()
     check_long_lists()
     check_crowd()
