@@ -17,6 +17,7 @@ pub fn serve(edit connection: listener.Connection, world: World) {
 
   connection.send("OK {database.state().progress(world).last_serial}\n")
   loop {
+    connection.flush()
     connection.mark_idle()
     batch = read_batch(edit connection)
     replies =
@@ -30,8 +31,6 @@ pub fn serve(edit connection: listener.Connection, world: World) {
         }
       }
     }
-
-    connection.flush()
   }
 }
 

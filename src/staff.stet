@@ -21,6 +21,7 @@ pub fn serve(edit connection: listener.Connection, roster: [World]) {
 }
 
 fn answer(edit connection: listener.Connection, roster: [World], query: Query) {
+  connection.flush()  // Earlier answers mustn't wait for this one.
   snapshot = database.state()
   topics = store.read_state(copy snapshot, ledger => reports.outline(ledger, roster, query))
     else return connection.send("ERR unknown\n")
