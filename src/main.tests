@@ -174,6 +174,13 @@ test "only staff read the findings, and staff can't report events" {
   })
 }
 
+test "a query that's too long is malformed, and doesn't end the session" {
+  with_server(() => {
+    item = "x".repeat(each(129, 1_016, 1_017, 70_000))
+    expect ask("HISTORY {item}\nFORKS") == "ERR malformed\nOK"
+  })
+}
+
 fn trade_sword(serial: Int) -> Text {
   "MOVE {serial} {noon} sword@seoul.1 > sword:moonblade:1:hana"
 }
