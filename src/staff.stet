@@ -13,11 +13,21 @@ pub fn serve(edit connection: listener.Connection, roster: [World]) {
   connection.send("OK\n")
   loop {
     connection.mark_idle()
-    match protocol.parse_query(connection.read_line(max_query_size)) {
+    match read_query(edit connection) {
       some(query) => answer(edit connection, roster, query)
       none => connection.send("ERR malformed\n")
     }
   }
+}
+
+// A malformed one is none.
+fn read_query(edit connection: listener.Connection) -> Query? {
+  line = connection.read_line(max_query_size) catch :too_long {
+    connection.skip_line()
+    return none
+  }
+
+  protocol.parse_query(line)
 }
 
 fn answer(edit connection: listener.Connection, roster: [World], query: Query) {
