@@ -309,6 +309,15 @@ test "an answer shows the moment of its query, however long the reader takes" {
   })
 }
 
+test "a world signs in with a long token" {
+  with_server(() => {
+    token = "w".repeat(1_100)
+    send_sigterm()
+    start(["WORLD_TOKENS=seoul:{token}"])
+    expect send("seoul", "WORLD {token}") == "OK 0"
+  })
+}
+
 test "it doesn't start with a bad world name, or a token that has both roles" {
   with_server(() => {
     send_sigterm()
