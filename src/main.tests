@@ -309,22 +309,25 @@ test "an answer shows the moment of its query, however long the reader takes" {
   })
 }
 
-test "a world signs in with a long token" {
+test "any token that it starts with lets its owner in" {
   with_server(() => {
-    token = "w".repeat(1_100)
+    size = each(1, 16, 1_100, 16_384)
+    (world_token, staff_token) = ("w".repeat(size), "s".repeat(size))
     send_sigterm()
-    start(["WORLD_TOKENS=seoul:{token}"])
-    expect send("seoul", "WORLD {token}") == "OK 0"
+    start(["WORLD_TOKENS=seoul:{world_token}", "STAFF_TOKENS=yuna:{staff_token}"])
+    expect send("seoul", "WORLD {world_token}") == "OK 0"
+    expect send("yuna", "STAFF {staff_token}") == "OK"
   })
 }
 
-test "it doesn't start with a bad world name, or a token that has both roles" {
+test "it doesn't start with a bad world name, or a token that's too long or has both roles" {
   with_server(() => {
     send_sigterm()
     since = checkpoint()
     start([
       each(
         "WORLD_TOKENS=Seoul.1:token-of-the-world-seoul",
+        "WORLD_TOKENS=seoul:{"w".repeat(16_385)}",
         "STAFF_TOKENS=yuna:token-of-the-world-seoul",
       ),
     ])
