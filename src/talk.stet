@@ -8,7 +8,8 @@ import ./events { World }
 import ./intake
 import ./staff
 
-const max_sign_in_size = 1_024
+const max_token_size = 16_384  // The longest that `config.tokens_from_env` accepts.
+const max_sign_in_size = "WORLD ".size + max_token_size
 
 pub const options: listener.Options = listener.Options {
   idle_timeout: 5m,
