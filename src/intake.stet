@@ -1,7 +1,7 @@
 // Takes a world's stream of events. Each is acknowledged only once it's on disk.
 import server/listener
 import server/rules
-import ./events { EventId, World }
+import ./events { Event, EventId, World }
 import ./ledger { database, Ledger }
 import ./protocol { WorldRequest }
 
@@ -53,6 +53,16 @@ fn apply_all(edit ledger: Ledger, world: World, batch: [WorldRequest?]) -> List<
   claim if (old ledger).is_valid() { ledger.is_valid() }
   claim speaks_for_itself(old ledger, ledger, world)
 
+  // No event is stored that the world didn't report, and it catches up only as far as it said.
+  claim every id: EventId {
+    ledger.events.row(id) == (old ledger).events.row(id)
+      or any request in batch { reports(request, id, ledger.events.row(id)) }
+  }
+
+  claim ledger.caught_up_to(world) == (old ledger).caught_up_to(world) or any request in batch {
+    vouches_for(request, ledger.caught_up_to(world), ledger.last_serial(world))
+  }
+
   // Each event that gets an OK is stored as it was sent, and only a refusal cuts a batch short.
   claim result.size <= batch.size
   claim result.size == batch.size or result.last() is some(:refused(_))
@@ -87,6 +97,25 @@ pub fn apply(edit ledger: Ledger, world: World, request: WorldRequest) -> Reply 
   claim if result is :refused(_) { identical(ledger, old ledger) }
   claim if (old ledger).is_valid() { is_due(old ledger, world, request, result) }
 
+  // Only a report stores an event, and only a CAUGHTUP that gets an OK moves the world's mark.
+  claim every id: EventId {
+    ledger.events.row(id) == (old ledger).events.row(id)
+      or reports(request, id, ledger.events.row(id))
+  }
+
+  claim ledger.last_serial(world) >= (old ledger).last_serial(world)
+  spec mark = (old ledger).caught_up_to(world)
+  claim if result is :ok(_) and request is :caught_up(checkpoint, serial) {
+    ledger.caught_up_to(world) == max(mark, checkpoint) and serial <= ledger.last_serial(world)
+  } else {
+    ledger.caught_up_to(world) == mark
+  }
+
+  // A resend changes nothing.
+  claim if request is :report(_, _) and is_stored(old ledger, world, request) {
+    identical(ledger, old ledger)
+  }
+
   match request {
     :report(serial, event) => {
       receipt = ledger.record(EventId { world, serial }, event)
@@ -119,6 +148,15 @@ spec fn is_stored(ledger: Ledger, world: World, request: WorldRequest?) -> Bool 
   if request is some(:report(serial, event)) {
     ledger.events.row(EventId { world, serial }) == some(event)
   }
+}
+
+spec fn reports(request: WorldRequest?, id: EventId, stored: Event?) -> Bool {
+  request is some(:report(serial, event)) and serial == id.serial and stored == some(event)
+}
+
+// Whether a request is the world's word for this mark, and speaks of no event after `last_serial`.
+spec fn vouches_for(request: WorldRequest?, mark: Int, last_serial: Int) -> Bool {
+  request is some(:caught_up(checkpoint, serial)) and checkpoint == mark and serial <= last_serial
 }
 
 // A reply depends only on the world's own events and on how many have arrived in all, so it gives
