@@ -13,7 +13,12 @@ const max_batch_size = 32 << 10
 pub type Reply = ok(Text) | refused(Text)
 
 pub fn serve(edit connection: listener.Connection, world: World) {
-  claim before apply_all(_, reporter, _) { reporter == world }
+  claim before apply_all(_, reporter, requests) {
+    reporter == world and any read_batch(_) returned lines { requests == lines }
+  }
+
+  // Forks, gaps and imbalances are all read through this.
+  claim never uses Ledger.version except [apply_all]
 
   connection.send("OK {database.state().progress(world).last_serial}\n")
   loop {

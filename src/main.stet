@@ -11,7 +11,7 @@ import server/saved_state
 import server/saved_state_disk
 import server/store
 import ./intake
-import ./ledger { database }
+import ./ledger { database, Ledger }
 import ./reports
 import ./staff
 import ./talk
@@ -23,6 +23,10 @@ claim never uses store.read_state except [staff.serve]
 claim never uses saved_state.Database.change except [intake.serve]
 claim never uses staff.serve except [talk.run_session]
 claim never uses intake.serve except [talk.run_session]
+
+// The ledger changes only by way of a world's batch, so the claims on that cover every change.
+claim never uses Ledger.record except [intake.apply_all]
+claim never uses Ledger.catch_up except [intake.apply_all]
 
 data Options is cli.Cli {
   listen: net.Address,  // where world servers and staff connect

@@ -10,6 +10,9 @@ const max_query_size = 1_024
 const topics_per_read = 64
 
 pub fn serve(edit connection: listener.Connection, roster: [World]) {
+  // No world is left out of those that a gap waits for.
+  claim before reports.describe(_, awaited, _) { awaited == roster }
+
   connection.send("OK\n")
   loop {
     connection.mark_idle()
