@@ -35,13 +35,15 @@ Requests and replies are lines of UTF-8, with one space between words. A world s
     ACTION serial time input… > output…
 
 - A world numbers its events 1, 2, 3 and so on. The time is RFC 3339, and is used only for sorting.
-- An output is `item:kind:quantity:holder`. The quantity is a whole number from 1 to 2^63 − 1. The other parts have 1 to 128 bytes, with no space, `:`, `@` or control character. An event's outputs have different items.
+- An output is `item:kind:quantity:holder`. The quantity is a whole number from 1 to 2^63 − 1. The other parts have 1 to 128 bytes, with no space, `:`, `@`, control character, line or paragraph separator, or mark that changes the direction of text. A world has to escape those in its players' names, since a malformed event holds up all its later ones. An event's outputs have different items.
 - An input is a version, `item@world.serial`: the item as that event left it.
 - `CREATE` has no inputs, `MOVE` turns one stack into one, `SPLIT` one into several, and `MERGE` several into one. `CRAFT` turns one or more into any number, which is none for a failed craft or an item that's used up. Each side has 100 stacks at most.
 
 The reply is `OK serial new` once the event is on disk, or `OK serial resent`. With no reply, send it again.
 
 **Catching up.** Every few seconds, even when it's idle, a world sends `CHECKPOINT` and gets `OK n`. *After that,* it looks up its newest serial, sends its events up to there, and sends `CAUGHTUP n serial`, which gets `OK caughtup`. For this to be exact, a world has to number an event before it lets another world have the item.
+
+**After a rollback,** a world has to number its new events from beyond the serial that it gets at sign-in, or their duplicates go unseen. If it can't tell whether it was rolled back, it should first send its own event of that serial again. It was, if it has none or gets `ERR conflict`.
 
 An error closes the connection, and no later line is run:
 
@@ -55,12 +57,12 @@ An error closes the connection, and no later line is run:
 | `down` | The store failed, and may or may not have saved the lines that got no `OK`. |
 
 ## The protocol for staff
-Send `STAFF token`, and then queries. An answer shows one moment, and is complete only when it ends with `OK`. A bad query gets `ERR malformed`, and an item or a version that no event names gets `ERR unknown`. Neither closes the connection.
+Send `STAFF token`, and then queries. An answer shows one moment, and is complete only when it ends with `OK`. A bad query gets `ERR malformed`, and an item or a version that no event names gets `ERR unknown`. Neither closes the connection, but `ERR down` does.
 
 | Query | Answer |
 |-|-|
 | `FORKS` | Every fork, with the one that was consumed most recently last. |
-| `ORIGIN version` | The forks behind a version, the first fork first, and then any gaps in its ancestry. |
+| `ORIGIN version` | The forks behind a version, and then any gaps in its ancestry. In each line of descent, the first fork comes first. NOTES.md says how unrelated ones are ordered. |
 | `TRACE version` | Its surplus if it's a fork, each event that descends from it, and who holds the results. |
 | `HISTORY item` | The events that made or consumed that item, and then its forks, gaps and holders. |
 | `GAPS` | The versions that were consumed, and whose making hasn't arrived. |

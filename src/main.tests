@@ -215,6 +215,19 @@ test "whatever fails, a trade that's sent again counts once" {
   })
 }
 
+test "a duplicate from a rollback is flagged once it's sent under a new serial" {
+  with_server(() => {
+    expect sign_in("before", "seoul") == "OK 0"
+    expect send("before", "{create_sword}\nCRAFT 2 {noon} sword@seoul.1 >") == "OK 1 new\nOK 2 new"
+
+    expect sign_in("restored", "seoul") == "OK 2"
+    expect send_last("restored", trade_sword(2)) == "ERR conflict 2"
+    expect sign_in("renumbered", "seoul") == "OK 2"
+    expect send("renumbered", trade_sword(3)) == "OK 3 new"
+    expect ask("FORKS") == sword_fork
+  })
+}
+
 test "a world that has never connected is waited for, even across a restart" {
   with_server(() => {
     expect sign_in("busan", "busan") == "OK 0"

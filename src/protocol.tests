@@ -54,6 +54,11 @@ test "malformed versions and stacks are refused" {
   )
 }
 
+test "a name can't break a line, or turn its text around" {
+  mark = each("\r", "\u{85}", "\u{2028}", "\u{2029}", "\u{200f}", "\u{202e}")
+  expect not is_accepted("CREATE", "> a:gold:1:min{mark}ji")
+}
+
 test "an event has up to 100 stacks on each side" {
   count = each(100, 101)
   expect is_accepted("CRAFT", "{"a@w.1 ".repeat(count)}>") == (count == 100)
