@@ -86,7 +86,8 @@ These hold after any sequence of parsed requests, given that the libraries for t
 **Recording**
 - A world's stored events are just those from 1 to its last serial. So its next serial is always recorded, and CAUGHTUP is taken only once every event that it speaks of is stored.
 - An event that gets an `OK` is stored as it was parsed, and no change alters or removes it. That last rule is also checked on every save.
-- A resent or refused event changes nothing.
+- A resent or refused event changes nothing, and no event is stored that its world didn't report.
+- A world catches up only by its own CAUGHTUP, and only to the checkpoint that it names.
 - A version's stack is the output that its maker reported, and no other version has one.
 - A version that two different events consumed is flagged. One is flagged only if the stored events name it at least twice.
 
@@ -105,9 +106,10 @@ These hold after any sequence of parsed requests, given that the libraries for t
 
 ## What's only tested
 - The order of an answer's lines, and so which fork leads an ORIGIN, and that no line comes twice.
-- Turning what was found into lines and sending them, apart from the text of `fork`, `held`, `pending` and `missing`.
+- Turning what was found into lines and sending them, apart from the text of `fork`, `held`, `pending` and `missing`. Even there, how a version is spelled is only tested.
 - That an answer shows one moment.
 - Parsing, reading the settings, and that a good token is let in.
-- That a world is sent its replies and its last serial only once they're on disk, and that events survive a crash.
+- That a world is sent just its replies and its last serial, and only once they're on disk, and that events survive a crash.
+- That worlds and short queries don't wait for long queries.
 
-Every query's whole answer is compared with a slow model on random games. Scenes run the real server through faults, races and power cuts, and test/load.py runs the built one on long histories and lists.
+Every query's whole answer is compared with a slow model on random games. Scenes run the real server through faults, races and power cuts, and test/load.py runs the built one on long histories and lists, and with a crowd of staff.
