@@ -1,15 +1,24 @@
 # Notes
 
 ## Open questions
+- **What if a world is rolled back, and uses a serial again?** The second event is refused and
+  logged, since both would give their versions the same names. So staff see no fork, even if both
+  consumed one version, until the world sends it under a new serial. To flag it at once, an event's
+  id would need an epoch that each restore changes.
+- **Which of two unrelated forks is the first?** In an ORIGIN, it's the one that was consumed
+  earlier on the way to that version. So a gem that was duplicated at noon and hoarded comes after
+  ore that was duplicated and traded at two. They could go by the time of their second use instead.
+- **Should a gap wait for a world that isn't in WORLD_TOKENS?** It doesn't, even if that world is
+  its maker, and with no worlds every gap is missing. If it waited, a misspelled or closed world's
+  gaps would be pending for good.
+- **Should one malformed event stop its world?** It does, since no serial can be skipped, and new
+  gaps stay pending meanwhile. Skipping it would hide what it consumed.
 - **Does an event that names one version twice count as a duplicate?** The spec speaks of two
   different events. Merging a stack with itself copies it just as well, so it's flagged too.
 - **What happens to a split or a merge that doesn't add up?** It has already happened in the game,
   and refusing it would hide what it consumed. So it's kept, and listed for staff.
 - **What does "caught up" mean?** A world has caught up with an event once it has sent everything
   that it had done when that event reached the collector. No clock is involved.
-- **What if a world is rolled back, and uses a serial again?** The second event is refused and
-  logged, since both would give their versions the same names. It counts only once the world sends
-  it under a new serial. So a restored world has to skip past the serial that it's told at sign-in.
 - **Is an item id that's created twice a duplicate?** Nothing was consumed twice, so it isn't
   flagged. HISTORY shows both.
 
@@ -30,8 +39,8 @@
 - Events are listed by time, except that one is moved up to come before any that consumed its
   output. Those that are moved up go by the same rule among themselves, and a tie goes by world and
   serial. Only events that descend from each other can come before their makers.
-- In an ORIGIN, forks that don't descend from each other come in the order of the events that
-  consumed them on the way to that version.
+- A HISTORY follows only the links among its own events. If an item's id comes back after events
+  that didn't name it, the clocks decide which part is listed first.
 - GAPS begins with the version that was first consumed longest ago. Ties there and in FORKS, and
   the versions in a HISTORY, go by item, world and serial.
 - Crafting isn't checked against recipes, and a move may change an item's id.
@@ -40,4 +49,6 @@
   for it, and adding one makes every gap pending until it catches up.
 - Names are compared byte for byte, with no Unicode normalization.
 - Nothing is ever removed, and a fork can't be dismissed.
+- Any number of queries may run at once. One goes on after its reader leaves, until it has something
+  to send.
 - A connection that's silent for five minutes is closed.
