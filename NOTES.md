@@ -8,19 +8,6 @@
 - **Which of two unrelated forks is the first?** In an ORIGIN, it's the one that was consumed
   earlier on the way to that version. So a gem that was duplicated at noon and hoarded comes after
   ore that was duplicated and traded at two. They could go by the time of their second use instead.
-- **Should a gap wait for a world that isn't in WORLD_TOKENS?** It doesn't, even if that world is
-  its maker, and with no worlds every gap is missing. If it waited, a misspelled or closed world's
-  gaps would be pending for good.
-- **Should one malformed event stop its world?** It does, since no serial can be skipped, and new
-  gaps stay pending meanwhile. Skipping it would hide what it consumed.
-- **Does an event that names one version twice count as a duplicate?** The spec speaks of two
-  different events. Merging a stack with itself copies it just as well, so it's flagged too.
-- **What happens to a split or a merge that doesn't add up?** It has already happened in the game,
-  and refusing it would hide what it consumed. So it's kept, and listed for staff.
-- **What does "caught up" mean?** A world has caught up with an event once it has sent everything
-  that it had done when that event reached the collector. No clock is involved.
-- **Is an item id that's created twice a duplicate?** Nothing was consumed twice, so it isn't
-  flagged. HISTORY shows both.
 
 ## Rules that must always hold
 1. An item version that two different events consumed is always flagged, whatever order they arrive
@@ -34,6 +21,9 @@
 
 ## Other rules
 - A duplicate is seen only once both copies have been moved or used.
+- A stack that's merged with itself is a fork. An id that's created twice isn't, and HISTORY shows
+  both.
+- A move, a split or a merge that doesn't add up is kept, and listed for staff.
 - A surplus is the version's quantity for each use after the first. A later fork has its own.
 - A trace follows every branch of a fork, and all of a merge or a craft that any of it went into.
 - Events are listed by time, except that one is moved up to come before any that consumed its
@@ -45,10 +35,15 @@
   the versions in a HISTORY, go by item, world and serial.
 - Crafting isn't checked against recipes, and a move may change an item's id.
 - A missing ancestor that turns up after all is linked like any other.
-- A world that has never connected is waited for. Taking a world out of WORLD_TOKENS ends the wait
-  for it, and adding one makes every gap pending until it catches up.
+- A world has caught up with an event once it has sent everything that it had done when that event
+  reached the collector. No clock is involved.
+- A gap waits only for the worlds in WORLD_TOKENS, even if its maker is another. One that has never
+  connected is waited for. Taking a world out ends the wait for it, and adding one makes every gap
+  pending until it catches up.
+- One malformed event stops its world, since no serial can be skipped. New gaps stay pending
+  meanwhile.
 - Names are compared byte for byte, with no Unicode normalization.
 - Nothing is ever removed, and a fork can't be dismissed.
-- Any number of queries may run at once. One goes on after its reader leaves, until it has something
-  to send.
+- Queries have no quota, and any number may run at once. One goes on after its reader leaves, until
+  it has something to send.
 - A connection that's silent for five minutes is closed.
