@@ -1,7 +1,7 @@
 // These tests run the real main on a simulated network, disk and clock.
 import tasks
 import server/scenarios {
-  checkpoint, close, power_loss, send_sigterm, set_disk_fault, start, wait, write_bytes,
+  checkpoint, close, kill, power_loss, send_sigterm, set_disk_fault, start, wait, write_bytes,
   write_bytes_until,
 }
 
@@ -225,6 +225,56 @@ test "a duplicate from a rollback is flagged once it's sent under a new serial" 
     expect sign_in("renumbered", "seoul") == "OK 2"
     expect send("renumbered", trade_sword(3)) == "OK 3 new"
     expect ask("FORKS") == sword_fork
+  })
+}
+
+// Sends a line on a new connection, and returns the reply. Its time is only hours and minutes.
+fn report(world: Str, line: Str) -> Text {
+  var words = line.split(' ').map(word => Text(word))
+  words[2] = "2027-01-07T{words[2]}:00Z"
+  _ = sign_in(world, world)
+  reply = send(world, words.join(" "))
+  close(world)
+  reply
+}
+
+test "staff see a rollback's duplicate, from its refusal until it's renumbered" {
+  with_server(() => {
+    expect report("seoul", "CREATE 1 12:00 > sword7:검:1:민지") == "OK 1 new"
+    expect report("seoul", "MOVE 2 12:01 sword7@seoul.1 > sword7:검:1:지수") == "OK 2 new"
+    expect report("busan", "MOVE 1 12:02 sword7@seoul.2 > sword7:검:1:준호") == "OK 1 new"
+    expect report("seoul", "MOVE 2 12:30 sword7@seoul.1 > sword7:검:1:하나") == "ERR conflict 2"
+    dispute = """
+      rival seoul.2 2027-01-07T12:30:00.000Z MOVE sword7@seoul.1 > sword7:검:1:하나
+      disputed sword7@seoul.1
+      OK
+      """
+    expect ask("FORKS") == dispute
+
+    // Resends and a restart change nothing.
+    expect report("seoul", "MOVE 2 12:30 sword7@seoul.1 > sword7:검:1:하나") == "ERR conflict 2"
+    expect report("seoul", "MOVE 2 12:31 sword7@seoul.1 > sword7:검:1:하나") == "ERR conflict 2"
+    kill()
+    start([])
+    expect ask("FORKS") == dispute
+    expect send("checker", "WORLD token-of-the-world-seoul\nCHECKPOINT") == "OK 2\nOK 3"
+
+    // Renumbering the rival closes it.
+    expect report("seoul", "MOVE 3 12:30 sword7@seoul.1 > sword7:검:1:하나") == "OK 3 new"
+    fork = "fork sword7@seoul.1 consumed 2 surplus 1 검"
+    expect ask("FORKS") == "{fork}\nOK"
+
+    // These are its event 2, with another time and then under another serial.
+    expect report("seoul", "MOVE 2 12:05 sword7@seoul.1 > sword7:검:1:지수") == "ERR conflict 2"
+    expect report("seoul", "MOVE 1 12:01 sword7@seoul.1 > sword7:검:1:지수") == "ERR conflict 1"
+    expect ask("FORKS") == "{fork}\nOK"
+
+    // A dispute can begin after its rival.
+    expect report("seoul", "MOVE 3 12:40 sword7@busan.1 > sword7:검:1:보라") == "ERR conflict 3"
+    rival = "rival seoul.3 2027-01-07T12:40:00.000Z MOVE sword7@busan.1 > sword7:검:1:보라"
+    expect ask("FORKS") == "{fork}\n{rival}\nOK"
+    expect report("busan", "MOVE 2 12:41 sword7@busan.1 > sword7:검:1:태양") == "OK 2 new"
+    expect ask("FORKS") == "{fork}\n{rival}\ndisputed sword7@busan.1\nOK"
   })
 }
 
