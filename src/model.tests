@@ -10,18 +10,16 @@ const holders: List<Text> = ["hana", "jisoo", "minji"]
 
 data Output { version: Text, kind: Text, quantity: Int, holder: Text }
 
-data Deed {
-  id: Text,
-  time: Text,
-  verb: Text,
-  inputs: List<Text>,
-  outputs: List<Output>,
-  stacks: Text,  // Its inputs and outputs, as a line has them.
+data Deed { id: Text, time: Text, verb: Text, inputs: List<Text>, outputs: List<Output> }
+
+fn Deed.stacks(self) -> Text {
+  made = @outputs.map(each => "{each.version.cut('@').0}:{each.kind}:{each.quantity}:{each.holder}")
+  (@inputs + [">"] + made).join(" ")
 }
 
 fn Deed.line(self) -> Text {
   (world, serial) = split_id(@id)
-  "{world} {@verb} {serial} {@time} {@stacks}"
+  "{world} {@verb} {serial} {@time} {@stacks()}"
 }
 
 // Serials are compared as numbers.
@@ -53,26 +51,43 @@ fn play(edit rng: random.Rng) -> List<List<Deed>> {
     ][rng.below(5)]
 
     inputs = List.filled_by(input_count, _ => versions[rng.below(versions.size)])
-    var words = inputs + [">"], outputs = List<Output>()
+    var outputs = List<Output>()
     for item in ["a", "b", "c"][..output_count] {
       (kind, quantity) = (kinds[rng.below(5) / 4], 1 + rng.below(2))
       holder = holders[rng.below(holders.size)]
-      words.push("{item}:{kind}:{quantity}:{holder}")
       outputs.push(Output { version: "{item}@{id}", kind, quantity, holder })
       versions.push("{item}@{id}")
     }
 
     time = "1{rng.below(6)}:00"
-    logs[world].push(Deed { id, time, verb, inputs, outputs, stacks: words.join(" ") })
+    logs[world].push(Deed { id, time, verb, inputs, outputs })
   }
 
   logs
+}
+
+// Returns what a restored world might send under an id that it has used. It's a copy of one of
+// `deeds`, or differs from that in one way.
+fn after_rollback(edit rng: random.Rng, id: Str, deeds: [Deed]) -> Deed {
+  var deed = Deed { ..deeds[rng.below(deeds.size)], id }
+  match rng.below(8) {
+    0 => deed.time = "1{rng.below(6)}:00"
+    1 => for edit input in deed.inputs { input = "{input.cut('.').0}.{1 + rng.below(3)}" }
+    2 => for edit input in deed.inputs { input = input.replace("@seoul", "@busan") }
+    3 => deed.inputs.reverse()
+    4 => for edit output in deed.outputs { output.holder = holders[rng.below(holders.size)] }
+    5 if not deed.inputs.is_empty() => deed.verb = "CRAFT"
+    else => {}
+  }
+
+  deed
 }
 
 // ## The model
 
 type Model {
   deeds: List<Deed> = [],
+  rivals: List<Deed> = [],
   // How many deeds there were when each world last caught up.
   caught_up: List<Int> = [0, 0, 0],
 }
@@ -110,6 +125,38 @@ fn Model.held(self, version: Str) -> Text? {
 
 fn Model.findings(self, version: Str) -> List<Text> {
   [@fork(version), @gap(version), @held(version)].filter_map(line => line)
+}
+
+// Takes a deed under an id that's in use, and returns whether it's the very one that was recorded.
+fn Model.take_again(edit self, deed: Deed) -> Bool {
+  is_resend = (@deeds + @rivals).any(other => {
+    other.id == deed.id and other.verb == deed.verb and other.stacks() == deed.stacks()
+  })
+
+  if not is_resend { @rivals.push(deed) }
+  @deeds.any(other => other.line() == deed.line())
+}
+
+fn Deed.line_without_serials(self) -> Text {
+  inputs = @inputs.map(input => Text(input.cut('.').0))
+  Deed { ..self, id: "{split_id(@id).0}.0", inputs }.line()
+}
+
+fn Model.open_rivals(self) -> List<Text> {
+  open = @rivals.filter(rival => {
+    not @deeds.any(deed => deed.line_without_serials() == rival.line_without_serials())
+  })
+
+  var lines = List<Text>()
+  for rival in open {
+    lines.push("rival {rival.id} {rival.time} {rival.verb} {rival.stacks()}")
+    others = @deeds + open.filter(other => other != rival)
+    for input in Set.of(rival.inputs) {
+      if others.any(other => other.inputs.has(input)) { lines.push("disputed {input}") }
+    }
+  }
+
+  lines
 }
 
 // The fork that was consumed most recently comes last.
@@ -191,7 +238,7 @@ fn listed(deeds: [Deed]) -> List<Deed> {
 }
 
 fn Model.describe(self, deed: Deed) -> List<Text> {
-  heading: List<Text> = ["event {deed.id} {deed.time} {deed.verb} {deed.stacks}"]
+  heading: List<Text> = ["event {deed.id} {deed.time} {deed.verb} {deed.stacks()}"]
   heading + @imbalances(deed)
 }
 
@@ -241,7 +288,7 @@ fn answer(ledger: Ledger, query: Str) -> List<Text> {
 }
 
 fn expect_same_lists(ledger: Ledger, model: Model) {
-  expect answer(ledger, "FORKS") == model.forks()
+  expect answer(ledger, "FORKS") == model.forks() + model.open_rivals()
   expect answer(ledger, "GAPS") == model.gaps()
   expect answer(ledger, "UNBALANCED") == model.unbalanced()
   expect answer(ledger, "WORLDS") == List.filled_by(worlds.size, world => model.progress(world))
@@ -264,11 +311,13 @@ fn expect_same_traces(ledger: Ledger, model: Model) {
   }
 }
 
-test "the collector agrees with the model, however the worlds lag and resend" (seed: u64) {
+test "the collector agrees with the model, however the worlds lag, resend and roll back" (
+  seed: u64,
+) {
   set_time_limit(120s)
   var rng = random.new(seed), ledger = Ledger.new(), model = Model {}, sent = [0, 0, 0]
   logs = play(edit rng)
-  for _ in 0..30 {
+  for _ in 0..60 {
     world = rng.below(3)
     if rng.below(4) == 0 {
       line = "{worlds[world]} CAUGHTUP {model.deeds.size} {sent[world]}"
@@ -277,6 +326,16 @@ test "the collector agrees with the model, however the worlds lag and resend" (s
     } else if rng.below(4) == 0 and sent[world] > 0 {
       at = rng.below(sent[world])
       expect send(edit ledger, logs[world][at].line()) == :ok("{at + 1} resent")
+    } else if rng.below(2) == 0 and sent[world] > 0 {
+      serial = 1 + rng.below(sent[world])
+      like = if rng.below(4) == 0 { logs.join([]) } else { logs[world] + model.rivals }
+      deed = after_rollback(edit rng, "{worlds[world]}.{serial}", like)
+      expect send(edit ledger, deed.line())
+        == if model.take_again(deed) {
+          :ok("{serial} resent")
+        } else {
+          :refused("conflict {serial}")
+        }
     } else if logs[world].get(sent[world]) is some(deed) {
       sent[world] += 1
       expect send(edit ledger, deed.line()) == :ok("{sent[world]} new")
