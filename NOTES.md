@@ -1,23 +1,25 @@
 # Notes
 
 ## Open questions
-- **What if a world is rolled back, and uses a serial again?** The second event is refused and
-  logged, since both would give their versions the same names. So staff see no fork, even if both
-  consumed one version, until the world sends it under a new serial. To flag it at once, an event's
-  id would need an epoch that each restore changes.
+- **Should an event close a rival if its inputs are other versions of the same items?** It does, as
+  the rule is given, since it can't be told from a renumbering. So if a world really did the same
+  thing to two versions at the very same time, and one was refused, FORKS doesn't show that one.
 - **Which of two unrelated forks is the first?** In an ORIGIN, it's the one that was consumed
   earlier on the way to that version. So a gem that was duplicated at noon and hoarded comes after
   ore that was duplicated and traded at two. They could go by the time of their second use instead.
 
 ## Rules that must always hold
 1. An item version that two different events consumed is always flagged, whatever order they arrive
-   in, and even if the event that made it never does.
-2. Nobody is accused because of a resend: an event that's sent again changes nothing.
+   in, and even if the event that made it never does. It shows in FORKS, as a fork or as disputed,
+   even if one of the two was refused for a conflict.
+2. Nobody is accused because of a resend: sending a recorded event or a rival again, under its
+   serial, never adds a fork, a rival or a dispute.
 3. A missing ancestor stays pending until every world has caught up.
 4. A move, a split or a merge that gains or loses even one unit of anything is reported.
 5. Staff see the first fork, its exact surplus and everything later made from it, and nothing else.
 6. An event that was acknowledged is never lost or changed.
 7. A world reports only its own events, and only staff read the findings.
+8. A refused line never changes a recorded event, a surplus or how far a world has caught up.
 
 ## Other rules
 - A duplicate is seen only once both copies have been moved or used.
@@ -43,7 +45,10 @@
 - One malformed event stops its world, since no serial can be skipped. New gaps stay pending
   meanwhile.
 - Names are compared byte for byte, with no Unicode normalization.
-- Nothing is ever removed, and a fork can't be dismissed.
+- A rival keeps the time that it was first sent with, so renumbering it with another time leaves it
+  open. One that's refused under two serials is two rivals, which dispute each other's inputs.
+- A rival that names one version twice doesn't dispute it by itself.
+- Nothing is ever removed, and neither a fork nor an open rival can be dismissed.
 - Queries have no quota, and any number may run at once. One goes on after its reader leaves, until
   it has something to send.
 - A connection that's silent for five minutes is closed.

@@ -43,7 +43,9 @@ The reply is `OK serial new` once the event is on disk, or `OK serial resent`. W
 
 **Catching up.** Every few seconds, even when it's idle, a world sends `CHECKPOINT` and gets `OK n`. *After that,* it looks up its newest serial, sends its events up to there, and sends `CAUGHTUP n serial`, which gets `OK caughtup`. For this to be exact, a world has to number an event before it lets another world have the item.
 
-**After a rollback,** a world has to number its new events from beyond the serial that it gets at sign-in, or their duplicates go unseen. If it can't tell whether it was rolled back, it should first send its own event of that serial again. It was, if it has none or gets `ERR conflict`.
+**After a rollback,** a world has to number its new events from beyond the serial that it gets at sign-in. If it can't tell whether it was rolled back, it should first send its own event of that serial again. It was, if it has none or gets `ERR conflict`.
+
+An event that gets `ERR conflict` is first saved as a *rival*, unless it differs at most in its time from the recorded event or a saved rival of that serial. A rival makes no version, and counts in no fork, surplus, gap or checkpoint. It's *open* while its world has no recorded event, earlier or later, that's the same apart from serials: its own, and those in its inputs. So renumbering it closes it. Only FORKS shows rivals. A world still has to renumber before its events are traced, and those that it never sends can't be seen.
 
 An error closes the connection, and no later line is run:
 
@@ -61,7 +63,7 @@ Send `STAFF token`, and then queries. An answer shows one moment, and is complet
 
 | Query | Answer |
 |-|-|
-| `FORKS` | Every fork, with the one that was consumed most recently last. |
+| `FORKS` | Every fork, with the one that was consumed most recently last. Then the open rivals as they arrived, each followed by those of its inputs that are disputed. |
 | `ORIGIN version` | The forks behind a version, and then any gaps in its ancestry. In each line of descent, the first fork comes first. NOTES.md says how unrelated ones are ordered. |
 | `TRACE version` | Its surplus if it's a fork, each event that descends from it, and who holds the results. |
 | `HISTORY item` | The events that made or consumed that item, and then its forks, gaps and holders. |
@@ -70,6 +72,8 @@ Send `STAFF token`, and then queries. An answer shows one moment, and is complet
 | `WORLDS` | Each world's last serial, and how many events have arrived since it caught up. |
 
     fork VERSION consumed TIMES surplus QUANTITY KIND    (or `surplus unknown`, while it's a gap)
+    rival ID TIME ACTION INPUT… > OUTPUT…
+    disputed VERSION                                     (a recorded event or another open rival consumed it too)
     event ID TIME ACTION INPUT… > OUTPUT…
     held VERSION QUANTITY KIND HOLDER
     pending VERSION                                      (a gap, and some world hasn't caught up)

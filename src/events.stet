@@ -1,5 +1,6 @@
 // What world servers report. The sizes here are generous limits of our own choosing.
 import bytes { Bytes }
+import fnv
 
 const max_world_size = 32
 const max_label_size = 128
@@ -59,6 +60,39 @@ pub fn Event.checked(
   if inputs.size > max_stacks_per_side or outputs.size > max_stacks_per_side { return none }
   if not has_shape(action, inputs.size, outputs.size) { return none }
   CheckedEvent.of(Event { at, action, inputs, outputs })
+}
+
+pub fn Event.is_same_but_for_time(self, other: Event) -> Bool {
+  @action == other.action and @inputs == other.inputs and @outputs == other.outputs
+}
+
+pub fn Event.is_same_but_for_serials(self, other: Event) -> Bool {
+  @at == other.at
+    and @action == other.action
+    and @inputs.map(input => (input.item, input.maker.world))
+      == other.inputs.map(input => (input.item, input.maker.world))
+    and @outputs == other.outputs
+}
+
+// These two hashes are in saved keys, so they mustn't change.
+pub fn Event.hash_without_serials(self) -> u32 {
+  var hash = fnv.hash_32(@action.name)
+  for input in @inputs {
+    hash = fnv.hash_32(input.maker.world, fnv.hash_32(input.item, hash))
+  }
+
+  for stack in @outputs {
+    hash = fnv.hash_32(stack.kind, fnv.hash_32(stack.item, hash))
+    hash = fnv.hash_32(stack.holder, fnv.hash_32(u64(stack.quantity).le_bytes(), hash))
+  }
+
+  hash
+}
+
+pub fn Event.hash_without_time(self) -> u32 {
+  var hash = @hash_without_serials()
+  for input in @inputs { hash = fnv.hash_32(u64(input.maker.serial).le_bytes(), hash) }
+  hash
 }
 
 fn has_distinct_items(stacks: [Stack]) -> Bool {

@@ -124,6 +124,7 @@ pub fn apply(edit ledger: Ledger, world: World, request: WorldRequest) -> Reply 
   match request {
     :report(serial, event) => {
       receipt = ledger.record(EventId { world, serial }, event)
+      if receipt is :conflict { ledger.add_rival(EventId { world, serial }, event) }
       match receipt {
         :new | :resent => :ok("{serial} {receipt.name}")
         :conflict | :skipped => :refused("{receipt.name} {serial}")

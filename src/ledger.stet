@@ -1,6 +1,7 @@
 // The stored data. Only this module can change it.
-part ledger_terms
+part ledger_rivals, ledger_terms
 
+import fnv
 import server/saved_state
 import server/store
 import ./balance { Imbalance }
@@ -48,13 +49,14 @@ data Unsettled {}
 
 pub type Ledger {
   pub readonly last_arrival: Arrival = 0,
-  pub readonly events: store.Table<EventId, Event, store.OnDisk> = store.Table(),
+  pub readonly events: store.Table<EventId, Event, store.OnDisk, EventIndexes> = store.Table(),
   versions: store.Table<VersionKey, VersionFacts, store.OnDisk, VersionIndexes> = store.Table(),
   // The events that consumed each version, counted from 0 as they arrived.
   consumers: store.Table<(Version, Size), EventId, store.OnDisk> = store.Table(),
   // Every event that's unbalanced or can't be checked yet, and a few that have since balanced.
   unsettled: store.Table<EventId, Unsettled, store.OnDisk> = store.Table(),
   worlds: store.Table<World, Progress> = store.Table(),
+  pub readonly rivals: store.Table<RivalKey, Event, store.OnDisk> = store.Table(),
 }
 
 pub Ledger is store.Tables
@@ -135,7 +137,7 @@ pub fn Ledger.record(edit self, id: EventId, event: CheckedEvent) -> Receipt {
   progress = @progress(id.world)
   if id.serial != progress.last_serial + 1 { return :skipped }
   @worlds.put(id.world, Progress { ..progress, last_serial: id.serial })
-  @events.insert(id, event)
+  @events.put(id, event)  // `insert` would look for it on disk again.
   @last_arrival += 1
   @consume_all(event.inputs, id)
   @make_all(event.outputs, id)

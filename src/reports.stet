@@ -3,11 +3,18 @@
 part report_terms
 
 import ./events { EventId, Label, Version, World }
-import ./ledger { Ledger }
+import ./ledger { Ledger, RivalKey }
 import ./lineage
 import ./protocol { Query }
 
-pub type Topic = fork(Version) | gap(Version) | held(Version) | event(EventId) | world(World)
+pub type Topic =
+  | fork(Version)
+  | gap(Version)
+  | held(Version)
+  | event(EventId)
+  | world(World)
+  | rival(RivalKey)
+  | disputed(Version)
 
 // `roster` is every world that may report, including any that never has. Returns none if no event
 // names what was asked about, so that a typing slip doesn't pass for a clean history.
@@ -37,7 +44,7 @@ pub fn outline(ledger: Ledger, roster: [World], query: Query) -> List<Topic>? {
   }
 
   match query {
-    :forks => ledger.forks().map(version => Topic.fork(version))
+    :forks => ledger.forks().map(version => Topic.fork(version)) + disputes(ledger)
     :gaps => ledger.gaps().map(version => Topic.gap(version))
     :unbalanced => ledger.unsound_events().map(id => Topic.event(id))
     :worlds => roster.map(world => Topic.world(world))
@@ -45,6 +52,27 @@ pub fn outline(ledger: Ledger, roster: [World], query: Query) -> List<Topic>? {
     :origin(version) => origin(ledger, version)
     :trace(version) => aftermath(ledger, version)
   }
+}
+
+// Each open rival, and then those of its inputs that something else consumed too.
+fn disputes(ledger: Ledger) -> List<Topic> {
+  open = ledger.open_rivals()
+  var rival_counts = Map<Version, Int>()
+  for key in open {
+    for version in Set.of(ledger.rival(key).inputs) { rival_counts.increment(version) }
+  }
+
+  var topics = List<Topic>()
+  for key in open {
+    topics.push(:rival(key))
+    for version in Set.of(ledger.rival(key).inputs) {
+      if ledger.version(version).use_count > 0 or rival_counts[version] >= 2 {
+        topics.push(:disputed(version))
+      }
+    }
+  }
+
+  topics
 }
 
 fn history(ledger: Ledger, item: Label) -> List<Topic>? {
@@ -192,6 +220,8 @@ pub fn describe(ledger: Ledger, roster: [World], topics: [Topic]) -> Text {
       :held(version) => text.add(held_line(ledger, version))
       :event(id) => text.add(event_lines(ledger, id))
       :world(world) => text.add(world_line(ledger, world))
+      :rival(key) => text.add("rival {key.0} {protocol.event_text(ledger.rival(key))}\n")
+      :disputed(version) => text.add("disputed {version}\n")
     }
   }
 

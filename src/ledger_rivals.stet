@@ -1,0 +1,53 @@
+// A rival is an event that was refused because its serial belonged to a different one, as happens
+// after a rollback. It's kept apart from the recorded events, and only FORKS shows it.
+part of ledger
+
+// The id that a rival was sent under, a hash that its resends share, and its number. Rivals are
+// numbered from 1 as they arrive.
+pub type RivalKey = (EventId, u32, Size)
+
+// Saves an event that was refused for a conflict, unless it's a resend.
+pub fn Ledger.add_rival(edit self, id: EventId, event: Event) {
+  if @event(id).is_same_but_for_time(event) { return }
+  hash = event.hash_without_time()
+  for key in @rivals.all().under((id, hash)).keys() {
+    if @rival(key).is_same_but_for_time(event) { return }
+  }
+
+  @rivals.insert((id, hash, @rivals.size() + 1), event)
+}
+
+pub fn Ledger.rival(self, key: RivalKey) -> Event {
+  @rivals.get(key) else panic("the key came from the ledger, which removes no rival")
+}
+
+// Returns the rivals that haven't been renumbered, as they arrived.
+pub fn Ledger.open_rivals(self) -> List<RivalKey> {
+  var open = List<RivalKey>()
+  for key in @rivals.all().keys() {
+    if not @has_renumbered(key.0.world, @rival(key)) { open.push(key) }
+  }
+
+  open.sorted_by(key => key.2)
+}
+
+// Whether a world has a recorded event that's the same as `rival` apart from serials.
+fn Ledger.has_renumbered(self, world: World, rival: Event) -> Bool {
+  for row in @events.all_with_key(it => it.likeness, likeness(world, rival)) {
+    id = row.key()
+    if id.world == world and @event(id).is_same_but_for_serials(rival) { return true }
+  }
+
+  false
+}
+
+// A key that renumbering doesn't change. The time leads, so that new keys are near each other.
+fn likeness(world: World, event: Event) -> (Moment, u32) {
+  (event.at, fnv.hash_32(world, event.hash_without_serials()))
+}
+
+data EventIndexes { likeness: store.Index<(Moment, u32)> }
+
+EventIndexes is store.Indexes<EventId, Event> {
+  fn add_keys(edit self, id: EventId, event: Event) { @likeness.add(likeness(id.world, event)) }
+}
