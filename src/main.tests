@@ -238,7 +238,7 @@ fn report(world: Str, line: Str) -> Text {
   reply
 }
 
-test "staff see a rollback's duplicate, from its refusal until it's renumbered" {
+test "staff see a rollback's duplicate until it's renumbered, and why a world has stopped" {
   with_server(() => {
     expect report("seoul", "CREATE 1 12:00 > sword7:검:1:민지") == "OK 1 new"
     expect report("seoul", "MOVE 2 12:01 sword7@seoul.1 > sword7:검:1:지수") == "OK 2 new"
@@ -249,20 +249,23 @@ test "staff see a rollback's duplicate, from its refusal until it's renumbered" 
       disputed sword7@seoul.1
       OK
       """
-    expect ask("FORKS") == dispute
+    busan = "world busan serial 1 behind 3"
+    stopped = "{busan}\nworld seoul serial 2 behind 3\nrefused seoul conflict 2\nOK"
+    expect ask("FORKS") == dispute and ask("WORLDS") == stopped
 
     // Resends and a restart change nothing.
     expect report("seoul", "MOVE 2 12:30 sword7@seoul.1 > sword7:검:1:하나") == "ERR conflict 2"
     expect report("seoul", "MOVE 2 12:31 sword7@seoul.1 > sword7:검:1:하나") == "ERR conflict 2"
     kill()
     start([])
-    expect ask("FORKS") == dispute
+    expect ask("FORKS") == dispute and ask("WORLDS") == stopped
     expect send("checker", "WORLD token-of-the-world-seoul\nCHECKPOINT") == "OK 2\nOK 3"
 
     // Renumbering the rival closes it.
     expect report("seoul", "MOVE 3 12:30 sword7@seoul.1 > sword7:검:1:하나") == "OK 3 new"
     fork = "fork sword7@seoul.1 consumed 2 surplus 1 검"
     expect ask("FORKS") == "{fork}\nOK"
+    expect ask("WORLDS") == "world busan serial 1 behind 4\nworld seoul serial 3 behind 4\nOK"
 
     // These are its event 2, with another time and then under another serial.
     expect report("seoul", "MOVE 2 12:05 sword7@seoul.1 > sword7:검:1:지수") == "ERR conflict 2"
@@ -275,6 +278,17 @@ test "staff see a rollback's duplicate, from its refusal until it's renumbered" 
     expect ask("FORKS") == "{fork}\n{rival}\nOK"
     expect report("busan", "MOVE 2 12:41 sword7@busan.1 > sword7:검:1:태양") == "OK 2 new"
     expect ask("FORKS") == "{fork}\n{rival}\ndisputed sword7@busan.1\nOK"
+
+    // A resend doesn't get a world going again.
+    expect report("busan", "CREATE 3 12:50 > axe:도끼:1:Dark Knight") == "ERR malformed"
+    expect report("busan", "MOVE 2 12:41 sword7@busan.1 > sword7:검:1:태양") == "OK 2 resent"
+    expect ask("WORLDS") == """
+      world busan serial 2 behind 5
+      refused busan malformed
+      world seoul serial 3 behind 5
+      refused seoul conflict 3
+      OK
+      """
   })
 }
 
