@@ -62,18 +62,69 @@ test "a world is told where to resume, and a resend is recognized" {
   })
 }
 
+// A line for each way to be refused after `create_sword`, and the reason that's given.
+const refusals: List<(Text, Text)> = [
+  ("CREATE 1 {noon} > sword:moonblade:1:jisoo", "conflict 1"),
+  ("CREATE 3 {noon} > ore:iron:5:jisoo", "skipped 3"),
+  ("CAUGHTUP 1 2", "ahead"),
+  ("CREATE 2 yesterday > ore:iron:5:jisoo", "malformed"),
+  ("x".repeat(70_000), "long"),
+]
+
 test "a refused line ends the session, and the lines after it aren't run" {
-  (line, refusal) = each(
-    ("CREATE 1 {noon} > sword:moonblade:1:jisoo", "ERR conflict 1"),
-    ("CREATE 3 {noon} > ore:iron:5:jisoo", "ERR skipped 3"),
-    ("CREATE 2 yesterday > ore:iron:5:jisoo", "ERR malformed"),
-    ("x".repeat(70_000), "ERR long"),
-  )
+  (line, reason) = each(refusals)
   with_server(() => {
     expect sign_in("seoul", "seoul") == "OK 0"
     lines = "{create_sword}\n{line}\nCREATE 2 {noon} > ore:iron:5:minji"
-    expect send_last("seoul", lines) == "OK 1 new\n{refusal}"
+    expect send_last("seoul", lines) == "OK 1 new\nERR {reason}"
     expect sign_in("again", "seoul") == "OK 1"
+  })
+}
+
+fn refused_lines() -> List<Text> {
+  ask("WORLDS").lines().filter(line => line.starts_with("refused ")).map(line => Text(line))
+}
+
+test "staff see a world's latest refusal, whatever it was, until it reports a new event" {
+  (earlier, earlier_reason) = each(refusals)
+  (line, reason) = each(refusals)
+  with_server(() => {
+    _ = send_last("first", "WORLD token-of-the-world-seoul\n{create_sword}\n{earlier}")
+    expect refused_lines() == ["refused seoul {earlier_reason}"]
+    expect send_last("second", "WORLD token-of-the-world-seoul\n{line}") == "OK 1\nERR {reason}"
+
+    power_loss()
+    start([])
+    expect send("busan", "WORLD token-of-the-world-busan\n{create_sword}") == "OK 0\nOK 1 new"
+    expect sign_in("third", "seoul") == "OK 1"
+    expect send("third", "{create_sword}\nCHECKPOINT\nCAUGHTUP 2 1")
+      == "OK 1 resent\nOK 2\nOK caughtup"
+    expect refused_lines() == ["refused seoul {reason}"]
+
+    expect send("third", trade_sword(2)) == "OK 2 new"
+    expect refused_lines() == []
+  })
+}
+
+test "whatever fails, staff see a refusal and its rival once the world has been told of it" {
+  with_server(() => {
+    expect send("seoul", "WORLD token-of-the-world-seoul\n{create_sword}") == "OK 0\nOK 1 new"
+    reply = simulate(() => send("seoul", trade_sword(1)))
+
+    power_loss()
+    start([])
+    seen = (refused_lines(), ask("FORKS"))
+    expect seen == (["refused seoul conflict 1"], sword_rival)
+      or (seen == ([], "OK") and reply != "ERR conflict 1")
+  })
+}
+
+test "a rival that arrives on two connections at once is saved only once" {
+  with_server(() => {
+    expect send("a", "WORLD token-of-the-world-seoul\n{create_sword}") == "OK 0\nOK 1 new"
+    expect sign_in("b", "seoul") == "OK 1"
+    replies = simulate(only: [], () => tasks.map(["a", "b"], name => send(name, trade_sword(1))))
+    expect replies == ["ERR conflict 1", "ERR conflict 1"] and ask("FORKS") == sword_rival
   })
 }
 
@@ -186,6 +237,9 @@ fn trade_sword(serial: Int) -> Text {
 }
 
 const sword_fork = "fork sword@seoul.1 consumed 2 surplus 1 moonblade\nOK"
+
+const sword_rival =
+  "rival seoul.1 2027-01-07T12:00:00.000Z MOVE sword@seoul.1 > sword:moonblade:1:hana\nOK"
 
 test "two worlds that trade one sword at once are caught" {
   with_server(() => {

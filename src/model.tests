@@ -90,6 +90,7 @@ type Model {
   rivals: List<Deed> = [],
   // How many deeds there were when each world last caught up.
   caught_up: List<Int> = [0, 0, 0],
+  refusals: List<Text?> = [none, none, none],
 }
 
 fn Model.versions(self) -> List<Text> {
@@ -177,9 +178,11 @@ fn Model.gaps(self) -> List<Text> {
     .filter_map(each => @gap(each))
 }
 
-fn Model.progress(self, world: Size) -> Text {
+fn Model.progress(self, world: Size) -> List<Text> {
   serial = @deeds.count(deed => deed.id.starts_with("{worlds[world]}."))
-  "world {worlds[world]} serial {serial} behind {@deeds.size - @caught_up[world]}"
+  line = "world {worlds[world]} serial {serial} behind {@deeds.size - @caught_up[world]}"
+  reason = @refusals[world] else return [line]
+  [line, "refused {worlds[world]} {reason}"]
 }
 
 fn Model.imbalances(self, deed: Deed) -> List<Text> {
@@ -291,7 +294,8 @@ fn expect_same_lists(ledger: Ledger, model: Model) {
   expect answer(ledger, "FORKS") == model.forks() + model.open_rivals()
   expect answer(ledger, "GAPS") == model.gaps()
   expect answer(ledger, "UNBALANCED") == model.unbalanced()
-  expect answer(ledger, "WORLDS") == List.filled_by(worlds.size, world => model.progress(world))
+  expect answer(ledger, "WORLDS")
+    == List.filled_by(worlds.size, world => model.progress(world)).join([])
 }
 
 fn expect_same_traces(ledger: Ledger, model: Model) {
@@ -330,16 +334,18 @@ test "the collector agrees with the model, however the worlds lag, resend and ro
       serial = 1 + rng.below(sent[world])
       like = if rng.below(4) == 0 { logs.join([]) } else { logs[world] + model.rivals }
       deed = after_rollback(edit rng, "{worlds[world]}.{serial}", like)
-      expect send(edit ledger, deed.line())
-        == if model.take_again(deed) {
-          :ok("{serial} resent")
-        } else {
-          :refused("conflict {serial}")
-        }
+      reply = send(edit ledger, deed.line())
+      if model.take_again(deed) {
+        expect reply == :ok("{serial} resent")
+      } else {
+        expect reply == :refused("conflict {serial}")
+        model.refusals[world] = "conflict {serial}"
+      }
     } else if logs[world].get(sent[world]) is some(deed) {
       sent[world] += 1
       expect send(edit ledger, deed.line()) == :ok("{sent[world]} new")
       model.deeds.push(deed)
+      model.refusals[world] = none
     }
 
     expect_same_lists(ledger, model)
