@@ -44,6 +44,8 @@
   pending until it catches up.
 - One malformed event stops its world, since no serial can be skipped. New gaps stay pending
   meanwhile.
+- A refusal is saved before the world is told of it, so the reply is `ERR down` if that fails.
+  WORLDS doesn't show `down`, `busy`, `denied` or a sign-in that's too long.
 - Names are compared byte for byte, with no Unicode normalization.
 - A rival keeps the time that it was first sent with, so renumbering it with another time leaves it
   open. One that's refused under two serials is two rivals, which dispute each other's inputs.

@@ -69,7 +69,7 @@ Send `STAFF token`, and then queries. An answer shows one moment, and is complet
 | `HISTORY item` | The events that made or consumed that item, and then its forks, gaps and holders. |
 | `GAPS` | The versions that were consumed, and whose making hasn't arrived. |
 | `UNBALANCED` | The moves, splits and merges that don't add up, or can't be checked for a gap. |
-| `WORLDS` | Each world's last serial, and how many events have arrived since it caught up. |
+| `WORLDS` | Each world's last serial, and how many events have arrived since it caught up. If one of its lines has been refused, and no new event of its own has been recorded since, the latest reason follows. |
 
     fork VERSION consumed TIMES surplus QUANTITY KIND    (or `surplus unknown`, while it's a gap)
     rival ID TIME ACTION INPUT… > OUTPUT…
@@ -81,6 +81,7 @@ Send `STAFF token`, and then queries. An answer shows one moment, and is complet
     unbalanced ID gained|lost QUANTITY KIND
     unchecked ID
     world NAME serial SERIAL behind EVENTS
+    refused NAME REASON                                  (what followed `ERR`, such as `conflict 2`)
 
 In one run on a small machine, it saved about 40,000 moves a second, at 200 bytes of disk each. A trace through three million events took a minute and 700 MB of memory, and the worlds went on reporting meanwhile. A query that runs out of memory loses its connection.
 

@@ -14,7 +14,7 @@ pub fn send(edit ledger: Ledger, line: Str) -> intake.Reply {
   world = words.remove(0)
   if words.has(">") { words[2] = "2027-01-07T{words[2]}:00Z" }
   request = protocol.parse_world_request(words.join(" ")) else panic("malformed: {line}")
-  intake.apply(edit ledger, world, request)
+  intake.apply_all(edit ledger, world, [request]).remove(0)
 }
 
 pub fn send_all(edit ledger: Ledger, lines: [Str]) {

@@ -39,22 +39,19 @@ pub fn serve(edit connection: listener.Connection, world: World) {
   }
 }
 
-// Waits for one line, and takes those that have arrived behind it. A malformed one is none.
-fn read_batch(edit connection: listener.Connection) -> List<WorldRequest?> {
-  var batch = List<WorldRequest?>(), size = 0
+// Waits for one line, and takes those that have arrived behind it.
+fn read_batch(edit connection: listener.Connection) -> List<WorldRequest> {
+  var batch = List<WorldRequest>(), size = 0
   loop {
-    line = connection.read_line(protocol.max_line_size)
-    batch.push(protocol.parse_world_request(line))
+    line = connection.read_line(protocol.max_line_size) catch :too_long { return batch + [:long] }
+    batch.push(protocol.parse_world_request(line) else :malformed)
     size += line.size + 1
-
-    // A line that's too long is left for the next batch, so that this one is still saved.
-    has_next = connection.buffered().find('\n') is some(end) and end <= protocol.max_line_size
-    if size >= max_batch_size or not has_next { return batch }
+    if size >= max_batch_size or not connection.buffered().has('\n') { return batch }
   }
 }
 
 // Stops at the first refusal.
-fn apply_all(edit ledger: Ledger, world: World, batch: [WorldRequest?]) -> List<Reply> {
+pub fn apply_all(edit ledger: Ledger, world: World, batch: [WorldRequest]) -> List<Reply> {
   claim if (old ledger).is_valid() { ledger.is_valid() }
   claim speaks_for_itself(old ledger, ledger, world)
 
@@ -77,25 +74,23 @@ fn apply_all(edit ledger: Ledger, world: World, batch: [WorldRequest?]) -> List<
 
   // Each reply is one that `apply` gave, so nothing else from the ledger gets into it.
   claim every reply in result {
-    reply == :refused("malformed") or any apply(_, _, _) returned given { given == reply }
+    any apply(_, _, _) returned given { given == reply }
   }
 
   var replies = List<Reply>()
   for request in batch {
-    reply = if request is some(parsed) {
-      apply(edit ledger, world, parsed)
-    } else {
-      :refused("malformed")
-    }
-
+    reply = apply(edit ledger, world, request)
     replies.push(reply)
-    if reply is :refused(_) { break }
+    if reply is :refused(reason) {
+      ledger.note_refusal(world, reason)
+      break
+    }
   }
 
   replies
 }
 
-pub fn apply(edit ledger: Ledger, world: World, request: WorldRequest) -> Reply {
+fn apply(edit ledger: Ledger, world: World, request: WorldRequest) -> Reply {
   claim if (old ledger).is_valid() { ledger.is_valid() }
   claim speaks_for_itself(old ledger, ledger, world)
   claim if result is :ok(_) { is_stored(ledger, world, request) }
@@ -135,6 +130,8 @@ pub fn apply(edit ledger: Ledger, world: World, request: WorldRequest) -> Reply 
       if not ledger.catch_up(world, checkpoint, last_serial) { return :refused("ahead") }
       :ok("caughtup")
     }
+    :malformed => :refused("malformed")
+    :long => :refused("long")
   }
 }
 
@@ -150,19 +147,19 @@ spec fn speaks_for_itself(before: Ledger, after: Ledger, world: World) -> Bool {
     })
 }
 
-spec fn is_stored(ledger: Ledger, world: World, request: WorldRequest?) -> Bool {
-  if request is some(:report(serial, event)) {
+spec fn is_stored(ledger: Ledger, world: World, request: WorldRequest) -> Bool {
+  if request is :report(serial, event) {
     ledger.events.row(EventId { world, serial }) == some(event)
   }
 }
 
-spec fn reports(request: WorldRequest?, id: EventId, stored: Event?) -> Bool {
-  request is some(:report(serial, event)) and serial == id.serial and stored == some(event)
+spec fn reports(request: WorldRequest, id: EventId, stored: Event?) -> Bool {
+  request is :report(serial, event) and serial == id.serial and stored == some(event)
 }
 
 // Whether a request is the world's word for this mark, and speaks of no event after `last_serial`.
-spec fn vouches_for(request: WorldRequest?, mark: Int, last_serial: Int) -> Bool {
-  request is some(:caught_up(checkpoint, serial)) and checkpoint == mark and serial <= last_serial
+spec fn vouches_for(request: WorldRequest, mark: Int, last_serial: Int) -> Bool {
+  request is :caught_up(checkpoint, serial) and checkpoint == mark and serial <= last_serial
 }
 
 // A reply depends only on the world's own events and on how many have arrived in all, so it gives
@@ -181,5 +178,7 @@ spec fn is_due(ledger: Ledger, world: World, request: WorldRequest, reply: Reply
       is_ahead = checkpoint > ledger.last_arrival or serial > last_serial
       if is_ahead { reply == :refused("ahead") } else { reply == :ok("caughtup") }
     }
+    :malformed => reply == :refused("malformed")
+    :long => reply == :refused("long")
   }
 }

@@ -57,6 +57,8 @@ pub type Ledger {
   unsettled: store.Table<EventId, Unsettled, store.OnDisk> = store.Table(),
   worlds: store.Table<World, Progress> = store.Table(),
   pub readonly rivals: store.Table<RivalKey, Event, store.OnDisk> = store.Table(),
+  // The reason for each world's latest refusal, until it reports a new event.
+  pub readonly refusals: store.Table<World, Text> = store.Table(),
 }
 
 pub Ledger is store.Tables
@@ -137,6 +139,7 @@ pub fn Ledger.record(edit self, id: EventId, event: CheckedEvent) -> Receipt {
   progress = @progress(id.world)
   if id.serial != progress.last_serial + 1 { return :skipped }
   @worlds.put(id.world, Progress { ..progress, last_serial: id.serial })
+  @refusals.remove(id.world)
   @events.put(id, event)  // `insert` would look for it on disk again.
   @last_arrival += 1
   @consume_all(event.inputs, id)
@@ -145,6 +148,11 @@ pub fn Ledger.record(edit self, id: EventId, event: CheckedEvent) -> Receipt {
   @settle_consumers(event.outputs, id)
   proof if (old self).is_valid() { sound_events_stay_sound(old self, self) }
   :new
+}
+
+pub fn Ledger.note_refusal(edit self, world: World, reason: Text) {
+  // A stopped world may try the same line again and again, which needn't be written each time.
+  if @refusals.get(world) != some(reason) { @refusals.put(world, reason) }
 }
 
 fn Ledger.consume_all(edit self, inputs: [Version], consumer: EventId) {

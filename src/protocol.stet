@@ -12,6 +12,8 @@ pub type WorldRequest =
   | report(serial: Serial, event: CheckedEvent)
   | checkpoint
   | caught_up(checkpoint: Size, last_serial: Size)
+  | malformed  // These two stand for a line that couldn't be parsed.
+  | long
 
 pub type Query =
   | forks

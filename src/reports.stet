@@ -219,7 +219,7 @@ pub fn describe(ledger: Ledger, roster: [World], topics: [Topic]) -> Text {
       :gap(version) => text.add(gap_line(ledger, roster, version))
       :held(version) => text.add(held_line(ledger, version))
       :event(id) => text.add(event_lines(ledger, id))
-      :world(world) => text.add(world_line(ledger, world))
+      :world(world) => text.add(world_lines(ledger, world))
       :rival(key) => text.add("rival {key.0} {protocol.event_text(ledger.rival(key))}\n")
       :disputed(version) => text.add("disputed {version}\n")
     }
@@ -293,7 +293,10 @@ fn event_lines(ledger: Ledger, id: EventId) -> Text {
   text
 }
 
-fn world_line(ledger: Ledger, world: World) -> Text {
+fn world_lines(ledger: Ledger, world: World) -> Text {
   progress = ledger.progress(world)
-  "world {world} serial {progress.last_serial} behind {ledger.last_arrival - progress.caught_up_to}\n"
+  behind = ledger.last_arrival - progress.caught_up_to
+  var text = "world {world} serial {progress.last_serial} behind {behind}\n"
+  if ledger.refusals.get(world) is some(reason) { text.add("refused {world} {reason}\n") }
+  text
 }
