@@ -268,6 +268,29 @@ test "of two unrelated forks the earlier leads, even if a world with a slow cloc
     == ["fork gem@seoul.1 consumed 2 surplus 1 ruby", "fork ore@seoul.1 consumed 2 surplus 5 iron"]
 }
 
+test "an origin begins with the fork that happened first, whichever use leads to the version" {
+  var ledger = ledger_after([
+    "seoul CREATE 1 12:00 > gem:gem:1:a ore:ore:5:a",
+    "seoul MOVE 2 12:01 gem@seoul.1 > gem:gem:1:b",
+    "seoul MOVE 3 12:02 gem@seoul.1 > gem:gem:1:c",
+    "seoul MOVE 4 12:10 ore@seoul.1 > ore:ore:5:b",
+    "seoul MOVE 5 12:11 ore@seoul.1 > ore:ore:5:c",
+    "seoul MOVE 6 12:12 gem@seoul.1 > gem:gem:1:d",
+    "seoul CRAFT 7 12:20 gem@seoul.6 ore@seoul.4 > ring:ring:1:d",
+  ])
+  gem = "fork gem@seoul.1 consumed 3 surplus 2 gem"
+  ore = "fork ore@seoul.1 consumed 2 surplus 5 ore"
+  expect ask(ledger, "ORIGIN ring@seoul.7") == [gem, ore]
+
+  // Busan's clock is slow.
+  send_all(edit ledger, [
+    "busan MOVE 1 11:00 ring@seoul.7 > ring:ring:1:e",
+    "busan MOVE 2 11:01 ring@seoul.7 > ring:ring:1:f",
+  ])
+  expect ask(ledger, "ORIGIN ring@busan.2")
+    == [gem, ore, "fork ring@seoul.7 consumed 2 surplus 1 ring"]
+}
+
 test "an origin that isn't all there doesn't look clean" {
   expect ask(ledger_after([trade_in_busan]), "ORIGIN sword@busan.1") == ["pending sword@seoul.1"]
 }
