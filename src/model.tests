@@ -275,11 +275,26 @@ fn Model.trace(self, version: Str, later: Set<Text>) -> List<Text> {
   lines
 }
 
+// The time of a fork's second-earliest use.
+fn Model.fork_time(self, fork: Str) -> Text {
+  times = @deeds.flat_map(deed => List.filled(deed.inputs.count(input => input == fork), deed.time))
+  times.sorted()[1]
+}
+
+// The earliest fork comes next, after only those that it descends from, which go by the same rule.
+fn Model.listed_forks(self, forks: [Text]) -> List<Text> {
+  earliest = forks.min_by(fork => (@fork_time(fork), split_version(fork))) else return []
+  moved_up = forks.filter(fork => fork != earliest and @lineage(fork).has(earliest))
+  rest = forks.filter(fork => fork != earliest and not moved_up.has(fork))
+  @listed_forks(moved_up) + [earliest] + @listed_forks(rest)
+}
+
 // `earlier` is the version and all that it's made from.
 fn Model.origin(self, version: Str, earlier: [Text]) -> List<Text> {
   deeds = @deeds.filter(deed => deed.outputs.any(output => earlier.has(output.version)))
   versions = Set.of(listed(deeds).flat_map(deed => deed.inputs) + [Text(version)]).keys()
-  versions.filter_map(each => @fork(each)) + versions.filter_map(each => @gap(each))
+  forks = @listed_forks(earlier.filter(each => @uses(each) >= 2))
+  forks.filter_map(each => @fork(each)) + versions.filter_map(each => @gap(each))
 }
 
 // ## Comparing them
