@@ -4,9 +4,6 @@
 - **Should an event close a rival if its inputs are other versions of the same items?** It does, as
   the rule is given, since it can't be told from a renumbering. So if a world really did the same
   thing to two versions at the very same time, and one was refused, FORKS doesn't show that one.
-- **Which of two unrelated forks is the first?** In an ORIGIN, it's the one that was consumed
-  earlier on the way to that version. So a gem that was duplicated at noon and hoarded comes after
-  ore that was duplicated and traded at two. They could go by the time of their second use instead.
 
 ## Rules that must always hold
 1. An item version that two different events consumed is always flagged, whatever order they arrive
@@ -31,6 +28,9 @@
 - Events are listed by time, except that one is moved up to come before any that consumed its
   output. Those that are moved up go by the same rule among themselves, and a tie goes by world and
   serial. Only events that descend from each other can come before their makers.
+- An ORIGIN's forks are moved up in the same way, and a tie goes by item, world and serial. A stack
+  that's merged with itself has two uses at that time, and a rival has none. Forks that descend from
+  each other are listed together, by time.
 - A HISTORY follows only the links among its own events. If an item's id comes back after events
   that didn't name it, the clocks decide which part is listed first.
 - GAPS begins with the version that was first consumed longest ago. Ties there and in FORKS, and

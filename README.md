@@ -64,7 +64,7 @@ Send `STAFF token`, and then queries. An answer shows one moment, and is complet
 | Query | Answer |
 |-|-|
 | `FORKS` | Every fork, with the one that was consumed most recently last. Then the open rivals as they arrived, each followed by those of its inputs that are disputed. |
-| `ORIGIN version` | The forks behind a version, and then any gaps in its ancestry. In each line of descent, the first fork comes first. NOTES.md says how unrelated ones are ordered. |
+| `ORIGIN version` | The forks behind a version, and then any gaps in its ancestry. A fork goes by the time of its second-earliest use, whether or not that leads to the version, but is moved up to come before any that descends from it. |
 | `TRACE version` | Its surplus if it's a fork, each event that descends from it, and who holds the results. |
 | `HISTORY item` | The events that made or consumed that item, and then its forks, gaps and holders. |
 | `GAPS` | The versions that were consumed, and whose making hasn't arrived. |

@@ -3,6 +3,7 @@
 // an event twice.
 part lineage_terms
 
+import graph { Graph }
 import ./events { EventId, Label, Version }
 import ./ledger { Ledger }
 import ./timeline { Node }
@@ -116,6 +117,50 @@ pub fn ancestors(ledger: Ledger, version: Version) -> List<EventId> {
   }
 
   in_order(ledger, found.keys())
+}
+
+// Puts forks in the order that they happened, each before any that descends from it. `ids` has
+// every event that they descend from.
+pub fn forks_in_order(ledger: Ledger, forks: [Version], ids: [EventId]) -> List<Version> {
+  claim every version: Version { result.has(version) == forks.has(version) }
+
+  if forks.size < 2 { return copy forks }
+  times = forks.map(fork => fork_time(ledger, fork))
+  by_time =
+    List.filled_by(forks.size, i => i).sorted_by(i => (times[i], forks[i])).map(i => forks[i])
+  places = timeline.fork_places(link_forks(ledger, by_time, ids))
+  List.filled_by(forks.size, i => i).sorted_by(i => places[i]).map(i => by_time[i])
+}
+
+// The time of a fork's second-earliest use.
+fn fork_time(ledger: Ledger, fork: Version) -> Moment {
+  ledger.consumers_of(fork).map(id => ledger.event(id).at).sorted()[1]
+}
+
+// The nodes are the forks and then the events. A fork stands between its maker and its consumers.
+fn link_forks(ledger: Ledger, forks: [Version], ids: [EventId]) -> Graph {
+  var fork_nodes = Map<Version, Size>(), event_nodes = Map<EventId, Size>(), links = Graph.new()
+  for position, fork in forks { fork_nodes[fork] = position }
+  for position, id in ids { event_nodes[id] = forks.size + position }
+
+  for fork in forks {
+    if ledger.is_made(fork) { links.add(event_nodes[fork.maker]) }
+    links.end_node()
+  }
+
+  for id in ids {
+    for input in ledger.event(id).inputs {
+      if fork_nodes.get(input) is some(node) {
+        links.add(node)
+      } else if ledger.is_made(input) {
+        links.add(event_nodes[input.maker])
+      }
+    }
+
+    links.end_node()
+  }
+
+  links
 }
 
 fn in_order(ledger: Ledger, ids: [EventId]) -> List<EventId> {

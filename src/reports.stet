@@ -98,8 +98,8 @@ fn history(ledger: Ledger, item: Label) -> List<Topic>? {
   topics + all_findings(ledger, versions)
 }
 
-// The forks behind a version, each after any that it descends from, so the first fork leads. Then
-// come the gaps, behind which there may be earlier ones.
+// The forks behind a version, with the first one leading. Then come the gaps, behind which there
+// may be earlier ones.
 fn origin(ledger: Ledger, version: Version) -> List<Topic>? {
   claim if ledger.is_valid() { (result is not none) == ledger.mentions(version) }
   claim if ledger.is_valid() and result is some(found) {
@@ -129,7 +129,8 @@ fn origin(ledger: Ledger, version: Version) -> List<Topic>? {
     }
   }
 
-  forks.keys().map(fork => Topic.fork(fork)) + gaps.keys().map(gap => Topic.gap(gap))
+  lineage.forks_in_order(ledger, forks.keys(), ids).map(fork => Topic.fork(fork))
+    + gaps.keys().map(gap => Topic.gap(gap))
 }
 
 fn sort_out(

@@ -291,6 +291,22 @@ test "an origin begins with the fork that happened first, whichever use leads to
     == [gem, ore, "fork ring@seoul.7 consumed 2 surplus 1 ring"]
 }
 
+test "forks that descend from each other go by time, after the one that went into them" {
+  ledger = ledger_after([
+    "seoul CRAFT 1 12:00 b@busan.1 ore@daegu.1 > a:gold:1:minji",
+    "busan MOVE 1 12:00 a@seoul.1 > b:gold:1:hana",
+    "busan CRAFT 2 12:02 a@seoul.1 >",
+    "busan CRAFT 3 12:01 b@busan.1 >",
+    "busan CRAFT 4 12:03 ore@daegu.1 >",
+  ])
+  expect ask(ledger, "ORIGIN a@seoul.1") == [
+    "fork ore@daegu.1 consumed 2 surplus unknown",
+    "fork b@busan.1 consumed 2 surplus 1 gold",
+    "fork a@seoul.1 consumed 2 surplus 1 gold",
+    "pending ore@daegu.1",
+  ]
+}
+
 test "an origin that isn't all there doesn't look clean" {
   expect ask(ledger_after([trade_in_busan]), "ORIGIN sword@busan.1") == ["pending sword@seoul.1"]
 }
