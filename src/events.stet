@@ -63,6 +63,8 @@ pub fn Event.checked(
 }
 
 pub fn Event.is_same_but_for_time(self, other: Event) -> Bool {
+  claim result == (Event { ..self, at: other.at } == other)
+
   @action == other.action and @inputs == other.inputs and @outputs == other.outputs
 }
 
@@ -90,6 +92,10 @@ pub fn Event.hash_without_serials(self) -> u32 {
 }
 
 pub fn Event.hash_without_time(self) -> u32 {
+  Event { ..self, at: Moment.epoch() }.hash_with_serials()
+}
+
+fn Event.hash_with_serials(self) -> u32 {
   var hash = @hash_without_serials()
   for input in @inputs { hash = fnv.hash_32(u64(input.maker.serial).le_bytes(), hash) }
   hash

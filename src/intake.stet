@@ -2,7 +2,7 @@
 import server/listener
 import server/rules
 import ./events { Event, EventId, World }
-import ./ledger { database, Ledger }
+import ./ledger { database, Ledger, RivalKey }
 import ./protocol { WorldRequest }
 
 // The lines that have already arrived are saved in one change, with one sync. Other worlds wait for
@@ -17,8 +17,9 @@ pub fn serve(edit connection: listener.Connection, world: World) {
     reporter == world and any read_batch(_) returned lines { requests == lines }
   }
 
-  // Forks, gaps and imbalances are all read through this.
+  // Forks, gaps, imbalances and rivals are all read through these.
   claim never uses Ledger.version except [apply_all]
+  claim never uses Ledger.rival except [apply_all]
 
   connection.send("OK {database.state().progress(world).last_serial}\n")
   loop {
@@ -72,6 +73,28 @@ pub fn apply_all(edit ledger: Ledger, world: World, batch: [WorldRequest]) -> Li
     if reply is :ok(_) { is_stored(ledger, world, batch[at]) }
   }
 
+  // An event that's refused for a conflict is kept, and no rival is saved that wasn't reported.
+  claim every at, reply in result {
+    if reply is :refused(_) { is_heard(ledger, world, batch[at]) }
+  }
+
+  claim every key: RivalKey {
+    ledger.rivals.row(key) == (old ledger).rivals.row(key)
+      or any request in batch { reports(request, key.0, ledger.rivals.row(key)) }
+  }
+
+  // Staff are given the latest refusal that the world was, until it reports a new event.
+  claim if result.last() is some(:refused(reason)) {
+    ledger.refusals.row(world) == some(reason)
+  } else if ledger.last_serial(world) > (old ledger).last_serial(world) {
+    ledger.refusals.row(world) is none
+  } else {
+    ledger.refusals.row(world) == (old ledger).refusals.row(world)
+  }
+
+  // A refused line saves its rival and its reason, and nothing else.
+  claim if result.first() is some(:refused(_)) { ledger.differs_only_in_refusals(old ledger) }
+
   // Each reply is one that `apply` gave, so nothing else from the ledger gets into it.
   claim every reply in result {
     any apply(_, _, _) returned given { given == reply }
@@ -94,7 +117,10 @@ fn apply(edit ledger: Ledger, world: World, request: WorldRequest) -> Reply {
   claim if (old ledger).is_valid() { ledger.is_valid() }
   claim speaks_for_itself(old ledger, ledger, world)
   claim if result is :ok(_) { is_stored(ledger, world, request) }
-  claim if result is :refused(_) { identical(ledger, old ledger) }
+  claim if result is :refused(_) {
+    ledger.differs_only_in_refusals(old ledger) and is_heard(ledger, world, request)
+  }
+
   claim if (old ledger).is_valid() { is_due(old ledger, world, request, result) }
 
   // Only a report stores an event, and only a CAUGHTUP that gets an OK moves the world's mark.
@@ -111,7 +137,29 @@ fn apply(edit ledger: Ledger, world: World, request: WorldRequest) -> Reply {
     ledger.caught_up_to(world) == mark
   }
 
-  // A resend changes nothing.
+  // Only a report that's refused for a conflict adds a rival.
+  claim every key: RivalKey {
+    ledger.rivals.row(key) == (old ledger).rivals.row(key)
+      or (result is :refused(_)
+        and ledger.events.row(key.0) is not none
+        and reports(request, key.0, ledger.rivals.row(key)))
+  }
+
+  // Only a new event ends a refusal.
+  claim if ledger.last_serial(world) > (old ledger).last_serial(world) {
+    ledger.refusals.row(world) is none
+  } else {
+    ledger.refusals.row(world) == (old ledger).refusals.row(world)
+  }
+
+  // A resend changes nothing, even if it's of a rival or has another time.
+  claim if (old ledger).is_valid() and request is :report(serial, event) {
+    id = EventId { world, serial }
+    if (old ledger).events.row(id) is not none and (old ledger).has_heard(id, event) {
+      identical(ledger, old ledger)
+    }
+  }
+
   claim if request is :report(_, _) and is_stored(old ledger, world, request) {
     identical(ledger, old ledger)
   }
@@ -135,21 +183,36 @@ fn apply(edit ledger: Ledger, world: World, request: WorldRequest) -> Reply {
   }
 }
 
-// No stored event is changed or lost, and no other world gains an event or catches up.
+// No stored event or rival is changed or lost, and no other world gains one, catches up or has its
+// refusal changed.
 spec fn speaks_for_itself(before: Ledger, after: Ledger, world: World) -> Bool {
   (every id: EventId {
     if id.world != world or before.events.row(id) is not none {
       after.events.row(id) == before.events.row(id)
     }
   })
+    and (every key: RivalKey {
+      if key.0.world != world or before.rivals.row(key) is not none {
+        after.rivals.row(key) == before.rivals.row(key)
+      }
+    })
     and (every other: World {
-      other == world or after.caught_up_to(other) == before.caught_up_to(other)
+      other == world
+        or (after.caught_up_to(other) == before.caught_up_to(other)
+          and after.refusals.row(other) == before.refusals.row(other))
     })
 }
 
 spec fn is_stored(ledger: Ledger, world: World, request: WorldRequest) -> Bool {
   if request is :report(serial, event) {
     ledger.events.row(EventId { world, serial }) == some(event)
+  }
+}
+
+spec fn is_heard(ledger: Ledger, world: World, request: WorldRequest) -> Bool {
+  if request is :report(serial, event)
+      and ledger.events.row(EventId { world, serial }) is not none {
+    ledger.has_heard(EventId { world, serial }, event)
   }
 }
 

@@ -109,6 +109,11 @@ pub fn Ledger.record(edit self, id: EventId, event: CheckedEvent) -> Receipt {
 
   claim if (old self).is_valid() { @is_valid() }
 
+  // A new event ends its own world's refusal, and touches no rival.
+  claim if result is :new { @refusals.row(id.world) is none }
+  claim @refusals.differs_only_at(old @refusals, id.world)
+  claim identical(@rivals, old @rivals)
+
   // A new event takes the next arrival, which is what its inputs wait for if it's their first use.
   claim if result is :new { @last_arrival == old @last_arrival + 1 }
   claim every version: Version {
@@ -151,6 +156,11 @@ pub fn Ledger.record(edit self, id: EventId, event: CheckedEvent) -> Receipt {
 }
 
 pub fn Ledger.note_refusal(edit self, world: World, reason: Text) {
+  claim @refusals.row(world) == some(reason)
+  claim @refusals.differs_only_at(old @refusals, world)
+  claim identical(self, Ledger { ..old self, refusals: @refusals })
+  claim if (old self).is_valid() { @is_valid() }
+
   // A stopped world may try the same line again and again, which needn't be written each time.
   if @refusals.get(world) != some(reason) { @refusals.put(world, reason) }
 }

@@ -8,9 +8,26 @@ pub type RivalKey = (EventId, u32, Size)
 
 // Saves an event that was refused for a conflict, unless it's a resend.
 pub fn Ledger.add_rival(edit self, id: EventId, event: Event) {
+  claim @has_heard(id, event)
+  claim if (old self).is_valid() and (old self).has_heard(id, event) { identical(self, old self) }
+
+  // It adds just this event, and changes nothing else.
+  claim identical(self, Ledger { ..old self, rivals: @rivals })
+  claim every key: RivalKey {
+    @rivals.row(key) == old @rivals.row(key)
+      or (old @rivals.row(key) is none and key.0 == id and @rivals.row(key) == some(event))
+  }
+
+  claim if (old self).is_valid() { @is_valid() }
+
   if @event(id).is_same_but_for_time(event) { return }
   hash = event.hash_without_time()
-  for key in @rivals.all().under((id, hash)).keys() {
+  keys = @rivals.all().under((id, hash)).keys()
+  for done, key in keys {
+    invariant every earlier in keys[..done] {
+      @rivals.row(earlier) is some(rival) and not rival.is_same_but_for_time(event)
+    }
+
     if @rival(key).is_same_but_for_time(event) { return }
   }
 

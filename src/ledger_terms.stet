@@ -11,6 +11,7 @@ pub spec fn Ledger.is_valid(self) -> Bool {
     and @has_no_empty_version()
     and @has_no_world_ahead()
     and @hides_no_imbalance()
+    and @files_rivals_by_hash()
 }
 
 pub proof fn new_ledger_is_valid() { claim Ledger {}.is_valid() }
@@ -102,6 +103,26 @@ spec fn Ledger.has_no_empty_version(self) -> Bool {
   every key: VersionKey {
     if @versions.row(key) is some(facts) { facts.stack is not none or facts.use_count > 0 }
   }
+}
+
+// ## Rivals
+
+// Whether an event is stored under this id, as the recorded one or as a rival, with any time.
+pub spec fn Ledger.has_heard(self, id: EventId, event: Event) -> Bool {
+  (@events.row(id) is some(recorded) and recorded.is_same_but_for_time(event))
+    or any key: RivalKey {
+      key.0 == id and @rivals.row(key) is some(rival) and rival.is_same_but_for_time(event)
+    }
+}
+
+spec fn Ledger.files_rivals_by_hash(self) -> Bool {
+  every key: RivalKey {
+    if @rivals.row(key) is some(rival) { key.1 == rival.hash_without_time() }
+  }
+}
+
+pub spec fn Ledger.differs_only_in_refusals(self, before: Ledger) -> Bool {
+  identical(self, Ledger { ..before, rivals: @rivals, refusals: @refusals })
 }
 
 // ## Indexes

@@ -27,6 +27,8 @@ claim never uses intake.serve except [talk.run_session]
 // The ledger changes only by way of a world's batch, so the claims on that cover every change.
 claim never uses Ledger.record except [intake.apply_all]
 claim never uses Ledger.catch_up except [intake.apply_all]
+claim never uses Ledger.add_rival except [intake.apply_all]
+claim never uses Ledger.note_refusal except [intake.apply_all]
 
 data Options is cli.Cli {
   listen: net.Address,  // where world servers and staff connect
