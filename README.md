@@ -91,7 +91,9 @@ These hold after any sequence of parsed requests, given that the libraries for t
 **Recording**
 - A world's stored events are just those from 1 to its last serial. So its next serial is always recorded, and CAUGHTUP is taken only once every event that it speaks of is stored.
 - An event that gets an `OK` is stored as it was parsed, and no change alters or removes it. That last rule is also checked on every save.
-- A resent or refused event changes nothing, and no event is stored that its world didn't report.
+- A resend of a recorded event or of a rival adds no event and no rival, whatever its time. A refused line changes only the rivals and its world's reason.
+- An event that's refused for a conflict is stored as a rival, unless it's such a resend. No rival is changed or removed, and no event or rival is stored that its world didn't report.
+- A world's stored reason is that of its latest refusal, and only a new event of its own clears it.
 - A world catches up only by its own CAUGHTUP, and only to the checkpoint that it names.
 - A version's stack is the output that its maker reported, and no other version has one.
 - A version that two different events consumed is flagged. One is flagged only if the stored events name it at least twice.
@@ -102,19 +104,20 @@ These hold after any sequence of parsed requests, given that the libraries for t
 - UNBALANCED has every move, split and merge that has an unknown input or a kind that doesn't add up, and no other event. Each difference is worked out exactly.
 - A `fork` line has the exact count and surplus that the stored events give, and a `held` line has the stack that was reported.
 - A gap's line says `pending` exactly while some world hasn't caught up to its first consumer's arrival, and every world still has to when that arrives.
-- FORKS and GAPS are proved only in part, since a proof can't see into an index on disk. That they list nothing false is checked on every call. That they leave nothing out is proved of the same code on a table in memory, and only tested on disk.
+- The forks in FORKS, and GAPS, are proved only in part, since a proof can't see into an index on disk. That they list nothing false is checked on every call. That they leave nothing out is proved of the same code on a table in memory, and only tested on disk.
+- FORKS has every open rival, and no other query has any. A version is disputed exactly if a listed rival consumed it, and so did a recorded event or another listed rival. That a closed rival isn't listed is only tested.
 
 **Access**
 - A session serves a world only after a world's token, and staff only after a staff token. Only staff's sessions make answers.
-- A world can add events and catch up only under the name on its token.
+- A world can add events and rivals, catch up and be shown as refused only under the name on its token.
 - The reply to a world's request depends only on its own events and on the count of all events, so it gives away no finding.
 
 ## What's only tested
-- The order of an answer's lines, and so which fork leads an ORIGIN, and that no line comes twice.
+- The order of an answer's lines, and so which fork leads an ORIGIN and which rivals a `disputed` line follows, and that no other line comes twice.
 - Turning what was found into lines and sending them, apart from the text of `fork`, `held`, `pending` and `missing`. Even there, how a version is spelled is only tested.
 - That an answer shows one moment.
 - Parsing, reading the settings, and that a good token is let in.
-- That a world is sent just its replies and its last serial, and only once they're on disk, and that events survive a crash.
+- That a world is sent just its replies and its last serial, and only once they're on disk, and that events, rivals and reasons survive a crash.
 - That worlds and short queries don't wait for long queries.
 
 Every query's whole answer is compared with a slow model on random games. Scenes run the real server through faults, races and power cuts, and test/load.py runs the built one on long histories and lists, and with a crowd of staff.

@@ -69,6 +69,13 @@ pub fn Event.is_same_but_for_time(self, other: Event) -> Bool {
 }
 
 pub fn Event.is_same_but_for_serials(self, other: Event) -> Bool {
+  claim result
+    == (Event { ..self, inputs: other.inputs } == other
+      and @inputs.size == other.inputs.size
+      and every at, input in @inputs {
+        input.item == other.inputs[at].item and input.maker.world == other.inputs[at].maker.world
+      })
+
   @at == other.at
     and @action == other.action
     and @inputs.map(input => (input.item, input.maker.world))

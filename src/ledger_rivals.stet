@@ -40,9 +40,25 @@ pub fn Ledger.rival(self, key: RivalKey) -> Event {
 
 // Returns the rivals that haven't been renumbered, as they arrived.
 pub fn Ledger.open_rivals(self) -> List<RivalKey> {
+  // That it has no closed one can't be proved, since a proof can't see into an index on disk.
+  claim every key: RivalKey {
+    if @is_open(key) { result.has(key) }
+  }
+
+  claim every key in result { @rivals.row(key) is not none }
+  claim result.all_distinct(key => key)
+
   var open = List<RivalKey>()
-  for key in @rivals.all().keys() {
-    if not @has_renumbered(key.0.world, @rival(key)) { open.push(key) }
+  keys = @rivals.all().keys()
+  for done, next in keys {
+    invariant every key in keys[..done] {
+      if @is_open(key) { open.has(key) }
+    }
+
+    invariant every key in open { keys[..done].has(key) }
+    invariant open.all_distinct(key => key)
+
+    if not @has_renumbered(next.0.world, @rival(next)) { open.push(next) }
   }
 
   open.sorted_by(key => key.2)
@@ -50,6 +66,8 @@ pub fn Ledger.open_rivals(self) -> List<RivalKey> {
 
 // Whether a world has a recorded event that's the same as `rival` apart from serials.
 fn Ledger.has_renumbered(self, world: World, rival: Event) -> Bool {
+  claim if result { @records_likeness(world, rival) }
+
   for row in @events.all_with_key(it => it.likeness, likeness(world, rival)) {
     id = row.key()
     if id.world == world and @event(id).is_same_but_for_serials(rival) { return true }

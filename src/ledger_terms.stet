@@ -115,6 +115,20 @@ pub spec fn Ledger.has_heard(self, id: EventId, event: Event) -> Bool {
     }
 }
 
+pub spec fn Ledger.is_open(self, key: RivalKey) -> Bool {
+  @rivals.row(key) is some(rival) and not @records_likeness(key.0.world, rival)
+}
+
+spec fn Ledger.records_likeness(self, world: World, rival: Event) -> Bool {
+  any id: EventId {
+    id.world == world and @events.row(id) is some(event) and event.is_same_but_for_serials(rival)
+  }
+}
+
+pub spec fn Ledger.rival_consumed(self, key: RivalKey, version: Version) -> Bool {
+  @rivals.row(key) is some(rival) and rival.inputs.has(version)
+}
+
 spec fn Ledger.files_rivals_by_hash(self) -> Bool {
   every key: RivalKey {
     if @rivals.row(key) is some(rival) { key.1 == rival.hash_without_time() }

@@ -11,7 +11,7 @@ spec fn is_known(ledger: Ledger, query: Query) -> Bool {
 
 spec fn belongs(ledger: Ledger, roster: [World], query: Query, topic: Topic) -> Bool {
   match query {
-    :forks => topic is :fork(version) and ledger.times_named(version) >= 2
+    :forks => is_in_forks(ledger, topic)
     :gaps =>
       topic is :gap(version) and ledger.times_named(version) >= 1 and not ledger.was_made(version)
     :unbalanced =>
@@ -20,6 +20,32 @@ spec fn belongs(ledger: Ledger, roster: [World], query: Query, topic: Topic) -> 
     :history(item) => is_in_history(ledger, item, topic)
     :origin(version) => is_in_origin(ledger, version, topic)
     :trace(version) => is_in_aftermath(ledger, version, topic)
+  }
+}
+
+spec fn is_in_forks(ledger: Ledger, topic: Topic) -> Bool {
+  match topic {
+    :fork(version) => ledger.times_named(version) >= 2
+    :rival(key) => ledger.rivals.row(key) is not none
+    :disputed(version) => any key: RivalKey {
+      ledger.rival_consumed(key, version)
+        and (ledger.times_named(version) > 0
+          or any other: RivalKey { other != key and ledger.rival_consumed(other, version) })
+    }
+    else => false
+  }
+}
+
+spec fn rivals_consumed(ledger: Ledger, rivals: [RivalKey], version: Version) -> Bool {
+  any key in rivals { ledger.rival_consumed(key, version) }
+}
+
+// Whether one of these rivals consumed a version, and so did a recorded event or another of them.
+spec fn is_disputed(ledger: Ledger, rivals: [RivalKey], version: Version) -> Bool {
+  any key in rivals {
+    ledger.rival_consumed(key, version)
+      and (ledger.times_named(version) > 0
+        or any other in rivals { other != key and ledger.rival_consumed(other, version) })
   }
 }
 

@@ -37,6 +37,38 @@ pub fn outline(ledger: Ledger, roster: [World], query: Query) -> List<Topic>? {
     }
   }
 
+  claim if ledger.is_valid() and query is :forks and result is some(found) {
+    any Ledger.open_rivals(_) returned listed {
+      (every key: RivalKey { found.has(:rival(key)) == listed.has(key) })
+        and (every version: Version {
+          found.has(:disputed(version)) == is_disputed(ledger, listed, version)
+        })
+    }
+  }
+
+  // No open rival is left out, and nor is any version that one of them and something else consumed.
+  claim if ledger.is_valid() and query is :forks and result is some(found) {
+    (every key: RivalKey {
+      if ledger.is_open(key) { found.has(:rival(key)) }
+    })
+      and (every key: RivalKey, id: EventId, version: Version {
+        if ledger.is_open(key)
+            and ledger.rival_consumed(key, version)
+            and ledger.did_consume(id, version) {
+          found.has(:disputed(version))
+        }
+      })
+      and (every a: RivalKey, b: RivalKey, version: Version {
+        if a != b
+            and ledger.is_open(a)
+            and ledger.is_open(b)
+            and ledger.rival_consumed(a, version)
+            and ledger.rival_consumed(b, version) {
+          found.has(:disputed(version))
+        }
+      })
+  }
+
   claim if query is :gaps and result is some(found) {
     any Ledger.gaps(_) returned listed {
       every version in listed { found.has(:gap(version)) }
@@ -44,7 +76,8 @@ pub fn outline(ledger: Ledger, roster: [World], query: Query) -> List<Topic>? {
   }
 
   match query {
-    :forks => ledger.forks().map(version => Topic.fork(version)) + disputes(ledger)
+    :forks =>
+      ledger.forks().map(version => Topic.fork(version)) + disputes(ledger, ledger.open_rivals())
     :gaps => ledger.gaps().map(version => Topic.gap(version))
     :unbalanced => ledger.unsound_events().map(id => Topic.event(id))
     :worlds => roster.map(world => Topic.world(world))
@@ -54,25 +87,85 @@ pub fn outline(ledger: Ledger, roster: [World], query: Query) -> List<Topic>? {
   }
 }
 
-// Each open rival, and then those of its inputs that something else consumed too.
-fn disputes(ledger: Ledger) -> List<Topic> {
-  open = ledger.open_rivals()
-  var rival_counts = Map<Version, Int>()
-  for key in open {
-    for version in Set.of(ledger.rival(key).inputs) { rival_counts.increment(version) }
-  }
-
-  var topics = List<Topic>()
-  for key in open {
-    topics.push(:rival(key))
-    for version in Set.of(ledger.rival(key).inputs) {
-      if ledger.version(version).use_count > 0 or rival_counts[version] >= 2 {
-        topics.push(:disputed(version))
+// Each rival, and then those of its inputs that are disputed.
+fn disputes(ledger: Ledger, rivals: [RivalKey]) -> List<Topic> {
+  proved require rivals.all_distinct(key => key)
+  claim if ledger.is_valid() {
+    every topic: Topic {
+      result.has(topic) == match topic {
+        :rival(key) => rivals.has(key)
+        :disputed(version) => is_disputed(ledger, rivals, version)
+        else => false
       }
     }
   }
 
+  disputed = disputed_versions(ledger, rivals)
+  var topics = List<Topic>()
+  for done, next in rivals {
+    invariant every topic: Topic {
+      topics.has(topic) == match topic {
+        :rival(key) => rivals[..done].has(key)
+        :disputed(version) =>
+          disputed.has(version) and rivals_consumed(ledger, rivals[..done], version)
+        else => false
+      }
+    }
+
+    topics.push(:rival(next))
+    topics.append(
+      distinct_inputs(ledger, next)
+        .filter(input => disputed.has(input))
+        .map(input => Topic.disputed(input))
+    )
+  }
+
   topics
+}
+
+fn disputed_versions(ledger: Ledger, rivals: [RivalKey]) -> Set<Version> {
+  proved require rivals.all_distinct(key => key)
+  claim if ledger.is_valid() {
+    every version: Version { result.has(version) == is_disputed(ledger, rivals, version) }
+  }
+
+  var seen = Set<Version>(), disputed = Set<Version>()
+  for done, key in rivals {
+    invariant every version: Version {
+      seen.has(version) == rivals_consumed(ledger, rivals[..done], version)
+    }
+
+    invariant if ledger.is_valid() {
+      every version: Version {
+        disputed.has(version) == is_disputed(ledger, rivals[..done], version)
+      }
+    }
+
+    inputs = distinct_inputs(ledger, key)
+    spec before = disputed
+    for at, input in inputs {
+      invariant if ledger.is_valid() {
+        every version: Version {
+          disputed.has(version)
+            == (before.has(version)
+              or (inputs[..at].has(version)
+                and (seen.has(version) or ledger.times_named(version) > 0)))
+        }
+      }
+
+      if seen.has(input) or ledger.version(input).use_count > 0 { disputed.add(input) }
+    }
+
+    seen.extend(inputs)
+  }
+
+  disputed
+}
+
+fn distinct_inputs(ledger: Ledger, key: RivalKey) -> List<Version> {
+  claim every version: Version { result.has(version) == ledger.rival_consumed(key, version) }
+
+  Set.of(ledger.rival(key).inputs).keys()
 }
 
 fn history(ledger: Ledger, item: Label) -> List<Topic>? {
