@@ -99,7 +99,10 @@ pub fn Ledger.record(edit self, id: EventId, event: CheckedEvent) -> Receipt {
   claim if result is not :new { identical(self, old self) }
 
   // A new event is stored, and counts as one use for each time that it names a version.
-  claim if result is :new { @events.row(id) == some(event) }
+  claim if result is :new {
+    @events.row(id) == some(event) and @last_serial(id.world) == id.serial
+  }
+
   claim @events.differs_only_at(old @events, id)
   claim if result is :new {
     every version: Version {
@@ -318,6 +321,7 @@ pub fn Ledger.catch_up(edit self, world: World, checkpoint: Arrival, last_serial
       (old self).caught_up_to(world)
     }
 
+  claim @last_serial(world) == (old self).last_serial(world)
   claim @worlds.differs_only_at(old @worlds, world)
   claim identical(self, Ledger { ..old self, worlds: @worlds })
 
