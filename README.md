@@ -9,6 +9,8 @@ Collects item events from a game's world servers over TCP, links them into histo
 
 The names in WORLD_TOKENS are the worlds to wait for. The data goes in the folder DATA, or ./data. Nothing is encrypted, so use a private network, and random tokens of 16 bytes or more.
 
+The first start on data from before rivals were kept indexes its events, which takes about 2 s for each million. Once a refusal has been saved, a build from before then won't open the data.
+
 In another bash, let two worlds trade the same sword, and then trace it:
 
     talk() { exec 3<>/dev/tcp/127.0.0.1/7000; printf '%s\n' "$@" >&3; timeout 1 cat <&3; }
@@ -120,4 +122,4 @@ These hold after any sequence of parsed requests, given that the libraries for t
 - That a world is sent just its replies and its last serial, and only once they're on disk, and that events, rivals and reasons survive a crash.
 - That worlds and short queries don't wait for long queries.
 
-Every query's whole answer is compared with a slow model on random games. Scenes run the real server through faults, races and power cuts, and test/load.py runs the built one on long histories and lists, and with a crowd of staff.
+Every query's whole answer is compared with a slow model on random games. Scenes run the real server through faults, races and power cuts, and test/load.py runs the built one on long histories and lists, with many rivals, and with a crowd of staff.

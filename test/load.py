@@ -1,5 +1,5 @@
 #!/usr/bin/env python3
-"""Runs the built collector on real sockets: long answers, large events, crowds and a kill.
+"""Runs the built collector on real sockets: long answers, large events, crowds, rivals and kills.
 
 The test runner sets PROGRAM and PORT. For a heavier run by hand, set MOVES too.
 """
@@ -15,6 +15,7 @@ import time
 PORT = int(os.environ["PORT"])
 MOVES = int(os.environ.get("MOVES", 20_000))  # In each of two worlds.
 GEMS = int(os.environ.get("GEMS", 40_000))  # Enough for the indexes to span several files.
+RIVALS = int(os.environ.get("RIVALS", 1_000))
 CROWD = 60  # How many staff ask at once.
 NOON = "2027-01-07T12:00:00Z"
 SWORD_FORK = "fork sword@seoul.1 consumed 2 surplus 1 월광검"
@@ -233,6 +234,51 @@ def check_crowd():
     assert not held_up, f"of {total:.1f} s, these waited: {held_up}"
 
 
+def refuse(world, line, reason):
+    client = Client(f"WORLD token-of-the-world-{world}")
+    client.send([line])
+    assert client.read() == f"ERR {reason}"
+
+
+def expect_rivals(rivals):
+    """Each is the serial that Seoul sent it under, its stacks, and its disputed inputs."""
+    expected = []
+    for serial, stacks, disputed in rivals:
+        expected.append(f"rival seoul.{serial} {NOON[:-1]}.000Z CRAFT {stacks}")
+        expected += [f"disputed {version}" for version in disputed]
+    assert [line for line in ask("FORKS") if not line.startswith("fork ")] == expected
+
+
+def check_rivals():
+    """No proof sees into the index that closes a rival, so this tries it on disk."""
+    items = [f"{number:0128}" for number in range(100)]
+    inputs = [f"{item}@{LONG_WORLD}.1" for item in items]
+    outputs = [f"{item}:{item}:{2**63 - 1}:{item}" for item in items]
+    rivals = [(1, " ".join(inputs + [">"] + outputs), inputs)]
+    for n in range(2, RIVALS + 1):
+        sword = f"sword@seoul.{n}"
+        rivals.append((2 - n % 2, f"{sword} > shard:shard:{n}:하나", [sword]))
+    for serial, stacks, _ in rivals * 2:
+        refuse("seoul", f"CRAFT {serial} {NOON} {stacks}", f"conflict {serial}")
+
+    # This one is closed from the start, by the trades that were recorded long before it.
+    refuse("seoul", f"MOVE 1 {NOON} sword@seoul.7 > sword:월광검:1:민지", "conflict 1")
+    refuse("jeju", "x" * 70_000, "long")
+    restart()
+    expect_rivals(rivals)
+    refused = [line for line in ask("WORLDS") if line.startswith("refused ")]
+    assert refused == ["refused jeju long", "refused seoul conflict 1"]
+
+    renumbered = enumerate(rivals[1::2], MOVES + 2)
+    report("seoul", [f"CRAFT {serial} {NOON} {stacks}" for serial, (_, stacks, _) in renumbered])
+    restart()
+    expect_rivals(rivals[::2])
+
+    # The swords that those consumed are now forks, all along one history.
+    forks = [line.split(" ")[1] for line in ask(f"ORIGIN sword@seoul.{MOVES + 1}")]
+    assert forks == ["sword@seoul.1"] + [sword for _, _, [sword] in rivals[1::2]]
+
+
 server = start_server()
 try:
     report_long_history()
@@ -242,6 +288,7 @@ try:
     check_largest_events()
     check_long_lists()
     check_crowd()
+    check_rivals()
     server.terminate()
     assert server.wait(30) == 0
 finally:
