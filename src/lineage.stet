@@ -125,16 +125,21 @@ pub fn forks_in_order(ledger: Ledger, forks: [Version], ids: [EventId]) -> List<
   claim every version: Version { result.has(version) == forks.has(version) }
 
   if forks.size < 2 { return copy forks }
-  times = forks.map(fork => fork_time(ledger, fork))
+  times = fork_times(ledger, forks)
   by_time =
     List.filled_by(forks.size, i => i).sorted_by(i => (times[i], forks[i])).map(i => forks[i])
   places = timeline.fork_places(link_forks(ledger, by_time, ids))
   List.filled_by(forks.size, i => i).sorted_by(i => places[i]).map(i => by_time[i])
 }
 
-// The time of a fork's second-earliest use.
-fn fork_time(ledger: Ledger, fork: Version) -> Moment {
-  ledger.consumers_of(fork).map(id => ledger.event(id).at).sorted()[1]
+// The time of each fork's second-earliest use.
+fn fork_times(ledger: Ledger, forks: [Version]) -> List<Moment> {
+  var known = Map<EventId, Moment>()  // One large event may have used a hundred of the forks.
+  forks.map(fork => {
+    uses =
+      ledger.consumers_of(fork).map(id => known.get_or_insert_by(id, () => ledger.event(id).at))
+    uses.sorted()[1]
+  })
 }
 
 // The nodes are the forks and then the events. A fork stands between its maker and its consumers.
