@@ -96,6 +96,7 @@ pub fn Ledger.record(edit self, id: EventId, event: CheckedEvent) -> Receipt {
   claim (result is :new) == (stored_before is none and is_next)
   claim if (old self).is_valid() { (result is :new) == is_next }
   claim (result is :resent) == (stored_before == some(event))
+  claim (result is :conflict) == (stored_before is some(stored) and stored != event)
   claim if result is not :new { identical(self, old self) }
 
   // A new event is stored, and counts as one use for each time that it names a version.
