@@ -93,12 +93,13 @@ These hold after any sequence of parsed requests, given that the libraries for t
 **Recording**
 - A world's stored events are just those from 1 to its last serial. So its next serial is always recorded, and CAUGHTUP is taken only once every event that it speaks of is stored.
 - An event that gets an `OK` is stored as it was parsed, and no change alters or removes it. That last rule is also checked on every save.
-- A resend of a recorded event or of a rival adds no event and no rival, whatever its time. A refused line changes only the rivals and its world's reason.
-- An event that's refused for a conflict is stored as a rival, unless it's such a resend. No rival is changed or removed, and no event or rival is stored that its world didn't report.
+- Sending a recorded event again changes nothing. Under its serial, neither it nor a rival adds an event or a rival when it's sent again with any time.
+- A refused line changes only the rivals and its world's reason.
+- An event that's refused for a conflict is saved as a rival, unless it's such a resend. No rival is changed or removed, and no event or rival is saved that its world didn't report.
 - A world's stored reason is that of its latest refusal, and only a new event of its own clears it.
 - A world catches up only by its own CAUGHTUP, and only to the checkpoint that it names.
 - A version's stack is the output that its maker reported, and no other version has one.
-- A version that two different events consumed is flagged. One is flagged only if the stored events name it at least twice.
+- A version that two different recorded events consumed is a fork. One is a fork only if the recorded events name it at least twice.
 
 **Answers**
 - TRACE has every event that descends from the version, the forks and holders of what they made, what's true of the version itself, and nothing else.
