@@ -1,9 +1,7 @@
 # Notes
 
 ## Open questions
-- **Should an event close a rival if its inputs are other versions of the same items?** It does, as
-  the rule is given, since it can't be told from a renumbering. So if a world really did the same
-  thing to two versions at the very same time, and one was refused, FORKS doesn't show that one.
+None.
 
 ## Rules that must always hold
 1. An item version that two different events consumed is always flagged, whatever order they arrive
@@ -17,6 +15,11 @@
 6. An event that was acknowledged is never lost or changed.
 7. A world reports only its own events, and only staff read the findings.
 8. A refused line never changes a recorded event, a surplus or how far a world has caught up.
+9. For each kind, a RECALL's `take`, `spent` and `lost` amounts add up to exactly the known surplus
+   of the recalled forks.
+10. Staff are never told to take more than a stack holds, or from one that doesn't descend from a
+    recalled fork.
+11. The same recorded events give a RECALL the same amounts, whatever order they arrived in.
 
 ## Other rules
 - A duplicate is seen only once both copies have been moved or used.
@@ -49,7 +52,14 @@
 - Names are compared byte for byte, with no Unicode normalization.
 - A rival keeps the time that it was first sent with, so renumbering it with another time leaves it
   open. One that's refused under two serials is two rivals, which dispute each other's inputs.
+- An event closes a rival even if its inputs are other versions of the same items, since it can't be
+  told from a renumbering.
 - A rival that names one version twice doesn't dispute it by itself.
+- RECALL of a version that only rivals name gets `ERR unknown`, and of one that's only disputed,
+  `ERR unforked`.
+- Times are kept to the microsecond, so uses within the same one go by world and serial.
+- A gap links no events, so naming one never makes an event descend from itself. An event with a gap
+  among its inputs still passes on what the others brought.
 - Nothing is ever removed, and neither a fork nor an open rival can be dismissed.
 - Queries have no quota, and any number may run at once. One goes on after its reader leaves, until
   it has something to send.
