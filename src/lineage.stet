@@ -41,29 +41,52 @@ pub fn descendants(ledger: Ledger, version: Version) -> List<EventId> {
 
   claim result.all_distinct(id => id)
 
-  var found = Set<EventId>(), waiting: List<Version> = [version]
+  in_order(ledger, find_descendants(ledger, [version]))
+}
+
+pub data Descendant { at: Moment, descends_from_itself: Bool }
+
+// Returns the events that descend from any of these versions. Each comes after all that it descends
+// from, apart from those that also descend from it.
+pub fn descent(ledger: Ledger, versions: [Version]) -> Map<EventId, Descendant> {
+  ids = find_descendants(ledger, versions)
+  nodes = link(ledger, ids)
+  var found = Map<EventId, Descendant>()
+  for (position, descends_from_itself) in timeline.parents_first(nodes) {
+    found[ids[position]] = Descendant { at: nodes[position].at, descends_from_itself }
+  }
+
+  found
+}
+
+fn find_descendants(ledger: Ledger, versions: [Version]) -> List<EventId> {
+  claim if ledger.is_valid() {
+    every id: EventId { result.has(id) == descends_from_any(ledger, id, versions) }
+  }
+
+  claim result.all_distinct(id => id)
+
+  var found = Set<EventId>(), waiting = copy versions
   while waiting.pop() is some(next) {
     invariant if ledger.is_valid() {
       every id: EventId, input: Version {
-        is_tainted = input == version or (ledger.was_made(input) and found.has(input.maker))
+        is_tainted = versions.has(input) or (ledger.was_made(input) and found.has(input.maker))
         if is_tainted and ledger.did_consume(id, input) { found.has(id) or waiting.has(input) }
       }
     }
 
     invariant every input in waiting {
-      input == version or (ledger.was_made(input) and found.has(input.maker))
+      versions.has(input) or (ledger.was_made(input) and found.has(input.maker))
     }
 
-    invariant every other: List<EventId> {
-      if ledger.is_valid() and has_descendants(ledger, version, other) {
-        every id in found { other.has(id) }
-      }
+    invariant if ledger.is_valid() {
+      every id in found { descends_from_any(ledger, id, versions) }
     }
 
     follow(ledger, ledger.consumers_of(next), edit found, edit waiting)
   }
 
-  in_order(ledger, found.keys())
+  found.into_list()
 }
 
 // Adds some events to those found. The outputs of each new one wait to be followed in turn.

@@ -12,6 +12,10 @@ pub spec fn is_descendant(ledger: Ledger, id: EventId, version: Version) -> Bool
   }
 }
 
+pub spec fn descends_from_any(ledger: Ledger, id: EventId, versions: [Version]) -> Bool {
+  any version in versions { is_descendant(ledger, id, version) }
+}
+
 pub spec fn is_ancestor(ledger: Ledger, id: EventId, version: Version) -> Bool {
   every ids: List<EventId> {
     if has_ancestors(ledger, version, ids) { ids.has(id) }

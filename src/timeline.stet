@@ -10,10 +10,21 @@ pub data Node { at: Moment, parents: List<Size> }
 pub fn places(take nodes: List<Node>, ids: [EventId]) -> List<Size> {
   by_time = List<Size>.filled_by(ids.size, i => i).sorted_by(i => (nodes[i].at, ids[i]))
   cut_cycles(edit nodes, by_time)
-  fill_places(
-    Graph.of(nodes, (links, node) => for parent in node.parents { links.add(parent) }),
-    by_time,
-  )
+  fill_places(links_to_parents(nodes), by_time)
+}
+
+// Returns the position of each event, and whether it descends from itself. Each comes after all
+// that it descends from, apart from those that also descend from it. Time plays no part.
+pub fn parents_first(nodes: [Node]) -> List<(Size, Bool)> {
+  groups = links_to_parents(nodes).strongly_connected_components()
+  groups.order.map(position => {
+    group = groups.labels[position]
+    (Size(position), nodes[position].parents.any(parent => groups.labels[parent] == group))
+  })
+}
+
+fn links_to_parents(nodes: [Node]) -> Graph {
+  Graph.of(nodes, (links, node) => for parent in node.parents { links.add(parent) })
 }
 
 // Returns a place for each node, which is lower for one that comes earlier. `links` lead from a

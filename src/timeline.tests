@@ -49,3 +49,21 @@ test "a fork comes before any that descends from it, even by way of a cycle" {
     }
   }
 }
+
+test "just the events on a cycle descend from themselves, and other parents come first" {
+  set_time_limit(120s)
+  for links in 0..1 << (size * size) {
+    nodes = linked_nodes(links)
+    var done = List<Size>()
+    for (child, descends_from_itself) in parents_first(nodes) {
+      expect descends_from_itself == descends_from(nodes, child, child)
+      for parent in nodes[child].parents {
+        expect done.has(parent) or descends_from(nodes, parent, child)
+      }
+
+      done.push(child)
+    }
+
+    expect done.sorted() == List<Size>.filled_by(size, i => i)
+  }
+}
