@@ -37,7 +37,7 @@ fn add_kinds(edit kinds: List<Label>, stacks: [Stack]) {
   for stack in stacks { kinds.push_unique(stack.kind) }
 }
 
-fn total(stacks: [Stack], kind: Str) -> i128 {
+pub fn total(stacks: [Stack], kind: Str) -> i128 {
   claim result == units(stacks, kind)
 
   stacks.sum(stack => if stack.kind == kind { i128(stack.quantity) } else { 0 })

@@ -386,6 +386,12 @@ pub fn Ledger.version(self, version: Version) -> VersionFacts {
   @versions.get(key_of(version)) else VersionFacts {}
 }
 
+pub fn Ledger.stack(self, version: Version) -> Stack {
+  claim if @is_valid() { @reported_stack(version) == some(result) }
+
+  @version(version).stack else panic("the caller has seen that this version was made")
+}
+
 pub fn Ledger.knows(self, version: Version) -> Bool {
   claim if @is_valid() { result == @mentions(version) }
 
