@@ -30,7 +30,11 @@ pub fn ledger_after(lines: [Str]) -> Ledger {
 // Returns the lines of the answer, with times as `send` takes them.
 pub fn ask(ledger: Ledger, line: Str) -> List<Text> {
   query = protocol.parse_query(line) else panic("malformed: {line}")
-  topics = reports.outline(ledger, roster, query) else return ["ERR unknown"]
-  text = reports.describe(ledger, roster, topics)
+  text = match reports.outline(ledger, roster, query) {
+    :found(topics) => reports.describe(ledger, roster, topics)
+    :unknown => return ["ERR unknown"]
+    :unforked => return ["ERR unforked"]
+  }
+
   text.lines().map(each => each.replace("2027-01-07T", "").replace(":00.000Z", ""))
 }

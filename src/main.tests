@@ -346,6 +346,33 @@ test "staff see a rollback's duplicate until it's renumbered, and why a world ha
   })
 }
 
+test "a recall that's refused doesn't end the session, and one that's answered changes nothing" {
+  with_server(() => {
+    merge = "MERGE 1 12:02 purse@seoul.1 coin@seoul.1 > purse:gold:1500:하나"
+    expect report("busan", merge) == "OK 1 new"
+    expect send("yuna", "STAFF token-of-the-analyst-yuna") == "OK"
+    expect send("yuna", "RECALL") == "OK"
+    expect send("yuna", "RECALL coin@seoul.1") == "ERR unforked"
+    expect send("yuna", "RECALL coin@seoul.9") == "ERR unknown"
+    expect send("yuna", "RECALL coin") == "ERR malformed"
+
+    expect report("seoul", "CREATE 1 12:00 > coin:gold:500:민지 purse:gold:1000:하나") == "OK 1 new"
+    expect report("seoul", "MOVE 2 12:01 coin@seoul.1 > coin:gold:500:지수") == "OK 2 new"
+    before = (ask("WORLDS"), ask("TRACE coin@seoul.1"))
+    recalled = """
+      fork coin@seoul.1 consumed 2 surplus 500 gold
+      owes 하나 500 gold
+      take purse@busan.1 500 of 1500 gold 하나
+      OK
+      """
+    expect read_answer("yuna", "RECALL coin@seoul.1") == recalled
+
+    kill()
+    start([])
+    expect ask("RECALL") == recalled and (ask("WORLDS"), ask("TRACE coin@seoul.1")) == before
+  })
+}
+
 test "a world that has never connected is waited for, even across a restart" {
   with_server(() => {
     expect sign_in("busan", "busan") == "OK 0"
@@ -410,6 +437,30 @@ test "an answer shows one moment, while the world goes on reporting" {
     )
     after = ask("TRACE sword@seoul.1")
     expect reply == "OK 3 new" and after != before
+    expect during == before or during == after
+  })
+}
+
+test "a recall shows one moment, while a world reports an earlier first use" {
+  with_server(() => {
+    // The answer takes two pieces, and the new event changes both.
+    coins = List.filled_by(70, i => "c{i}:gold:1:hana").join(" ")
+    expect report("seoul", "CREATE 1 12:00 > g:gold:70:minji") == "OK 1 new"
+    expect report("seoul", "CRAFT 2 12:02 g@seoul.1 >") == "OK 2 new"
+    expect report("seoul", "SPLIT 3 12:03 g@seoul.1 > {coins}") == "OK 3 new"
+    before = ask("RECALL")
+
+    expect send("reader", "STAFF token-of-the-analyst-yuna") == "OK"
+    expect sign_in("busan", "busan") == "OK 0"
+    (during, reply) = simulate(
+      only: [],
+      () => tasks.all(
+        () => read_answer("reader", "RECALL"),
+        () => send("busan", "CRAFT 1 {noon} g@seoul.1 >"),
+      ),
+    )
+    after = ask("RECALL")
+    expect reply == "OK 1 new" and after != before
     expect during == before or during == after
   })
 }

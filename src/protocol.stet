@@ -23,6 +23,8 @@ pub type Query =
   | history(item: Label)
   | origin(Version)
   | trace(Version)
+  | recall(Version)
+  | recall_all
 
 pub fn parse_query(line: [u8]) -> Query? {
   match (try line.utf8()).words().list()[..] {
@@ -33,6 +35,8 @@ pub fn parse_query(line: [u8]) -> Query? {
     ["HISTORY", item] => :history(try Label.of(item))
     ["ORIGIN", version] => :origin(try parse_version(version))
     ["TRACE", version] => :trace(try parse_version(version))
+    ["RECALL", version] => :recall(try parse_version(version))
+    ["RECALL"] => :recall_all
     else => none
   }
 }

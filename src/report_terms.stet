@@ -3,9 +3,9 @@ part of reports
 
 spec fn is_known(ledger: Ledger, query: Query) -> Bool {
   match query {
-    :forks | :gaps | :unbalanced | :worlds => true
+    :forks | :gaps | :unbalanced | :worlds | :recall_all => true
     :history(item) => any version: Version { version.item == item and ledger.mentions(version) }
-    :origin(version) | :trace(version) => ledger.mentions(version)
+    :origin(version) | :trace(version) | :recall(version) => ledger.mentions(version)
   }
 }
 
@@ -20,6 +20,9 @@ spec fn belongs(ledger: Ledger, roster: [World], query: Query, topic: Topic) -> 
     :history(item) => is_in_history(ledger, item, topic)
     :origin(version) => is_in_origin(ledger, version, topic)
     :trace(version) => is_in_aftermath(ledger, version, topic)
+    :recall(version) => topic is :recalled(_) or finding_about(ledger, topic) == some(version)
+    :recall_all => topic is :recalled(_)
+      or (finding_about(ledger, topic) is some(version) and ledger.times_named(version) >= 2)
   }
 }
 

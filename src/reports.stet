@@ -6,6 +6,7 @@ import ./events { EventId, Label, Version, World }
 import ./ledger { Ledger, RivalKey }
 import ./lineage
 import ./protocol { Query }
+import ./recall
 
 pub type Topic =
   | fork(Version)
@@ -15,29 +16,43 @@ pub type Topic =
   | world(World)
   | rival(RivalKey)
   | disputed(Version)
+  | recalled(Frozen<recall.Entry>)  // An entry in place would make every topic of a TRACE larger.
 
-// `roster` is every world that may report, including any that never has. Returns none if no event
-// names what was asked about, so that a typing slip doesn't pass for a clean history.
-pub fn outline(ledger: Ledger, roster: [World], query: Query) -> List<Topic>? {
-  claim if ledger.is_valid() { (result is not none) == is_known(ledger, query) }
-  claim if ledger.is_valid() and result is some(found) {
+pub type Outline =
+  | found(List<Topic>)
+  | unknown  // No event names what was asked about. A typing slip mustn't pass for a clean history.
+  | unforked  // The version to recall isn't a fork.
+
+// `roster` is every world that may report, including any that never has.
+pub fn outline(ledger: Ledger, roster: [World], query: Query) -> Outline {
+  claim if ledger.is_valid() { (result is not :unknown) == is_known(ledger, query) }
+  claim if ledger.is_valid() {
+    (result is :unforked)
+      == (query is :recall(version)
+        and ledger.mentions(version)
+        and ledger.times_named(version) < 2)
+  }
+
+  claim if ledger.is_valid() and result is :found(found) {
     every topic in found { belongs(ledger, roster, query, topic) }
   }
 
-  claim if ledger.is_valid() and result is some(found) and query is not :forks | :gaps {
+  claim if ledger.is_valid()
+      and result is :found(found)
+      and query is not :forks | :gaps | :recall(_) | :recall_all {
     every topic: Topic {
       if belongs(ledger, roster, query, topic) { found.has(topic) }
     }
   }
 
-  // Those two have all that their indexes give (see `indexes_list_just_forks_and_gaps`).
-  claim if query is :forks and result is some(found) {
+  // FORKS and GAPS have all that their indexes give (see `indexes_list_just_forks_and_gaps`).
+  claim if query is :forks and result is :found(found) {
     any Ledger.forks(_) returned listed {
       every version in listed { found.has(:fork(version)) }
     }
   }
 
-  claim if ledger.is_valid() and query is :forks and result is some(found) {
+  claim if ledger.is_valid() and query is :forks and result is :found(found) {
     any Ledger.open_rivals(_) returned listed {
       (every key: RivalKey { found.has(:rival(key)) == listed.has(key) })
         and (every version: Version {
@@ -47,7 +62,7 @@ pub fn outline(ledger: Ledger, roster: [World], query: Query) -> List<Topic>? {
   }
 
   // No open rival is left out, and nor is any version that one of them and something else consumed.
-  claim if ledger.is_valid() and query is :forks and result is some(found) {
+  claim if ledger.is_valid() and query is :forks and result is :found(found) {
     (every key: RivalKey {
       if ledger.is_open(key) { found.has(:rival(key)) }
     })
@@ -69,22 +84,34 @@ pub fn outline(ledger: Ledger, roster: [World], query: Query) -> List<Topic>? {
       })
   }
 
-  claim if query is :gaps and result is some(found) {
+  claim if query is :gaps and result is :found(found) {
     any Ledger.gaps(_) returned listed {
       every version in listed { found.has(:gap(version)) }
     }
   }
 
-  match query {
+  topics: List<Topic> = match query {
     :forks =>
       ledger.forks().map(version => Topic.fork(version)) + disputes(ledger, ledger.open_rivals())
     :gaps => ledger.gaps().map(version => Topic.gap(version))
     :unbalanced => ledger.unsound_events().map(id => Topic.event(id))
     :worlds => roster.map(world => Topic.world(world))
-    :history(item) => history(ledger, item)
-    :origin(version) => origin(ledger, version)
-    :trace(version) => aftermath(ledger, version)
+    :history(item) => history(ledger, item) else return :unknown
+    :origin(version) => origin(ledger, version) else return :unknown
+    :trace(version) => aftermath(ledger, version) else return :unknown
+    :recall(version) if not ledger.knows(version) => return :unknown
+    :recall(version) if not ledger.version(version).is_fork() => return :unforked
+    :recall(version) => account(ledger, [version])
+    :recall_all => account(ledger, ledger.forks())
   }
+
+  :found(topics)
+}
+
+// Some forks, and then where their surplus is.
+fn account(ledger: Ledger, forks: [Version]) -> List<Topic> {
+  all_findings(ledger, forks)
+    + recall.entries(ledger, forks).map(entry => Topic.recalled(Frozen.of(entry)))
 }
 
 // Each rival, and then those of its inputs that are disputed.
@@ -316,6 +343,7 @@ pub fn describe(ledger: Ledger, roster: [World], topics: [Topic]) -> Text {
       :world(world) => text.add(world_lines(ledger, world))
       :rival(key) => text.add("rival {key.0} {protocol.event_text(ledger.rival(key))}\n")
       :disputed(version) => text.add("disputed {version}\n")
+      :recalled(entry) => text.add(recall.line(ledger, entry))
     }
   }
 

@@ -36,8 +36,13 @@ fn read_query(edit connection: listener.Connection) -> Query? {
 fn answer(edit connection: listener.Connection, roster: [World], query: Query) {
   connection.flush()  // Earlier answers mustn't wait for this one.
   snapshot = database.state()
-  topics = store.read_state(copy snapshot, ledger => reports.outline(ledger, roster, query))
-    else return connection.send("ERR unknown\n")
+  outline = store.read_state(copy snapshot, ledger => reports.outline(ledger, roster, query))
+  topics = match take outline {
+    :found(found) => found
+    :unknown => return connection.send("ERR unknown\n")
+    :unforked => return connection.send("ERR unforked\n")
+  }
+
   for piece in topics.chunks(topics_per_read) {
     connection.send(
       store.read_state(copy snapshot, ledger => reports.describe(ledger, roster, piece))

@@ -1,0 +1,111 @@
+import ./helpers { ask, ledger_after, send, send_all }
+
+test "a recall follows a surplus through a merge, a split, a craft, a loss and a later fork" {
+  // The use that arrives second is the first by time.
+  var ledger = ledger_after([
+    "busan MERGE 1 12:02 purse@seoul.1 coin@seoul.1 > purse:gold:1500:하나",
+    "seoul CREATE 1 12:00 > coin:gold:500:민지 purse:gold:1000:하나",
+    "seoul MOVE 2 12:01 coin@seoul.1 > coin:gold:500:지수",
+  ])
+  coin = "fork coin@seoul.1 consumed 2 surplus 500 gold"
+  expect ask(ledger, "RECALL coin@seoul.1")
+    == [coin, "owes 하나 500 gold", "take purse@busan.1 500 of 1500 gold 하나"]
+
+  send_all(edit ledger, [
+    "busan SPLIT 2 12:03 purse@busan.1 > tip:gold:100:보라 pay:gold:1100:준호 purse:gold:300:하나",
+  ])
+  expect ask(ledger, "RECALL coin@seoul.1") == [
+    coin,
+    "owes 하나 300 gold",
+    "owes 준호 200 gold",
+    "take pay@busan.2 200 of 1100 gold 준호",
+    "take purse@busan.2 300 of 300 gold 하나",
+  ]
+
+  send_all(edit ledger, [
+    "busan CRAFT 3 12:04 purse@busan.2 > ring:반지:1:하나",
+    "busan MOVE 4 12:05 pay@busan.2 > pay:gold:150:태양",
+  ])
+  coin_alone = ask(ledger, "RECALL coin@seoul.1")
+  expect coin_alone == [
+    coin,
+    "owes 하나 300 gold",
+    "owes 태양 150 gold",
+    "take pay@busan.4 150 of 150 gold 태양",
+    "spent purse@busan.2 300 gold 하나",
+    "lost busan.4 50 gold",
+  ]
+
+  send_all(edit ledger, ["seoul MOVE 3 12:06 pay@busan.2 > pay:gold:1100:태양"])
+  expect ask(ledger, "RECALL coin@seoul.1") == coin_alone
+  expect ask(ledger, "RECALL") == [
+    coin,
+    "fork pay@busan.2 consumed 2 surplus 1100 gold",
+    "owes 태양 1250 gold",
+    "owes 하나 300 gold",
+    "take pay@busan.4 150 of 150 gold 태양",
+    "take pay@seoul.3 1100 of 1100 gold 태양",
+    "spent purse@busan.2 300 gold 하나",
+    "lost busan.4 50 gold",
+  ]
+}
+
+test "a stack that's doubled twice has no coin claimed twice" {
+  ledger = ledger_after([
+    "seoul CREATE 1 12:00 > g:gold:10:a",
+    "seoul MERGE 2 12:01 g@seoul.1 g@seoul.1 > g:gold:20:a",
+    "seoul MERGE 3 12:02 g@seoul.2 g@seoul.2 > g:gold:40:a",
+    "seoul SPLIT 4 12:03 g@seoul.3 > y:gold:20:a x:gold:20:a",
+  ])
+  first = "fork g@seoul.1 consumed 2 surplus 10 gold"
+  expect ask(ledger, "RECALL g@seoul.1")
+    == [first, "owes a 10 gold", "take y@seoul.4 10 of 20 gold a"]
+  expect ask(ledger, "RECALL") == [
+    first,
+    "fork g@seoul.2 consumed 2 surplus 20 gold",
+    "owes a 30 gold",
+    "take x@seoul.4 10 of 20 gold a",
+    "take y@seoul.4 20 of 20 gold a",
+  ]
+}
+
+test "a fork brings nothing until its making arrives, and then an exact amount however large" {
+  var ledger = ledger_after([
+    "busan CRAFT 1 12:01 ore@seoul.1 > bar:bar:1:b",
+    "busan CRAFT 2 12:02 ore@seoul.1 > bar2:bar:1:b",
+    "busan CRAFT 3 12:03 ore@seoul.1 >",
+  ])
+  expect ask(ledger, "RECALL")
+    == ["fork ore@seoul.1 consumed 3 surplus unknown", "pending ore@seoul.1"]
+
+  send_all(edit ledger, ["seoul CREATE 1 12:00 > ore:ore:9223372036854775807:a"])
+  expect ask(ledger, "RECALL") == [
+    "fork ore@seoul.1 consumed 3 surplus 18446744073709551614 ore",
+    "owes a 18446744073709551614 ore",
+    "spent ore@seoul.1 18446744073709551614 ore a",
+  ]
+}
+
+test "events that descend from each other lose what's brought into them" {
+  ledger = ledger_after([
+    "seoul CREATE 1 12:00 > g:gold:5:a",
+    "seoul MOVE 2 12:01 g@seoul.1 > g:gold:5:b",
+    "seoul MERGE 3 12:02 g@seoul.1 h@seoul.4 > g:gold:8:c",
+    "seoul SPLIT 4 12:03 g@seoul.3 > g:gold:5:c h:gold:3:c",
+  ])
+  expect ask(ledger, "RECALL")
+    == ["fork g@seoul.1 consumed 2 surplus 5 gold", "lost seoul.3 5 gold"]
+}
+
+test "a rival neither makes a fork, nor is a first use, nor consumes a share" {
+  var ledger = ledger_after([
+    "seoul CREATE 1 12:00 > g:gold:5:a h:gold:1:a",
+    "seoul MERGE 2 12:02 g@seoul.1 g@seoul.1 h@seoul.1 > g:gold:11:a",
+  ])
+  before = ask(ledger, "RECALL")
+  rival = "seoul CRAFT 2 12:01 g@seoul.1 h@seoul.1 g@seoul.2 ghost@seoul.1 >"
+  expect send(edit ledger, rival) == :refused("conflict 2")
+  expect ask(ledger, "RECALL") == before
+  expect ask(ledger, "RECALL h@seoul.1") == ["ERR unforked"]
+  expect ask(ledger, "RECALL ghost@seoul.1") == ["ERR unknown"]
+}
