@@ -66,6 +66,31 @@ fn play(edit rng: random.Rng) -> List<List<Deed>> {
   logs
 }
 
+// Returns the logs of a game that's hard to recall. It has wider splits and merges, quantities up
+// to the largest, and a few inputs that are made later, so some events descend from themselves.
+fn play_tangled(edit rng: random.Rng) -> List<List<Deed>> {
+  var logs = play(edit rng)
+  versions = logs.join([]).flat_map(deed => deed.inputs + deed.outputs.map(each => each.version))
+  largest = [3, 9, Int.max_value()][rng.below(3)]
+  for edit log in logs {
+    for edit deed in log {
+      if deed.verb is "MERGE" | "CRAFT" and rng.below(2) == 0 {
+        deed.inputs.push(versions[rng.below(versions.size)])
+      }
+
+      if deed.verb == "SPLIT" {
+        holder = holders[rng.below(holders.size)]
+        deed.outputs.push(Output { ..deed.outputs[0], version: "c@{deed.id}", holder })
+        rng.shuffle(edit deed.outputs)
+      }
+
+      for edit output in deed.outputs { output.quantity = largest / (1 + rng.below(3)) }
+    }
+  }
+
+  logs
+}
+
 // Returns what a restored world might send under an id that it has used. It's a copy of one of
 // `deeds`, or differs from that in one way.
 fn after_rollback(edit rng: random.Rng, id: Str, deeds: [Deed]) -> Deed {
@@ -109,7 +134,7 @@ fn Model.fork(self, version: Str) -> Text? {
   count = @uses(version)
   if count < 2 { return none }
   output = @output(version) else return "fork {version} consumed {count} surplus unknown"
-  "fork {version} consumed {count} surplus {(count - 1) * output.quantity} {output.kind}"
+  "fork {version} consumed {count} surplus {(count - 1) * i128(output.quantity)} {output.kind}"
 }
 
 fn Model.gap(self, version: Str) -> Text? {
@@ -166,7 +191,7 @@ fn Model.forks(self) -> List<Text> {
     .sorted_by(
       each => (@deeds.find_last_where(deed => deed.inputs.has(each)) else 0, split_version(each))
     )
-    .filter_map(each => @fork(each))
+    .filter(each => @uses(each) >= 2)
 }
 
 // The gap that has been open for longest comes first.
@@ -297,6 +322,102 @@ fn Model.origin(self, version: Str, earlier: [Text]) -> List<Text> {
   forks.filter_map(each => @fork(each)) + versions.filter_map(each => @gap(each))
 }
 
+// ## The model's recall
+// `recalled` is the forks that are being recalled.
+
+fn Model.is_first_use(self, deed: Deed, place: Size) -> Bool {
+  for other in @deeds {
+    for other_place, input in other.inputs {
+      is_earlier =
+        (other.time, split_id(other.id), other_place) < (deed.time, split_id(deed.id), place)
+      if input == deed.inputs[place] and is_earlier { return false }
+    }
+  }
+
+  true
+}
+
+fn Model.descends_from_itself(self, deed: Deed) -> Bool {
+  deed.outputs.any(output => @lineage(output.version).has_any(Set.of(deed.inputs)))
+}
+
+// Each input that brings something, with that amount as its quantity.
+fn Model.brought(self, recalled: [Text], deed: Deed) -> List<Output> {
+  var found = List<Output>()
+  for place, input in deed.inputs {
+    output = @output(input) else continue
+    if @is_first_use(deed, place) {
+      found.push(Output { ..output, quantity: @share(recalled, output) })
+    } else if recalled.has(input) {
+      found.push(output)
+    }
+  }
+
+  found.filter(each => each.quantity > 0)
+}
+
+fn exact_units(outputs: [Output], kind: Str) -> i128 {
+  outputs.filter(output => output.kind == kind).sum(output => i128(output.quantity))
+}
+
+fn Model.share(self, recalled: [Text], output: Output) -> Int {
+  deed = @deeds.first_where(each => each.outputs.has(output)) else panic("a deed made it")
+  if deed.verb == "CRAFT" or @descends_from_itself(deed) { return 0 }
+  brought = @brought(recalled, deed).filter(each => each.kind == output.kind)
+  by_size = deed.outputs.sorted_by(each => -each.quantity)
+  kept = by_size.filter(each => brought.any(input => input.holder == each.holder))
+  queue = kept + by_size.filter(each => not kept.has(each))
+  ahead = queue[..queue.find(output) else panic("it's one of the outputs")]
+  left = exact_units(brought, output.kind) - exact_units(ahead, output.kind)
+  Int(max(0, min(left, output.quantity)))
+}
+
+fn Model.lost(self, recalled: [Text], deed: Deed, kind: Str) -> i128 {
+  brought = exact_units(@brought(recalled, deed), kind)
+  if @descends_from_itself(deed) { return brought }
+  if deed.verb == "CRAFT" { 0 } else { max(0, brought - exact_units(deed.outputs, kind)) }
+}
+
+fn Model.recall(self, recalled: [Text]) -> List<Text> {
+  crafted = @deeds
+    .filter(deed => deed.verb == "CRAFT" and not @descends_from_itself(deed))
+    .flat_map(deed => @brought(recalled, deed))
+  var charged = copy crafted, takes = List<Text>(), spends = List<Text>(), losses = List<Text>()
+  for version in @versions().sorted_by(each => split_version(each)) {
+    output = @output(version) else continue
+    share = if @uses(version) == 0 { @share(recalled, output) } else { 0 }
+    if share > 0 {
+      takes.push("take {version} {share} of {output.quantity} {output.kind} {output.holder}")
+      charged.push(Output { ..output, quantity: share })
+    }
+
+    spent = exact_units(crafted.filter(each => each.version == version), output.kind)
+    if spent > 0 {
+      spends.push("spent {version} {spent} {output.kind} {output.holder}")
+    }
+  }
+
+  for deed in @deeds.sorted_by(each => split_id(each.id)) {
+    for kind in kinds {
+      lost = @lost(recalled, deed, kind)
+      if lost > 0 { losses.push("lost {deed.id} {lost} {kind}") }
+    }
+  }
+
+  forks = recalled.flat_map(fork => [@fork(fork), @gap(fork)].filter_map(line => line))
+  forks + owes_lines(charged) + takes + spends + losses
+}
+
+fn owes_lines(charged: [Output]) -> List<Text> {
+  kinds.flat_map(kind => {
+    holders
+      .map(holder => (holder, exact_units(charged.filter(each => each.holder == holder), kind)))
+      .filter(((_, amount)) => amount > 0)
+      .sorted_by(((_, amount)) => -amount)
+      .map(((holder, amount)) => "owes {holder} {amount} {kind}")
+  })
+}
+
 // ## Comparing them
 
 // An event's imbalances may come in any order, so this sorts each run of them.
@@ -306,7 +427,8 @@ fn answer(ledger: Ledger, query: Str) -> List<Text> {
 }
 
 fn expect_same_lists(ledger: Ledger, model: Model) {
-  expect answer(ledger, "FORKS") == model.forks() + model.open_rivals()
+  expect answer(ledger, "FORKS")
+    == model.forks().filter_map(each => model.fork(each)) + model.open_rivals()
   expect answer(ledger, "GAPS") == model.gaps()
   expect answer(ledger, "UNBALANCED") == model.unbalanced()
   expect answer(ledger, "WORLDS")
@@ -327,6 +449,14 @@ fn expect_same_traces(ledger: Ledger, model: Model) {
     for at, fork in forks {
       expect not forks[..at].any(other => lineages[fork].has(other))
     }
+  }
+}
+
+fn expect_same_recalls(ledger: Ledger, model: Model) {
+  expect ask(ledger, "RECALL") == model.recall(model.forks())
+  for version in model.versions() {
+    expected = if model.uses(version) >= 2 { model.recall([version]) } else { ["ERR unforked"] }
+    expect ask(ledger, "RECALL {version}") == expected
   }
 }
 
@@ -367,7 +497,75 @@ test "the collector agrees with the model, however the worlds lag, resend and ro
   }
 
   expect_same_traces(ledger, model)
+  expect_same_recalls(ledger, model)
   for item in ["a", "b", "c", "ghost"] {
     expect answer(ledger, "HISTORY {item}") == model.history(item)
+  }
+}
+
+// Sends all of the logs, with the worlds taking turns at random.
+fn deliver(edit rng: random.Rng, take logs: List<List<Deed>>) -> (Ledger, Model) {
+  var ledger = Ledger.new(), model = Model {}
+  while logs.any(log => not log.is_empty()) {
+    world = rng.below(3)
+    if logs[world].is_empty() { continue }
+    deed = logs[world].remove(0)
+    expect send(edit ledger, deed.line()) is :ok(_)
+    model.deeds.push(deed)
+  }
+
+  (ledger, model)
+}
+
+test "recalls agree with the model, even with cycles and the largest quantities" (seed: u64) {
+  set_time_limit(120s)
+  var rng = random.new(seed)
+  logs = play_tangled(edit rng)
+  (ledger, model) = deliver(edit rng, logs)
+  expect_same_recalls(ledger, model)
+}
+
+fn parse_amount(digits: Str) -> i128 {
+  var amount: i128 = 0
+  for digit in digits.bytes { amount = amount * 10 + (digit - '0') }
+  amount
+}
+
+// This reads the answer as staff would, and knows nothing of the rules for shares.
+fn expect_harmless(lines: [Text], model: Model) {
+  var unaccounted = Map<Text, i128>(), tainted = Set<Text>()
+  for line in lines {
+    match line.words().list()[..] {
+      ["fork", version, _, _, _, amount, kind] => {
+        unaccounted.get_or_insert(kind, 0) += parse_amount(amount)
+        tainted.add_all(model.lineage(version))
+      }
+      ["take", version, amount, _, quantity, kind, holder] => {
+        unaccounted[kind] -= parse_amount(amount)
+        expect model.held(version) == "held {version} {quantity} {kind} {holder}"
+        expect 0 < parse_amount(amount) <= parse_amount(quantity)
+        expect tainted.swap_remove(version)  // A second line for this stack would fail here.
+      }
+      ["spent", _, amount, kind, _] | ["lost", _, amount, kind] =>
+        unaccounted[kind] -= parse_amount(amount)
+      else => {}
+    }
+  }
+
+  expect unaccounted.all((_, amount) => amount == 0)
+}
+
+test "a recall adds up, takes only what's there, and is the same in any order of arrival" (
+  seed: u64,
+) {
+  set_time_limit(120s)
+  var rng = random.new(seed)
+  logs = play_tangled(edit rng)
+  (ledger, model) = deliver(edit rng, logs)
+  (reordered, _) = deliver(edit rng, logs)
+  for query in model.forks().map(fork => "RECALL {fork}") + ["RECALL"] {
+    lines = ask(ledger, query)
+    expect_harmless(lines, model)
+    expect ask(reordered, query).sorted() == lines.sorted()  // The forks are listed by arrival.
   }
 }
