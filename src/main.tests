@@ -443,7 +443,7 @@ test "an answer shows one moment, while the world goes on reporting" {
 
 test "a recall shows one moment, while a world reports an earlier first use" {
   with_server(() => {
-    // The answer takes two pieces, and the new event changes both.
+    // The new event changes both the fork and its amounts, which take several pieces.
     coins = List.filled_by(70, i => "c{i}:gold:1:hana").join(" ")
     expect report("seoul", "CREATE 1 12:00 > g:gold:70:minji") == "OK 1 new"
     expect report("seoul", "CRAFT 2 12:02 g@seoul.1 >") == "OK 2 new"

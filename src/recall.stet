@@ -1,23 +1,34 @@
 // Tells staff how much to take back, and from whom.
 import ./events { Label, Stack, Version }
 import ./ledger { Ledger }
-import ./surplus { Flow, Loss, Share }
+import ./surplus { Flow, Share }
 
-pub data Debt { holder: Label, kind: Label, amount: i128 }
+// An outline is copied in one step, while the worlds wait. That's slow if each line is apart.
+const lines_per_piece = 32
 
-// A line of a RECALL, after its forks.
-pub type Entry = owes(Debt) | take_back(Share) | spent(version: Version, amount: i128) | lost(Loss)
+data Debt { holder: Label, kind: Label, amount: i128 }
 
-pub fn entries(ledger: Ledger, forks: [Version]) -> List<Entry> {
+// Returns the lines of a RECALL that follow its forks, several to a piece.
+pub fn amounts(ledger: Ledger, forks: [Version]) -> List<Text> {
   flow = surplus.follow(ledger, forks)
-  owed = debts(ledger, flow).sorted_by(debt => (debt.kind[..], -debt.amount, debt.holder[..]))
-  held = flow.held.sorted_by(share => share.version)
-  spent = flow.spent.entry_list().sorted_by(each => each.key)
-  lost = flow.lost.sorted_by(loss => (loss.id, loss.kind[..]))
-  owed.map(debt => Entry.owes(debt))
-    + held.map(share => Entry.take_back(share))
-    + spent.map(each => Entry.spent(each.key, each.value))
-    + lost.map(loss => Entry.lost(loss))
+  var pieces = List<Text>()
+  add_lines(
+    edit pieces,
+    debts(ledger, flow).sorted_by(debt => (debt.kind[..], -debt.amount, debt.holder[..])),
+    debt => "owes {debt.holder} {debt.amount} {debt.kind}\n",
+  )
+  add_lines(edit pieces, flow.held.sorted(), share => take_line(ledger, share))
+  add_lines(
+    edit pieces,
+    flow.spent.keys().sorted(),
+    version => spent_line(ledger, version, flow.spent[version]),
+  )
+  add_lines(edit pieces, flow.lost.sorted(), loss => "lost {loss.id} {loss.amount} {loss.kind}\n")
+  pieces
+}
+
+fn add_lines<T>(edit pieces: List<Text>, items: [T], line: fn(T) -> Text) {
+  for chunk in items.chunks(lines_per_piece) { pieces.push(chunk.map(item => line(item)).join("")) }
 }
 
 fn debts(ledger: Ledger, flow: Flow) -> List<Debt> {
@@ -34,17 +45,12 @@ fn charge(edit totals: Map<(Label, Label), i128>, stack: Stack, amount: i128) {
   totals.get_or_insert((stack.holder, stack.kind), 0) += amount
 }
 
-pub fn line(ledger: Ledger, entry: Entry) -> Text {
-  match entry {
-    :owes(debt) => "owes {debt.holder} {debt.amount} {debt.kind}\n"
-    :take_back(share) => {
-      stack = ledger.stack(share.version)
-      "take {share.version} {share.amount} of {stack.quantity} {stack.kind} {stack.holder}\n"
-    }
-    :spent(version, amount) => {
-      stack = ledger.stack(version)
-      "spent {version} {amount} {stack.kind} {stack.holder}\n"
-    }
-    :lost(loss) => "lost {loss.id} {loss.amount} {loss.kind}\n"
-  }
+fn take_line(ledger: Ledger, share: Share) -> Text {
+  stack = ledger.stack(share.version)
+  "take {share.version} {share.amount} of {stack.quantity} {stack.kind} {stack.holder}\n"
+}
+
+fn spent_line(ledger: Ledger, version: Version, amount: i128) -> Text {
+  stack = ledger.stack(version)
+  "spent {version} {amount} {stack.kind} {stack.holder}\n"
 }

@@ -20,8 +20,8 @@ spec fn belongs(ledger: Ledger, roster: [World], query: Query, topic: Topic) -> 
     :history(item) => is_in_history(ledger, item, topic)
     :origin(version) => is_in_origin(ledger, version, topic)
     :trace(version) => is_in_aftermath(ledger, version, topic)
-    :recall(version) => topic is :recalled(_) or finding_about(ledger, topic) == some(version)
-    :recall_all => topic is :recalled(_)
+    :recall(version) => topic is :amounts(_) or finding_about(ledger, topic) == some(version)
+    :recall_all => topic is :amounts(_)
       or (finding_about(ledger, topic) is some(version) and ledger.times_named(version) >= 2)
   }
 }

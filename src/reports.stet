@@ -16,7 +16,7 @@ pub type Topic =
   | world(World)
   | rival(RivalKey)
   | disputed(Version)
-  | recalled(Frozen<recall.Entry>)  // An entry in place would make every topic of a TRACE larger.
+  | amounts(Text)  // Some whole lines of a RECALL.
 
 pub type Outline =
   | found(List<Topic>)
@@ -110,8 +110,7 @@ pub fn outline(ledger: Ledger, roster: [World], query: Query) -> Outline {
 
 // Some forks, and then where their surplus is.
 fn account(ledger: Ledger, forks: [Version]) -> List<Topic> {
-  all_findings(ledger, forks)
-    + recall.entries(ledger, forks).map(entry => Topic.recalled(Frozen.of(entry)))
+  all_findings(ledger, forks) + recall.amounts(ledger, forks).map(lines => Topic.amounts(lines))
 }
 
 // Each rival, and then those of its inputs that are disputed.
@@ -343,7 +342,7 @@ pub fn describe(ledger: Ledger, roster: [World], topics: [Topic]) -> Text {
       :world(world) => text.add(world_lines(ledger, world))
       :rival(key) => text.add("rival {key.0} {protocol.event_text(ledger.rival(key))}\n")
       :disputed(version) => text.add("disputed {version}\n")
-      :recalled(entry) => text.add(recall.line(ledger, entry))
+      :amounts(lines) => text.add(lines)
     }
   }
 

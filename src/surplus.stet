@@ -5,9 +5,9 @@ import ./ledger { Ledger }
 import ./lineage { Descendant }
 
 // Some units of a version that are surplus.
-pub data Share { version: Version, amount: Quantity }
+pub data Share is Ordered { version: Version, amount: Quantity }
 
-pub data Loss { id: EventId, kind: Label, amount: i128 }
+pub data Loss is Ordered { id: EventId, kind: Label, amount: i128 }
 
 // Where the surplus has got to. Nothing here is in any set order.
 pub type Flow {
