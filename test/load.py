@@ -16,11 +16,12 @@ PORT = int(os.environ["PORT"])
 MOVES = int(os.environ.get("MOVES", 20_000))  # In each of two worlds.
 GEMS = int(os.environ.get("GEMS", 40_000))  # Enough for the indexes to span several files.
 RIVALS = int(os.environ.get("RIVALS", 1_000))
+PAYMENTS = int(os.environ.get("PAYMENTS", 20_000))  # Each is two events.
 CROWD = 60  # How many staff ask at once.
 NOON = "2027-01-07T12:00:00Z"
 SWORD_FORK = "fork sword@seoul.1 consumed 2 surplus 1 월광검"
 LONG_WORLD = "w" * 32
-WORLDS = ["seoul", "busan", "daegu", "jeju", LONG_WORLD]
+WORLDS = ["seoul", "busan", "daegu", "jeju", "ulsan", LONG_WORLD]
 
 
 def start_server():
@@ -113,6 +114,11 @@ def check_long_history():
     assert [line for line in trace if line.startswith("held ")] == [
         f"held sword@{world}.{MOVES + 1} 1 월광검 민지" for world in ["busan", "seoul"]
     ]
+    assert ask("RECALL") == [
+        SWORD_FORK,
+        "owes 민지 1 월광검",
+        f"take sword@seoul.{MOVES + 1} 1 of 1 월광검 민지",
+    ]
 
 
 def check_queries_sent_together():
@@ -153,7 +159,7 @@ def make_gems(numbers):
     report("jeju", [f"CREATE {n} {NOON} > gem{n}:ruby:{n}:민지" for n in numbers])
 
 
-def expect_gem_lists(uses, made):
+def expect_gem_lists(earlier_forks, uses, made):
     """No proof sees into the indexes on disk, so this compares them with the uses, in order."""
     counts = collections.Counter(uses)
     by_last_use = reversed(dict.fromkeys(reversed(uses)))
@@ -162,22 +168,22 @@ def expect_gem_lists(uses, made):
         surplus = f"{n * (counts[n] - 1)} ruby" if n <= made else "unknown"
         if counts[n] >= 2:
             forks.append(f"fork gem{n}@jeju.{n} consumed {counts[n]} surplus {surplus}")
-    assert [line for line in ask("FORKS") if line != SWORD_FORK] == forks
+    assert ask("FORKS") == earlier_forks + forks
     assert ask("GAPS") == [f"pending gem{n}@jeju.{n}" for n in counts if n > made]
 
 
 def check_long_lists():
     """Forks and gaps are added, reordered and filled, with a kill after each round."""
     rng = random.Random(5)
-    uses, made = [], 0
+    earlier_forks, uses, made = ask("FORKS"), [], 0
     for _ in range(3):
         more = [rng.randint(1, GEMS) for _ in range(GEMS)]
         use_gems(len(uses) + 1, more)
         make_gems(range(made + 1, made + GEMS // 4 + 1))
         uses, made = uses + more, made + GEMS // 4
-        expect_gem_lists(uses, made)
+        expect_gem_lists(earlier_forks, uses, made)
         restart()
-        expect_gem_lists(uses, made)
+        expect_gem_lists(earlier_forks, uses, made)
 
 
 def reconnect_world():
@@ -211,6 +217,7 @@ def check_crowd():
     queries = [
         f"ORIGIN sword@busan.{MOVES // 2}",
         f"TRACE sword@busan.{MOVES // 2}",
+        "RECALL sword@seoul.1",
         "FORKS",
         "GAPS",
     ]
@@ -279,6 +286,50 @@ def check_rivals():
     assert forks == ["sword@seoul.1"] + [sword for _, _, [sword] in rivals[1::2]]
 
 
+def payments():
+    """Ulsan's 1,000 players pay each other, and 1,000 early payments are each received twice."""
+    rng, lines, purses = random.Random(5), [], {}
+
+    def add(action, inputs, stacks):
+        outputs = [f"{item}:gold:{gold}:p{player}" for item, gold, player in stacks]
+        lines.append(" ".join([action, str(len(lines) + 1), NOON, *inputs, ">", *outputs]))
+        return [(f"{item}@ulsan.{len(lines)}", gold) for item, gold, _ in stacks]
+
+    [(mint, _)] = add("CREATE", [], [("mint", 1, 0)])
+    for player in range(1_000):
+        stacks = [("mint", 1, 0), ("purse", 10**9, player)]
+        (mint, _), purses[player] = add("CRAFT", [mint], stacks)
+    for number in range(PAYMENTS):
+        payer, *payees = rng.sample(range(1_000), 3 if number < 1_000 else 2)
+        purse, gold = purses[payer]
+        paid = gold // 2
+        stacks = [("purse", gold - paid, payer), ("pay", paid, payees[0])]
+        purses[payer], (pay, _) = add("SPLIT", [purse], stacks)
+        for payee in payees:
+            purse, gold = purses[payee]
+            [purses[payee]] = add("MERGE", [purse, pay], [("purse", gold + paid, payee)])
+    return lines
+
+
+def timed(query):
+    began = time.monotonic()
+    return ask(query), time.monotonic() - began
+
+
+def check_recall():
+    """It adds up, and takes at most twice as long as tracing the same events."""
+    report("ulsan", payments())
+    tracing = sum(timed(f"TRACE {version}")[1] for version in ["mint@ulsan.1", "sword@seoul.1"])
+    lines, recalling = timed("RECALL")
+    assert recalling < 2 * tracing, f"it took {recalling:.1f} s, and tracing {tracing:.1f} s"
+
+    rows = [line.split(" ") for line in lines if " gold" in line]
+    surpluses = [int(row[5]) for row in rows if row[0] == "fork"]
+    assert len(surpluses) == 1_000 and ask("FORKS") == [SWORD_FORK] + lines[1:1_001]
+    for group in ["owes", "take"]:
+        assert sum(int(row[2]) for row in rows if row[0] == group) == sum(surpluses)
+
+
 server = start_server()
 try:
     report_long_history()
@@ -286,6 +337,7 @@ try:
     check_long_history()
     check_queries_sent_together()
     check_largest_events()
+    check_recall()
     check_long_lists()
     check_crowd()
     check_rivals()
