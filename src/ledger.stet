@@ -409,6 +409,8 @@ pub fn Ledger.consumers_of(self, version: Version) -> List<EventId> {
     every id: EventId { result.has(id) == @did_consume(id, version) }
   }
 
+  claim if @is_valid() { result.size == @times_named(version) }
+
   List.filled_by(@version(version).use_count, number => @consumer(version, number))
 }
 

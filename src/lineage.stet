@@ -49,6 +49,10 @@ pub data Descendant { at: Moment, descends_from_itself: Bool }
 // Returns the events that descend from any of these versions. Each comes after all that it descends
 // from, apart from those that also descend from it.
 pub fn descent(ledger: Ledger, versions: [Version]) -> Map<EventId, Descendant> {
+  claim if ledger.is_valid() {
+    every id, _ in result { descends_from_any(ledger, id, versions) }
+  }
+
   ids = find_descendants(ledger, versions)
   nodes = link(ledger, ids)
   var found = Map<EventId, Descendant>()

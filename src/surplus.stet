@@ -1,4 +1,6 @@
 // Follows the surplus of some forks from event to event, to where it ends up.
+part surplus_terms
+
 import ./balance
 import ./events { EventId, Label, Quantity, Stack, Version }
 import ./ledger { Ledger }
@@ -21,17 +23,63 @@ type Descent = Map<EventId, Descendant>
 
 // However many forks there are, each event is followed once, when all its inputs have their shares.
 pub fn follow(ledger: Ledger, forks: [Version]) -> Flow {
+  // For each kind, what's held, spent and lost adds up to exactly the known surplus.
+  claim if ledger.is_valid() {
+    every kind: Label {
+      result.settled(ledger, kind) == forks.sum(fork => known_surplus(ledger, fork, kind))
+    }
+  }
+
+  // Nothing is to be taken that isn't there, or from a stack that descends from none of the forks.
+  claim if ledger.is_valid() {
+    every share in result.held {
+      is_there(ledger, share) and lineage.descends_from_any(ledger, share.version.maker, forks)
+    }
+  }
+
   descent = lineage.descent(ledger, forks)
   var flow = Flow {}
-  for fork in forks { flow.add_fork(ledger, descent, fork) }
-  for id, _ in descent { flow.go_through(ledger, descent, id) }
+  for done, fork in forks {
+    invariant if ledger.is_valid() {
+      every kind: Label {
+        flow.total(ledger, kind) == forks[..done].sum(each => known_surplus(ledger, each, kind))
+      }
+    }
+
+    flow.add_fork(ledger, descent, fork)
+  }
+
+  for id, _ in descent {
+    invariant if ledger.is_valid() {
+      every kind: Label {
+        flow.total(ledger, kind) == forks.sum(fork => known_surplus(ledger, fork, kind))
+      }
+    }
+
+    flow.go_through(ledger, descent, id)
+  }
+
   if not flow.brought.is_empty() { panic("an event comes after all that bring it anything") }
   flow
 }
 
 fn Flow.add_fork(edit self, ledger: Ledger, descent: Descent, fork: Version) {
+  claim if ledger.is_valid() {
+    every kind: Label {
+      @total(ledger, kind) == (old self).total(ledger, kind) + known_surplus(ledger, fork, kind)
+    }
+  }
+
   stack = ledger.version(fork).stack else return
-  for id in uses_in_order(ledger, descent, fork)[1..] {
+  for done, id in uses_in_order(ledger, descent, fork)[1..] {
+    invariant if ledger.is_valid() {
+      every kind: Label {
+        @total(ledger, kind)
+          == (old self).total(ledger, kind)
+            + if stack.kind == kind { stack.quantity * done } else { 0 }
+      }
+    }
+
     @bring(id, Share { version: fork, amount: stack.quantity })
   }
 }
@@ -39,12 +87,30 @@ fn Flow.add_fork(edit self, ledger: Ledger, descent: Descent, fork: Version) {
 // An event comes once for each time that it names the version. Which of its inputs counts as the
 // first use makes no difference, since they have the same kind and holder.
 fn uses_in_order(ledger: Ledger, descent: Descent, version: Version) -> List<EventId> {
+  claim if ledger.is_valid() { result.size == ledger.times_named(version) }
+
   ledger.consumers_of(version).sorted_by(id => (descent[id].at, id))
 }
 
-fn Flow.bring(edit self, id: EventId, share: Share) { @brought.get_or_insert(id, []).push(share) }
+fn Flow.bring(edit self, id: EventId, share: Share) {
+  claim every ledger: Ledger, kind: Label {
+    @total(ledger, kind) == (old self).total(ledger, kind) + units(ledger, [share], kind)
+  }
+
+  @brought.get_or_insert(id, []).push(share)
+}
 
 fn Flow.go_through(edit self, ledger: Ledger, descent: Descent, id: EventId) {
+  claim if ledger.is_valid() {
+    every kind: Label { @total(ledger, kind) == (old self).total(ledger, kind) }
+  }
+
+  claim if ledger.is_valid() {
+    every share in @held {
+      (old @held).has(share) or (share.version.maker == id and is_there(ledger, share))
+    }
+  }
+
   shares = @brought.swap_remove(id) else return
   event = ledger.event(id)
   if descent[id].descends_from_itself {
@@ -52,7 +118,21 @@ fn Flow.go_through(edit self, ledger: Ledger, descent: Descent, id: EventId) {
   } else if event.action.conserves {
     @pass_on(ledger, descent, id, shares, event.outputs)
   } else {
-    for share in shares { @spent.get_or_insert(share.version, 0) += share.amount }
+    @spend(shares)
+  }
+}
+
+fn Flow.spend(edit self, shares: [Share]) {
+  claim every ledger: Ledger, kind: Label {
+    @total(ledger, kind) == (old self).total(ledger, kind) + units(ledger, shares, kind)
+  }
+
+  for done, share in shares {
+    invariant every ledger: Ledger, kind: Label {
+      @total(ledger, kind) == (old self).total(ledger, kind) + units(ledger, shares[..done], kind)
+    }
+
+    @spent.get_or_insert(share.version, 0) += share.amount
   }
 }
 
@@ -65,14 +145,52 @@ fn Flow.pass_on(
   shares: [Share],
   outputs: [Stack],
 ) {
-  brought = shares.map(share => Stack { ..ledger.stack(share.version), quantity: share.amount })
-  passed = fill(outputs, brought)
-  for each in balance.imbalances(brought, passed) {
-    @lost.push(Loss { id, kind: each.kind, amount: -each.change })
+  proved require if ledger.is_valid() {
+    every stack in outputs {
+      ledger.reported_stack(Version { item: stack.item, maker: id }) == some(stack)
+    }
   }
 
-  for stack in passed {
+  claim if ledger.is_valid() {
+    every kind: Label {
+      @total(ledger, kind) == (old self).total(ledger, kind) + units(ledger, shares, kind)
+    }
+  }
+
+  claim if ledger.is_valid() {
+    every share in @held {
+      (old @held).has(share) or (share.version.maker == id and is_there(ledger, share))
+    }
+  }
+
+  brought = shares.map(share => Stack { ..ledger.stack(share.version), quantity: share.amount })
+  passed = fill(outputs, brought)
+  prove if ledger.is_valid() {
+    every kind: Label { balance.units(brought, kind) == units(ledger, shares, kind) }
+  }
+
+  @lose(id, balance.imbalances(brought, passed))
+  spec before = self
+  for done, stack in passed {
+    invariant if ledger.is_valid() {
+      every kind: Label {
+        @total(ledger, kind) == before.total(ledger, kind) + balance.units(passed[..done], kind)
+      }
+    }
+
+    invariant if ledger.is_valid() {
+      every each in @held {
+        (old @held).has(each) or (each.version.maker == id and is_there(ledger, each))
+      }
+    }
+
     share = Share { version: Version { item: stack.item, maker: id }, amount: stack.quantity }
+    prove if ledger.is_valid() {
+      ledger.reported_stack(share.version) is some(made)
+        and made.kind == stack.kind
+        and share.amount <= made.quantity
+    }
+
     match uses_in_order(ledger, descent, share.version).first() {
       some(first_use) => @bring(first_use, share)
       none => @held.push(share)
@@ -80,13 +198,43 @@ fn Flow.pass_on(
   }
 }
 
+fn Flow.lose(edit self, id: EventId, shortfalls: [balance.Imbalance]) {
+  claim every ledger: Ledger, kind: Label {
+    @total(ledger, kind) == (old self).total(ledger, kind) - balance.change_in(shortfalls, kind)
+  }
+
+  for done, each in shortfalls {
+    invariant every ledger: Ledger, kind: Label {
+      @total(ledger, kind)
+        == (old self).total(ledger, kind) - balance.change_in(shortfalls[..done], kind)
+    }
+
+    @lost.push(Loss { id, kind: each.kind, amount: -each.change })
+  }
+}
+
 // Fills an event's outputs with what its inputs brought. In `brought` and in the result, a stack's
 // quantity is just the part that's surplus.
 fn fill(outputs: [Stack], brought: [Stack]) -> List<Stack> {
+  // All that fits is passed on, and no more than was brought.
+  claim every kind: Label {
+    balance.units(result, kind) == min(balance.units(brought, kind), balance.units(outputs, kind))
+  }
+
+  claim every each in result {
+    any output in outputs {
+      each.item == output.item and each.kind == output.kind and each.quantity <= output.quantity
+    }
+  }
+
   var passed = List<Stack>()
-  for output in outputs.sorted_by(
-    each => (not holder_brought_some(each, brought), -each.quantity)
-  ) {
+  queue = outputs.sorted_by(each => (not holder_brought_some(each, brought), -each.quantity))
+  for done, output in queue {
+    invariant every kind: Label {
+      balance.units(passed, kind)
+        == min(balance.units(brought, kind), balance.units(queue[..done], kind))
+    }
+
     left = balance.total(brought, output.kind) - balance.total(passed, output.kind)
     if left > 0 {
       passed.push(Stack { ..output, quantity: Int(min(left, output.quantity)) })

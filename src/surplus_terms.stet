@@ -1,0 +1,36 @@
+// The terms of the claims about surplus. Kinds and quantities come from the stored events alone.
+part of surplus
+
+// It's 0 for a gap, whose surplus is unknown.
+spec fn known_surplus(ledger: Ledger, fork: Version, kind: Label) -> Int {
+  stack = ledger.reported_stack(fork) else return 0
+  if stack.kind == kind { stack.quantity * (ledger.times_named(fork) - 1) } else { 0 }
+}
+
+spec fn is_of_kind(ledger: Ledger, version: Version, kind: Label) -> Bool {
+  ledger.reported_stack(version) is some(stack) and stack.kind == kind
+}
+
+spec fn units(ledger: Ledger, shares: [Share], kind: Label) -> Int {
+  shares.sum(share => if is_of_kind(ledger, share.version, kind) { share.amount } else { 0 })
+}
+
+// How much of a kind is held, spent or lost.
+spec fn Flow.settled(self, ledger: Ledger, kind: Label) -> Int {
+  units(ledger, @held, kind)
+    + @spent.entry_list()
+      .sum(each => if is_of_kind(ledger, each.key, kind) { each.value } else { 0 })
+    + @lost.sum(loss => if loss.kind == kind { loss.amount } else { 0 })
+}
+
+// That, and what's still on its way.
+spec fn Flow.total(self, ledger: Ledger, kind: Label) -> Int {
+  @settled(ledger, kind) + @brought.values().sum(shares => units(ledger, shares, kind))
+}
+
+// Whether nothing has consumed the version, and its stack has that many units.
+spec fn is_there(ledger: Ledger, share: Share) -> Bool {
+  ledger.times_named(share.version) == 0
+    and ledger.reported_stack(share.version) is some(stack)
+    and share.amount <= stack.quantity
+}
