@@ -5,6 +5,7 @@ part of ledger
 pub spec fn Ledger.is_valid(self) -> Bool {
   @counts_serials()
     and @keeps_reported_stacks()
+    and @makes_no_version_twice()
     and @misses_no_fork()
     and @invents_no_use()
     and @lists_consumers()
@@ -57,6 +58,12 @@ spec fn Ledger.keeps_reported_stacks(self) -> Bool {
           and event.outputs.has(stack)
       }
     })
+}
+
+spec fn Ledger.makes_no_version_twice(self) -> Bool {
+  every id: EventId {
+    if @events.row(id) is some(event) { event.outputs.all_distinct(stack => stack.item) }
+  }
 }
 
 // ## Forks

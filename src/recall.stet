@@ -10,6 +10,8 @@ data Debt { holder: Label, kind: Label, amount: i128 }
 
 // Returns the lines of a RECALL that follow its forks, several to a piece.
 pub fn amounts(ledger: Ledger, forks: [Version]) -> List<Text> {
+  claim before surplus.follow(_, followed) { followed == forks }
+
   flow = surplus.follow(ledger, forks)
   var pieces = List<Text>()
   add_lines(
@@ -46,11 +48,22 @@ fn charge(edit totals: Map<(Label, Label), i128>, stack: Stack, amount: i128) {
 }
 
 fn take_line(ledger: Ledger, share: Share) -> Text {
+  claim if ledger.is_valid() {
+    ledger.reported_stack(share.version) is some(made)
+      and result
+        == "take {share.version} {share.amount} of {made.quantity} {made.kind} {made.holder}\n"
+  }
+
   stack = ledger.stack(share.version)
   "take {share.version} {share.amount} of {stack.quantity} {stack.kind} {stack.holder}\n"
 }
 
 fn spent_line(ledger: Ledger, version: Version, amount: i128) -> Text {
+  claim if ledger.is_valid() {
+    ledger.reported_stack(version) is some(made)
+      and result == "spent {version} {amount} {made.kind} {made.holder}\n"
+  }
+
   stack = ledger.stack(version)
   "spent {version} {amount} {stack.kind} {stack.holder}\n"
 }

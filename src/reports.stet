@@ -90,6 +90,23 @@ pub fn outline(ledger: Ledger, roster: [World], query: Query) -> Outline {
     }
   }
 
+  // A RECALL accounts for just the forks that were asked for, and lists each, with its gap if any.
+  claim before recall.amounts(_, forks) {
+    if query is :recall(version) {
+      forks == [version]
+    } else {
+      any Ledger.forks(_) returned listed { forks == listed }
+    }
+  }
+
+  claim if ledger.is_valid() and query is :recall(_) | :recall_all and result is :found(found) {
+    any recall.amounts(_, forks) returned _ {
+      every fork in forks {
+        found.has(:fork(fork)) and found.has(:gap(fork)) != ledger.was_made(fork)
+      }
+    }
+  }
+
   topics: List<Topic> = match query {
     :forks =>
       ledger.forks().map(version => Topic.fork(version)) + disputes(ledger, ledger.open_rivals())

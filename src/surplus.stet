@@ -37,6 +37,8 @@ pub fn follow(ledger: Ledger, forks: [Version]) -> Flow {
     }
   }
 
+  claim if ledger.is_valid() { result.lists_no_stack_twice() }
+
   descent = lineage.descent(ledger, forks)
   var flow = Flow {}
   for done, fork in forks {
@@ -54,6 +56,11 @@ pub fn follow(ledger: Ledger, forks: [Version]) -> Flow {
       every kind: Label {
         flow.total(ledger, kind) == forks.sum(fork => known_surplus(ledger, fork, kind))
       }
+    }
+
+    invariant if ledger.is_valid() {
+      flow.lists_no_stack_twice()
+        and every share in flow.held { not _rest.has(share.version.maker) }
     }
 
     flow.go_through(ledger, descent, id)
@@ -111,6 +118,8 @@ fn Flow.go_through(edit self, ledger: Ledger, descent: Descent, id: EventId) {
     }
   }
 
+  claim if ledger.is_valid() and (old self).is_ready_for(id) { @lists_no_stack_twice() }
+
   shares = @brought.swap_remove(id) else return
   event = ledger.event(id)
   if descent[id].descends_from_itself {
@@ -146,7 +155,7 @@ fn Flow.pass_on(
   outputs: [Stack],
 ) {
   proved require if ledger.is_valid() {
-    every stack in outputs {
+    outputs.all_distinct(stack => stack.item) and every stack in outputs {
       ledger.reported_stack(Version { item: stack.item, maker: id }) == some(stack)
     }
   }
@@ -162,6 +171,8 @@ fn Flow.pass_on(
       (old @held).has(share) or (share.version.maker == id and is_there(ledger, share))
     }
   }
+
+  claim if ledger.is_valid() and (old self).is_ready_for(id) { @lists_no_stack_twice() }
 
   brought = shares.map(share => Stack { ..ledger.stack(share.version), quantity: share.amount })
   passed = fill(outputs, brought)
@@ -181,6 +192,12 @@ fn Flow.pass_on(
     invariant if ledger.is_valid() {
       every each in @held {
         (old @held).has(each) or (each.version.maker == id and is_there(ledger, each))
+      }
+    }
+
+    invariant if ledger.is_valid() and (old self).is_ready_for(id) {
+      @lists_no_stack_twice() and every each in @held {
+        each.version.maker != id or passed[..done].any(earlier => earlier.item == each.version.item)
       }
     }
 
@@ -227,6 +244,8 @@ fn fill(outputs: [Stack], brought: [Stack]) -> List<Stack> {
     }
   }
 
+  claim if outputs.all_distinct(each => each.item) { result.all_distinct(each => each.item) }
+
   var passed = List<Stack>()
   queue = outputs.sorted_by(each => (not holder_brought_some(each, brought), -each.quantity))
   for done, output in queue {
@@ -234,6 +253,9 @@ fn fill(outputs: [Stack], brought: [Stack]) -> List<Stack> {
       balance.units(passed, kind)
         == min(balance.units(brought, kind), balance.units(queue[..done], kind))
     }
+
+    invariant every each in passed { queue[..done].any(earlier => earlier.item == each.item) }
+    invariant if queue.all_distinct(each => each.item) { passed.all_distinct(each => each.item) }
 
     left = balance.total(brought, output.kind) - balance.total(passed, output.kind)
     if left > 0 {

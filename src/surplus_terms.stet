@@ -34,3 +34,10 @@ spec fn is_there(ledger: Ledger, share: Share) -> Bool {
     and ledger.reported_stack(share.version) is some(stack)
     and share.amount <= stack.quantity
 }
+
+spec fn Flow.lists_no_stack_twice(self) -> Bool { @held.all_distinct(share => share.version) }
+
+// That holds so far, and none of this event's outputs is listed yet.
+spec fn Flow.is_ready_for(self, id: EventId) -> Bool {
+  @lists_no_stack_twice() and every share in @held { share.version.maker != id }
+}
