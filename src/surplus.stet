@@ -220,12 +220,7 @@ fn Flow.lose(edit self, id: EventId, shortfalls: [balance.Imbalance]) {
     @total(ledger, kind) == (old self).total(ledger, kind) - balance.change_in(shortfalls, kind)
   }
 
-  for done, each in shortfalls {
-    invariant every ledger: Ledger, kind: Label {
-      @total(ledger, kind)
-        == (old self).total(ledger, kind) - balance.change_in(shortfalls[..done], kind)
-    }
-
+  for each in shortfalls {
     @lost.push(Loss { id, kind: each.kind, amount: -each.change })
   }
 }
