@@ -311,18 +311,23 @@ def payments():
     return lines
 
 
-def timed(query):
+def seconds_for(*queries):
     began = time.monotonic()
-    return ask(query), time.monotonic() - began
+    for query in queries:
+        ask(query)
+    return time.monotonic() - began
 
 
 def check_recall():
     """It adds up, and takes at most twice as long as tracing the same events."""
     report("ulsan", payments())
-    tracing = sum(timed(f"TRACE {version}")[1] for version in ["mint@ulsan.1", "sword@seoul.1"])
-    lines, recalling = timed("RECALL")
-    assert recalling < 2 * tracing, f"it took {recalling:.1f} s, and tracing {tracing:.1f} s"
 
+    # Other tests share the machine, and may slow one side of a round, so the middle round counts.
+    traces = ["TRACE mint@ulsan.1", "TRACE sword@seoul.1"]
+    ratios = sorted(seconds_for("RECALL") / seconds_for(*traces) for _ in range(3))
+    assert ratios[1] < 2, f"it took this many times as long as tracing: {ratios}"
+
+    lines = ask("RECALL")
     rows = [line.split(" ") for line in lines if " gold" in line]
     surpluses = [int(row[5]) for row in rows if row[0] == "fork"]
     assert len(surpluses) == 1_000 and ask("FORKS") == [SWORD_FORK] + lines[1:1_001]
