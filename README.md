@@ -1,5 +1,5 @@
 # Duplicated Item Detector
-Collects item events from a game's world servers over TCP, links them into histories, and flags each item version that was consumed twice: a *fork*. Economy staff can read the first fork behind an item, the surplus that it created, and everything later made from it.
+Collects item events from a game's world servers over TCP, links them into histories, and flags each item version that was consumed twice: a *fork*. Economy staff can read the first fork behind an item, the surplus that it created, everything later made from it, and how much to take back from whom.
 
 ## Running it
     stet build
@@ -36,7 +36,7 @@ Requests and replies are lines of UTF-8, with one space between words. A world s
 
     ACTION serial time input… > output…
 
-- A world numbers its events 1, 2, 3 and so on. The time is RFC 3339, and is used only for sorting.
+- A world numbers its events 1, 2, 3 and so on. The time is RFC 3339, and is used only for sorting, and to choose a fork's first use in RECALL.
 - An output is `item:kind:quantity:holder`. The quantity is a whole number from 1 to 2^63 − 1. The other parts have 1 to 128 bytes, with no space, `:`, `@`, control character, line or paragraph separator, or mark that changes the direction of text. A world has to escape those in its players' names, since a malformed event holds up all its later ones. An event's outputs have different items.
 - An input is a version, `item@world.serial`: the item as that event left it.
 - `CREATE` has no inputs, `MOVE` turns one stack into one, `SPLIT` one into several, and `MERGE` several into one. `CRAFT` turns one or more into any number, which is none for a failed craft or an item that's used up. Each side has 100 stacks at most.
@@ -61,13 +61,15 @@ An error closes the connection, and no later line is run:
 | `down` | The store failed, and may or may not have saved the lines that got no `OK`. |
 
 ## The protocol for staff
-Send `STAFF token`, and then queries. An answer shows one moment, and is complete only when it ends with `OK`. A bad query gets `ERR malformed`, and an item or a version that no event names gets `ERR unknown`. Neither closes the connection, but `ERR down` does.
+Send `STAFF token`, and then queries. An answer shows one moment, and is complete only when it ends with `OK`. A bad query gets `ERR malformed`, an item or a version that no event names gets `ERR unknown`, and a RECALL of any other version that isn't a fork gets `ERR unforked`. None of those closes the connection, but `ERR down` does.
 
 | Query | Answer |
 |-|-|
 | `FORKS` | Every fork, with the one that was consumed most recently last. Then the open rivals as they arrived, each followed by those of its inputs that are disputed. |
 | `ORIGIN version` | The forks behind a version, and then any gaps in its ancestry. A fork goes by the time of its second-earliest use, whether or not that leads to the version, but is moved up to come before any that descends from it. |
 | `TRACE version` | Its surplus if it's a fork, each event that descends from it, and who holds the results. |
+| `RECALL version` | Where that fork's surplus is now, and who owes it. |
+| `RECALL` | The same for all forks together. Separate answers could claim the same coins twice, so don't add them up. |
 | `HISTORY item` | The events that made or consumed that item, and then its forks, gaps and holders. |
 | `GAPS` | The versions that were consumed, and whose making hasn't arrived. |
 | `UNBALANCED` | The moves, splits and merges that don't add up, or can't be checked for a gap. |
@@ -85,7 +87,49 @@ Send `STAFF token`, and then queries. An answer shows one moment, and is complet
     world NAME serial SERIAL behind EVENTS
     refused NAME REASON                                  (what followed `ERR`, such as `conflict 2`)
 
-In one run on a small machine, it saved about 40,000 moves a second, at 200 bytes of disk each. A trace through three million events took a minute and 700 MB of memory, and the worlds went on reporting meanwhile. A query that runs out of memory loses its connection.
+In one run on a small machine, it saved about 40,000 moves a second, at 200 bytes of disk each. A trace through three million events took a minute and 700 MB of memory, and the worlds went on reporting meanwhile. A query that runs out of memory loses its connection. One that takes over 10 s while the store is compacting its files can get `ERR down`, and has to be asked again.
+
+## Taking back a surplus
+민지's 500 gold goes to 지수, and then to 하나 too, who pays two players and has a ring made:
+
+    seoul: CREATE 1 2027-01-07T12:00:00Z > coin:gold:500:민지 purse:gold:1000:하나
+    seoul: MOVE 2 2027-01-07T12:01:00Z coin@seoul.1 > coin:gold:500:지수
+    busan: MERGE 1 2027-01-07T12:02:00Z purse@seoul.1 coin@seoul.1 > purse:gold:1500:하나
+    busan: SPLIT 2 2027-01-07T12:03:00Z purse@busan.1 > tip:gold:100:보라 pay:gold:1100:준호 purse:gold:300:하나
+    busan: CRAFT 3 2027-01-07T12:04:00Z purse@busan.2 > ring:반지:1:하나
+    busan: MOVE 4 2027-01-07T12:05:00Z pay@busan.2 > pay:gold:150:태양
+
+`RECALL` gives:
+
+    fork coin@seoul.1 consumed 2 surplus 500 gold
+    owes 하나 300 gold
+    owes 태양 150 gold
+    take pay@busan.4 150 of 150 gold 태양
+    spent purse@busan.2 300 gold 하나
+    lost busan.4 50 gold
+    OK
+
+The groups come in that order. Amounts are exact however large, and one of zero has no line.
+
+| Line | Meaning | Order |
+|-|-|-|
+| `fork …` | A recalled fork. One that's a gap is followed by its `pending` or `missing` line. | As in FORKS |
+| `owes HOLDER AMOUNT KIND` | The total of a holder's `take` and `spent` lines of one kind. | Kind, largest amount, holder |
+| `take VERSION SHARE of QUANTITY KIND HOLDER` | The surplus in a version that nothing has consumed. | Item, world, serial |
+| `spent VERSION AMOUNT KIND HOLDER` | All that one version brought into crafts. | Item, world, serial |
+| `lost ID AMOUNT KIND` | What an event didn't pass on. | World, serial, kind |
+
+A version's *share* is how many of its units are surplus.
+- A fork's *first use* is its earliest by time, then by world and serial, then by place among the event's inputs.
+- A version's first or only use brings its share into the event. Each other use brings the whole quantity if that fork is being recalled, and otherwise nothing.
+- A move, split or merge passes on what was brought, kind by kind, filling one output before the next. Outputs come first if their holder held an input that brought some of that kind. Then the larger comes first, and then the event's order decides. What doesn't fit is *lost*, and units that an event gained aren't surplus.
+- What's brought into a craft is *spent*, and is charged to that input's holder. Its products get no share.
+- An event that descends from itself, even a craft, loses all that's brought into it.
+- A gap brings nothing until its making arrives. Rivals count for nothing.
+
+**Limits.** Nothing can tell the original from the copy, so the worlds' clocks and these rules decide who owes. A slow clock, or an event that's still to arrive, can move a debt to another player. **A share is no proof of cheating:** 태양 above may only have been paid. RECALL changes nothing and doesn't know what staff have taken back, so if a world reports that as a craft, it's still owed, as `spent`.
+
+With 1,000 forks among 300,000 events, plain RECALL took 13 s in one run, where a TRACE through them took 12 s.
 
 ## What's proved
 These hold after any sequence of parsed requests, given that the libraries for the store and for tokens work. They're about the requests that get an answer: that none panics or runs forever is only tested.
@@ -109,6 +153,9 @@ These hold after any sequence of parsed requests, given that the libraries for t
 - A gap's line says `pending` exactly while some world hasn't caught up to its first consumer's arrival, and every world still has to when that arrives.
 - The forks in FORKS, and GAPS, are proved only in part, since a proof can't see into an index on disk. That they list nothing false is checked on every call. That they leave nothing out is proved of the same code on a table in memory, and only tested on disk.
 - FORKS has every open rival, and no other query has any. A version is disputed exactly if a listed rival consumed it, and so did a recorded event or another listed rival. That a closed rival isn't listed is only tested.
+- RECALL accounts for the fork that it's given, or for those that FORKS finds, and lists each, with its gap if it is one. It refuses only a version that no event names or that isn't a fork.
+- For each kind, the amounts that it finds to take, spent and lost add up to exactly the known surplus of those forks. That rests on one thing that's checked on every call: that no surplus is left on its way to an event.
+- What it finds to take is in a stack that nothing has consumed and that descends from one of those forks. It's no more than the stack holds, and no stack comes twice.
 
 **Access**
 - A session serves a world only after a world's token, and staff only after a staff token. Only staff's sessions make answers.
@@ -117,10 +164,11 @@ These hold after any sequence of parsed requests, given that the libraries for t
 
 ## What's only tested
 - The order of an answer's lines, and so which fork leads an ORIGIN and which rivals a `disputed` line follows, and that no other line comes twice.
-- Turning what was found into lines and sending them, apart from the text of `fork`, `held`, `pending` and `missing`. Even there, how a version is spelled is only tested.
+- Turning what was found into lines and sending them, apart from the text of `fork`, `held`, `pending`, `missing`, `take` and `spent`. Even there, how a version is spelled is only tested.
+- Which stacks, crafts and losses a RECALL's surplus goes to, its `owes` totals, and that its amounts are the same whatever order the events arrived in.
 - That an answer shows one moment.
 - Parsing, reading the settings, and that a good token is let in.
 - That a world is sent just its replies and its last serial, and only once they're on disk, and that events, rivals and reasons survive a crash.
 - That worlds and short queries don't wait for long queries.
 
-Every query's whole answer is compared with a slow model on random games. Scenes run the real server through faults, races and power cuts, and test/load.py runs the built one on long histories and lists, with many rivals, and with a crowd of staff.
+Every query's whole answer is compared with a slow model on random games. Scenes run the real server through faults, races and power cuts, and test/load.py runs the built one on long histories and lists, with many rivals and forks, and with a crowd of staff.
