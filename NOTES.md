@@ -1,7 +1,14 @@
 # Notes
 
 ## Open questions
-None.
+- Should a SEIZE be able to be a fork's first use? Today it can, like any other use.
+  - If staff seize one copy of a sword before the other copy moves, the SEIZE counts as taking the
+    original, and RECALL still asks for the one that moved.
+  - If a seized stack turns out to have an earlier use too, its share follows that copy. Plain RECALL
+    still counts what was seized, but a RECALL of just the older fork asks for its share of the copy.
+- Should a SEIZE that descends from itself count only what it removed as `seized`? Today it loses all
+  that's brought into it, like any such event, and that one line says `seized`. Only a broken world
+  reports one.
 
 ## Rules that must always hold
 1. An item version that two different events consumed is always flagged, whatever order they arrive
@@ -10,7 +17,8 @@ None.
 2. Nobody is accused because of a resend: sending a recorded event or a rival again, under its
    serial, never adds a fork, a rival or a dispute.
 3. A missing ancestor stays pending until every world has caught up.
-4. A move, a split or a merge that gains or loses even one unit of anything is reported.
+4. A move, a split or a merge that gains or loses even one unit of anything is reported. So is a
+   SEIZE that gains one, but what a SEIZE removes is never an imbalance.
 5. Staff see the first fork, its exact surplus and everything later made from it, and nothing else.
 6. An event that was acknowledged is never lost or changed.
 7. A world reports only its own events, and only staff read the findings.
@@ -20,12 +28,19 @@ None.
 10. Staff are never told to take more than a stack holds, or from one that doesn't descend from a
     recalled fork.
 11. The same recorded events give a RECALL the same amounts, whatever order they arrived in.
+12. Once a world reports the amount in a `take` line as seized from that stack, RECALL doesn't ask
+    for those units again.
 
 ## Other rules
 - A duplicate is seen only once both copies have been moved or used.
 - A stack that's merged with itself is a fork. An id that's created twice isn't, and HISTORY shows
   both.
-- A move, a split or a merge that doesn't add up is kept, and listed for staff.
+- A move, a split or a merge that doesn't add up is kept, and listed for staff, as is a SEIZE that
+  gains.
+- A SEIZE that removes more than was brought into it loses only what was brought, by rule 9. The rest
+  has no line, and pays off no other `take` or `spent`.
+- A SEIZE may change its stack's id or holder, as a move may. One that keeps as much as it consumed
+  removes nothing, and one that keeps another kind removes the whole input.
 - A surplus is the version's quantity for each use after the first. A later fork has its own.
 - A trace follows every branch of a fork, and all of a merge or a craft that any of it went into.
 - Events are listed by time, except that one is moved up to come before any that consumed its
