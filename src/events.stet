@@ -26,13 +26,15 @@ pub data Version is Ordered, Bytes { item: Label, maker: EventId }
 // An item that an event made. A single sword is a stack of one.
 pub data Stack { item: Label, kind: Label, quantity: Quantity, holder: Label }
 
-// An action that conserves has to make exactly as much of each kind as it consumes.
-pub table Action | conserves: Bool {
+// An action that carries over makes its outputs from its inputs' units, so it mustn't gain any. Nor
+// may it lose any, apart from those that a SEIZE removes for staff.
+pub table Action | carries_over: Bool {
   create         | false
   move           | true
   split          | true
   merge          | true
   craft          | false
+  seize          | true
 }
 
 // `inputs` are the versions that the event consumed.
@@ -129,7 +131,8 @@ fn has_shape(action: Action, inputs: Size, outputs: Size) -> Bool {
     :move => inputs == 1 and outputs == 1
     :split => inputs == 1 and outputs >= 2
     :merge => inputs >= 2 and outputs == 1
-    :craft => inputs >= 1  // One that fails makes nothing.
+    :craft => inputs >= 1                   // One that fails makes nothing.
+    :seize => inputs == 1 and outputs <= 1  // The output is what the player keeps.
   }
 }
 

@@ -267,11 +267,11 @@ pub fn Ledger.verdict(self, event: Event) -> Verdict {
   // It names each kind that's off, with the exact difference.
   claim if result is :unbalanced(listed) {
     (every kind: Label {
-      listed.any(each => each.kind == kind) == (@gain(event, kind) != 0)
+      listed.any(each => each.kind == kind) == @is_off(event, kind)
     }) and (every each in listed { each.change == @gain(event, each.kind) })
   }
 
-  if not event.action.conserves { return :sound }
+  if not event.action.carries_over { return :sound }
   var consumed = List<Stack>()
   for done, version in event.inputs {
     invariant every earlier in event.inputs[..done] { @stack_of(earlier) is not none }
@@ -282,7 +282,8 @@ pub fn Ledger.verdict(self, event: Event) -> Verdict {
     consumed.push(@version(version).stack else return :unchecked)
   }
 
-  found = balance.imbalances(consumed, event.outputs)
+  var found = balance.imbalances(consumed, event.outputs)
+  if event.action is :seize { found.retain(each => each.change > 0) }
   if found.is_empty() { :sound } else { :unbalanced(found) }
 }
 

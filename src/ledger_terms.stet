@@ -211,9 +211,14 @@ spec fn Ledger.gain(self, event: Event, kind: Str) -> Int {
   balance.units(event.outputs, kind) - @units_in(event.inputs, kind)
 }
 
+// The units that a SEIZE removes aren't an imbalance.
+spec fn Ledger.is_off(self, event: Event, kind: Str) -> Bool {
+  if event.action is :seize { @gain(event, kind) > 0 } else { @gain(event, kind) != 0 }
+}
+
 spec fn Ledger.adds_up(self, event: Event) -> Bool {
   (every input in event.inputs { @stack_of(input) is not none })
-    and (every kind: Label { @gain(event, kind) == 0 })
+    and (every kind: Label { not @is_off(event, kind) })
 }
 
 pub spec fn Ledger.is_sound(self, event: Event) -> Bool {

@@ -15,7 +15,7 @@ test "an event is read in full" {
 }
 
 test "each action has its own numbers of inputs and outputs" {
-  verb = each("CREATE", "MOVE", "SPLIT", "MERGE", "CRAFT")
+  verb = each("CREATE", "MOVE", "SPLIT", "MERGE", "CRAFT", "SEIZE")
   var shapes = List<Text>()
   for i, inputs in ["", "a@w.1 ", "a@w.1 b@w.1 "] {
     for o, outputs in ["", " a:k:1:h", " a:k:1:h b:k:1:h"] {
@@ -28,6 +28,7 @@ test "each action has its own numbers of inputs and outputs" {
     "MOVE" => "1>1"
     "SPLIT" => "1>2"
     "MERGE" => "2>1"
+    "SEIZE" => "1>0 1>1"
     else => "1>0 1>1 1>2 2>0 2>1 2>2"
   }
 }

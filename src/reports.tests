@@ -41,6 +41,17 @@ test "a stack that's merged with itself is flagged" {
   expect ask(ledger, "FORKS") == ["fork g@seoul.1 consumed 2 surplus 70 gold"]
 }
 
+test "a SEIZE is a use of its input, and can be resent or be a rival" {
+  seizure = "busan SEIZE 1 12:02 sword@seoul.1 >"
+  var ledger = ledger_after([create_sword, trade_in_seoul, seizure])
+  expect send(edit ledger, seizure) == :ok("1 resent")
+  expect send(edit ledger, "busan SEIZE 1 12:03 sword@seoul.2 >") == :refused("conflict 1")
+  expect ask(ledger, "FORKS") == [
+    "fork sword@seoul.1 consumed 2 surplus 1 moonblade",
+    "rival busan.1 12:03 SEIZE sword@seoul.2 >",
+  ]
+}
+
 test "names that only look alike are different items" {
   // The same syllable, as one character and as three.
   ledger = ledger_after([
@@ -173,6 +184,19 @@ test "each consumer of a late ancestor is unchecked until it arrives" {
   expect imbalances_after(trades) == ["unchecked busan.1", "unchecked busan.2", "unchecked busan.3"]
   expect imbalances_after([trades[0], trades[1], trades[2], create_gold])
     == ["unbalanced busan.3 gained 100 gold"]
+}
+
+test "what a SEIZE removes isn't listed, but what it gains is, whichever event arrives first" {
+  (kept, findings): (Str, List<Text>) = each(
+    ("", []),
+    ("g:gold:99:minji", []),
+    ("g:gold:100:minji", []),
+    ("g:gold:101:minji", ["unbalanced busan.1 gained 1 gold"]),
+    ("g:iron:3:minji", ["unbalanced busan.1 gained 3 iron"]),
+  )
+  line = "busan SEIZE 1 12:01 g@seoul.1 > {kept}"
+  expect imbalances_after([line]) == ["unchecked busan.1"]
+  expect imbalances_after(each([create_gold, line[..]], [line[..], create_gold])) == findings
 }
 
 // ## Histories

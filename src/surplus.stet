@@ -124,7 +124,7 @@ fn Flow.go_through(edit self, ledger: Ledger, descent: Descent, id: EventId) {
   event = ledger.event(id)
   if descent[id].descends_from_itself {
     @pass_on(ledger, descent, id, shares, [])
-  } else if event.action.conserves {
+  } else if event.action.carries_over {
     @pass_on(ledger, descent, id, shares, event.outputs)
   } else {
     @spend(shares)
