@@ -373,6 +373,65 @@ test "a recall that's refused doesn't end the session, and one that's answered c
   })
 }
 
+test "staff take a surplus back in parts, and aren't asked for it again" {
+  with_server(() => {
+    expect report("seoul", "CREATE 1 12:00 > coin:gold:500:민지 purse:gold:1000:하나") == "OK 1 new"
+    expect report("seoul", "MOVE 2 12:01 coin@seoul.1 > coin:gold:500:지수") == "OK 2 new"
+    merge = "MERGE 1 12:02 purse@seoul.1 coin@seoul.1 > purse:gold:1500:하나"
+    expect report("busan", merge) == "OK 1 new"
+
+    seizure = "SEIZE 2 12:03 purse@busan.1 > purse:gold:1300:하나"
+    expect report("busan", seizure) == "OK 2 new"
+    expect report("busan", seizure) == "OK 2 resent"
+    expect ask("UNBALANCED") == "OK"
+    expect ask("RECALL") == """
+      fork coin@seoul.1 consumed 2 surplus 500 gold
+      owes 하나 300 gold
+      take purse@busan.2 300 of 1300 gold 하나
+      lost busan.2 200 gold seized
+      OK
+      """
+
+    // The rest moves on, and is taken from two players.
+    split = "SPLIT 3 12:04 purse@busan.2 > pay:gold:1200:준호 purse:gold:100:하나"
+    expect report("busan", split) == "OK 3 new"
+    expect report("busan", "SEIZE 4 12:05 purse@busan.3 >") == "OK 4 new"
+    expect report("busan", "SEIZE 5 12:06 pay@busan.3 > pay:gold:1000:준호") == "OK 5 new"
+    recovered = """
+      fork coin@seoul.1 consumed 2 surplus 500 gold
+      lost busan.2 200 gold seized
+      lost busan.4 100 gold seized
+      lost busan.5 200 gold seized
+      OK
+      """
+    expect ask("RECALL") == recovered and ask("RECALL coin@seoul.1") == recovered
+    kill()
+    start([])
+    expect ask("RECALL") == recovered and ask("RECALL coin@seoul.1") == recovered
+    expect ask("FORKS") == "fork coin@seoul.1 consumed 2 surplus 500 gold\nOK"
+    expect ask("TRACE pay@busan.3") == """
+      event busan.5 2027-01-07T12:06:00.000Z SEIZE pay@busan.3 > pay:gold:1000:준호
+      held pay@busan.5 1000 gold 준호
+      OK
+      """
+
+    // This one arrives before its input's making.
+    expect report("seoul", "SEIZE 3 12:08 gem@busan.6 > gem:gem:7:보라") == "OK 3 new"
+    early = "event seoul.3 2027-01-07T12:08:00.000Z SEIZE gem@busan.6 > gem:gem:7:보라"
+    expect ask("UNBALANCED") == "{early}\nunchecked seoul.3\nOK"
+    expect report("busan", "CREATE 6 12:07 > gem:gem:5:보라") == "OK 6 new"
+    expect ask("UNBALANCED") == "{early}\nunbalanced seoul.3 gained 2 gem\nOK"
+
+    for stacks in [
+      "> pay:gold:1:준호",
+      "pay@busan.5 coin@seoul.2 > pay:gold:1:준호",
+      "pay@busan.5 > pay:gold:1:준호 tip:gold:1:준호",
+    ] {
+      expect report("busan", "SEIZE 7 12:09 {stacks}") == "ERR malformed"
+    }
+  })
+}
+
 test "a world that has never connected is waited for, even across a restart" {
   with_server(() => {
     expect sign_in("busan", "busan") == "OK 0"

@@ -1,7 +1,7 @@
 // Tells staff how much to take back, and from whom.
 import ./events { Label, Stack, Version }
 import ./ledger { Ledger }
-import ./surplus { Flow, Share }
+import ./surplus { Flow, Loss, Share }
 
 // An outline is copied in one step, while the worlds wait. That's slow if each line is apart.
 const lines_per_piece = 32
@@ -25,7 +25,7 @@ pub fn amounts(ledger: Ledger, forks: [Version]) -> List<Text> {
     flow.spent.keys().sorted(),
     version => spent_line(ledger, version, flow.spent[version]),
   )
-  add_lines(edit pieces, flow.lost.sorted(), loss => "lost {loss.id} {loss.amount} {loss.kind}\n")
+  add_lines(edit pieces, flow.lost.sorted(), loss => lost_line(loss))
   pieces
 }
 
@@ -66,4 +66,9 @@ fn spent_line(ledger: Ledger, version: Version, amount: i128) -> Text {
 
   stack = ledger.stack(version)
   "spent {version} {amount} {stack.kind} {stack.holder}\n"
+}
+
+fn lost_line(loss: Loss) -> Text {
+  ending = if loss.is_seized { " seized" } else { "" }
+  "lost {loss.id} {loss.amount} {loss.kind}{ending}\n"
 }

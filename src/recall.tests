@@ -109,3 +109,96 @@ test "a rival neither makes a fork, nor is a first use, nor consumes a share" {
   expect ask(ledger, "RECALL h@seoul.1") == ["ERR unforked"]
   expect ask(ledger, "RECALL ghost@seoul.1") == ["ERR unknown"]
 }
+
+// ## Seizures
+
+// 하나's purse has a share of 500.
+const tainted_purse: List<Text> = [
+  "seoul CREATE 1 12:00 > coin:gold:500:민지 purse:gold:1000:하나",
+  "seoul MOVE 2 12:01 coin@seoul.1 > coin:gold:500:지수",
+  "busan MERGE 1 12:02 purse@seoul.1 coin@seoul.1 > purse:gold:1500:하나",
+]
+
+const coin_fork: Text = "fork coin@seoul.1 consumed 2 surplus 500 gold"
+
+test "a SEIZE takes the surplus first, and loses no more than it removed or was brought" {
+  (kept, seized, left) = each(
+    ("", 500, 0),
+    ("purse:gold:999:하나", 500, 0),
+    ("purse:gold:1000:하나", 500, 0),
+    ("purse:gold:1001:하나", 499, 1),
+    ("purse:gold:1499:하나", 1, 499),
+    ("purse:gold:1500:하나", 0, 500),
+    ("purse:gold:9223372036854775807:하나", 0, 500),
+    ("purse:iron:1500:하나", 500, 0),
+  )
+  ledger = ledger_after(tainted_purse + ["busan SEIZE 2 12:03 purse@busan.1 > {kept}"])
+  var expected: List<Text> = [coin_fork]
+  if left > 0 {
+    expected.push("owes 하나 {left} gold")
+    expected.push("take purse@busan.2 {left} of {kept.split(':').list()[2]} gold 하나")
+  }
+
+  if seized > 0 { expected.push("lost busan.2 {seized} gold seized") }
+  expect ask(ledger, "RECALL") == expected
+}
+
+test "seized units are sorted with the other losses, and pay off no other stack's share" {
+  ledger = ledger_after(
+    tainted_purse + [
+      "busan SPLIT 2 12:03 purse@busan.1 > a:gold:300:하나 b:gold:200:하나 c:gold:1000:준호",
+      "seoul SEIZE 3 12:04 a@busan.2 > a:gold:250:하나",
+      "daegu MOVE 1 12:05 a@seoul.3 > a:gold:240:하나",
+      "busan SEIZE 3 12:06 a@daegu.1 >",
+      "busan SEIZE 4 12:07 c@busan.2 >",
+    ]
+  )
+  expect ask(ledger, "RECALL") == [
+    coin_fork,
+    "owes 하나 200 gold",
+    "take b@busan.2 200 of 200 gold 하나",
+    "lost busan.3 240 gold seized",
+    "lost daegu.1 10 gold",
+    "lost seoul.3 50 gold seized",
+  ]
+}
+
+test "a copy that's seized before it has moved is the surplus, unless that's the first use" {
+  (time, amounts): (Str, List<Text>) = each(
+    ("12:02", ["lost busan.1 1 월광검 seized"]),
+    ("12:00", ["owes 지수 1 월광검", "take sword7@seoul.2 1 of 1 월광검 지수"]),
+  )
+  ledger = ledger_after([
+    "seoul CREATE 1 12:00 > sword7:월광검:1:민지",
+    "seoul MOVE 2 12:01 sword7@seoul.1 > sword7:월광검:1:지수",
+    "busan SEIZE 1 {time} sword7@seoul.1 >",
+  ])
+  expect ask(ledger, "RECALL") == ["fork sword7@seoul.1 consumed 2 surplus 1 월광검"] + amounts
+}
+
+test "a seized stack that turns out to have moved earlier is a fork of its own" {
+  ledger = ledger_after(
+    tainted_purse + [
+      "busan SEIZE 2 12:04 purse@busan.1 > purse:gold:1000:하나",
+      "seoul MOVE 3 12:03 purse@busan.1 > purse:gold:1500:준호",
+    ]
+  )
+  in_the_copy = "take purse@seoul.3 500 of 1500 gold 준호"
+  expect ask(ledger, "RECALL coin@seoul.1") == [coin_fork, "owes 준호 500 gold", in_the_copy]
+  expect ask(ledger, "RECALL") == [
+    coin_fork,
+    "fork purse@busan.1 consumed 2 surplus 1500 gold",
+    "owes 하나 1000 gold",
+    "owes 준호 500 gold",
+    "take purse@busan.2 1000 of 1000 gold 하나",
+    in_the_copy,
+    "lost busan.2 500 gold seized",
+  ]
+}
+
+test "a SEIZE that descends from itself loses all that's brought into it" {
+  ledger =
+    ledger_after(["seoul CRAFT 1 12:00 g@seoul.2 >", "seoul SEIZE 2 12:01 g@seoul.2 > g:gold:5:a"])
+  expect ask(ledger, "RECALL")
+    == ["fork g@seoul.2 consumed 2 surplus 5 gold", "lost seoul.2 5 gold seized"]
+}

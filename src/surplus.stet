@@ -2,14 +2,14 @@
 part surplus_terms
 
 import ./balance
-import ./events { EventId, Label, Quantity, Stack, Version }
+import ./events { Action, EventId, Label, Quantity, Stack, Version }
 import ./ledger { Ledger }
 import ./lineage { Descendant }
 
 // Some units of a version that are surplus.
 pub data Share is Ordered { version: Version, amount: Quantity }
 
-pub data Loss is Ordered { id: EventId, kind: Label, amount: i128 }
+pub data Loss is Ordered { id: EventId, kind: Label, amount: i128, is_seized: Bool }
 
 // Where the surplus has got to. Nothing here is in any set order.
 pub type Flow {
@@ -123,9 +123,9 @@ fn Flow.go_through(edit self, ledger: Ledger, descent: Descent, id: EventId) {
   shares = @brought.swap_remove(id) else return
   event = ledger.event(id)
   if descent[id].descends_from_itself {
-    @pass_on(ledger, descent, id, shares, [])
+    @pass_on(ledger, descent, id, event.action, shares, [])
   } else if event.action.carries_over {
-    @pass_on(ledger, descent, id, shares, event.outputs)
+    @pass_on(ledger, descent, id, event.action, shares, event.outputs)
   } else {
     @spend(shares)
   }
@@ -145,12 +145,13 @@ fn Flow.spend(edit self, shares: [Share]) {
   }
 }
 
-// What doesn't fit in `outputs` is lost.
+// What's seized, or doesn't fit in `outputs`, is lost.
 fn Flow.pass_on(
   edit self,
   ledger: Ledger,
   descent: Descent,
   id: EventId,
+  action: Action,
   shares: [Share],
   outputs: [Stack],
 ) {
@@ -175,12 +176,20 @@ fn Flow.pass_on(
   claim if ledger.is_valid() and (old self).is_ready_for(id) { @lists_no_stack_twice() }
 
   brought = shares.map(share => Stack { ..ledger.stack(share.version), quantity: share.amount })
-  passed = fill(outputs, brought)
+  passed = if action is :seize {
+    fill(
+      outputs,
+      shares.filter_map(share => unseized(ledger.stack(share.version), share.amount, outputs)),
+    )
+  } else {
+    fill(outputs, brought)
+  }
+
   prove if ledger.is_valid() {
     every kind: Label { balance.units(brought, kind) == units(ledger, shares, kind) }
   }
 
-  @lose(id, balance.imbalances(brought, passed))
+  @lose(id, action, balance.imbalances(brought, passed))
   spec before = self
   for done, stack in passed {
     invariant if ledger.is_valid() {
@@ -215,14 +224,20 @@ fn Flow.pass_on(
   }
 }
 
-fn Flow.lose(edit self, id: EventId, shortfalls: [balance.Imbalance]) {
+fn Flow.lose(edit self, id: EventId, action: Action, shortfalls: [balance.Imbalance]) {
   claim every ledger: Ledger, kind: Label {
     @total(ledger, kind) == (old self).total(ledger, kind) - balance.change_in(shortfalls, kind)
   }
 
   for each in shortfalls {
-    @lost.push(Loss { id, kind: each.kind, amount: -each.change })
+    @lost.push(Loss { id, kind: each.kind, amount: -each.change, is_seized: action is :seize })
   }
+}
+
+// The units that a SEIZE removes come off its input's share first. Returns the rest of that share.
+fn unseized(input: Stack, share: Quantity, kept: [Stack]) -> Stack? {
+  removed = max(input.quantity - balance.total(kept, input.kind), 0)
+  if share > removed { Stack { ..input, quantity: Int(share - removed) } } else { none }
 }
 
 // Fills an event's outputs with what its inputs brought. In `brought` and in the result, a stack's
