@@ -38,7 +38,7 @@ fn split_version(version: Str) -> (Text, (Text, Int)) {
 // Returns each world's log. Inputs are picked from all that was ever made, so many are used twice.
 fn play(edit rng: random.Rng) -> List<List<Deed>> {
   var logs: List<List<Deed>> = [[], [], []], versions: List<Text> = ["ghost@seoul.1"]
-  for _ in 0..14 {
+  for _ in 0..17 {
     world = rng.below(3)
     serial = logs[world].size + 1
     id = "{worlds[world]}.{serial}"
@@ -48,7 +48,8 @@ fn play(edit rng: random.Rng) -> List<List<Deed>> {
       ("SPLIT", 1, 2),
       ("MERGE", 2, 1),
       ("CRAFT", 2, rng.below(2)),
-    ][rng.below(5)]
+      ("SEIZE", 1, rng.below(2)),
+    ][rng.below(6)]
 
     inputs = List.filled_by(input_count, _ => versions[rng.below(versions.size)])
     var outputs = List<Output>()
@@ -219,7 +220,7 @@ fn Model.imbalances(self, deed: Deed) -> List<Text> {
   for kind in kinds {
     gain = units(deed.outputs, kind) - units(consumed, kind)
     if gain > 0 { lines.push("unbalanced {deed.id} gained {gain} {kind}") }
-    if gain < 0 { lines.push("unbalanced {deed.id} lost {-gain} {kind}") }
+    if gain < 0 and deed.verb != "SEIZE" { lines.push("unbalanced {deed.id} lost {-gain} {kind}") }
   }
 
   lines.sorted()
@@ -360,6 +361,12 @@ fn exact_units(outputs: [Output], kind: Str) -> i128 {
   outputs.filter(output => output.kind == kind).sum(output => i128(output.quantity))
 }
 
+fn Model.removed(self, deed: Deed, kind: Str) -> i128 {
+  if deed.verb != "SEIZE" { return 0 }
+  input = @output(deed.inputs[0]) else return 0
+  if input.kind == kind { max(0, input.quantity - exact_units(deed.outputs, kind)) } else { 0 }
+}
+
 fn Model.share(self, recalled: [Text], output: Output) -> Int {
   deed = @deeds.first_where(each => each.outputs.has(output)) else panic("a deed made it")
   if deed.verb == "CRAFT" or @descends_from_itself(deed) { return 0 }
@@ -368,13 +375,16 @@ fn Model.share(self, recalled: [Text], output: Output) -> Int {
   kept = by_size.filter(each => brought.any(input => input.holder == each.holder))
   queue = kept + by_size.filter(each => not kept.has(each))
   ahead = queue[..queue.find(output) else panic("it's one of the outputs")]
-  left = exact_units(brought, output.kind) - exact_units(ahead, output.kind)
+  left = exact_units(brought, output.kind)
+    - @removed(deed, output.kind)
+    - exact_units(ahead, output.kind)
   Int(max(0, min(left, output.quantity)))
 }
 
 fn Model.lost(self, recalled: [Text], deed: Deed, kind: Str) -> i128 {
   brought = exact_units(@brought(recalled, deed), kind)
   if @descends_from_itself(deed) { return brought }
+  if deed.verb == "SEIZE" { return min(brought, @removed(deed, kind)) }
   if deed.verb == "CRAFT" { 0 } else { max(0, brought - exact_units(deed.outputs, kind)) }
 }
 
@@ -400,7 +410,8 @@ fn Model.recall(self, recalled: [Text]) -> List<Text> {
   for deed in @deeds.sorted_by(each => split_id(each.id)) {
     for kind in kinds {
       lost = @lost(recalled, deed, kind)
-      if lost > 0 { losses.push("lost {deed.id} {lost} {kind}") }
+      ending = if deed.verb == "SEIZE" { " seized" } else { "" }
+      if lost > 0 { losses.push("lost {deed.id} {lost} {kind}{ending}") }
     }
   }
 
@@ -546,7 +557,7 @@ fn expect_harmless(lines: [Text], model: Model) {
         expect 0 < parse_amount(amount) <= parse_amount(quantity)
         expect tainted.swap_remove(version)  // A second line for this stack would fail here.
       }
-      ["spent", _, amount, kind, _] | ["lost", _, amount, kind] =>
+      ["spent", _, amount, kind, _] | ["lost", _, amount, kind, ..] =>
         unaccounted[kind] -= parse_amount(amount)
       else => {}
     }
@@ -567,5 +578,40 @@ test "a recall adds up, takes only what's there, and is the same in any order of
     lines = ask(ledger, query)
     expect_harmless(lines, model)
     expect ask(reordered, query).sorted() == lines.sorted()  // The forks are listed by arrival.
+  }
+}
+
+// Reports the amount in a `take` line as seized, and returns the `lost` line that's then due.
+fn seize(edit rng: random.Rng, edit ledger: Ledger, take_line: Str) -> Text {
+  [_, version, amount, _, quantity, kind, holder] =
+    take_line.words().list()[..] else panic("not a take line: {take_line}")
+  world = worlds[rng.below(3)]
+  serial = ledger.progress(world).last_serial + 1
+  left = parse_amount(quantity) - parse_amount(amount)
+  kept: Text = if left > 0 { "kept:{kind}:{left}:{holder}" } else { "" }
+  line = "{world} SEIZE {serial} 1{rng.below(6)}:00 {version} > {kept}"
+  expect send(edit ledger, line) == :ok("{serial} new")
+  "lost {world}.{serial} {amount} {kind} seized"
+}
+
+fn without_totals(lines: [Text]) -> List<Text> {
+  lines.filter(line => not line.starts_with("owes ")).sorted()
+}
+
+test "what staff seize as a recall tells them is never asked for again" (seed: u64) {
+  set_time_limit(120s)
+  var rng = random.new(seed)
+  logs = play_tangled(edit rng)
+  (delivered, model) = deliver(edit rng, logs)
+  for query in model.forks().map(fork => "RECALL {fork}") + ["RECALL"] {
+    var ledger = copy delivered, expected = without_totals(ask(delivered, query))
+    while expected.find_where(line => line.starts_with("take ")) is some(at) {
+      expected[at] = seize(edit rng, edit ledger, expected[at])
+      expected.sort()
+      expect without_totals(ask(ledger, query)) == expected
+    }
+
+    expect ask(ledger, "FORKS") == ask(delivered, "FORKS")
+    expect ask(ledger, "UNBALANCED") == ask(delivered, "UNBALANCED")
   }
 }
