@@ -335,6 +335,25 @@ def check_recall():
         assert sum(int(row[2]) for row in rows if row[0] == group) == sum(surpluses)
 
 
+def check_seizures():
+    """Ulsan seizes all the gold that it's told to, and after a kill none of it is asked for."""
+    before = ask("RECALL")
+    takes = [line.split(" ") for line in before if line.startswith("take ") and " gold " in line]
+    last_serial = int(Client("WORLD token-of-the-world-ulsan").greeting.removeprefix("OK "))
+    lines, seized = [], []
+    for serial, (_, version, share, _, gold, _, holder) in enumerate(takes, last_serial + 1):
+        left = int(gold) - int(share)
+        kept = f" purse:gold:{left}:{holder}" if left else ""
+        lines.append(f"SEIZE {serial} {NOON} {version} >{kept}")
+        seized.append(f"lost ulsan.{serial} {share} gold seized")
+    report("ulsan", lines)
+    restart()
+
+    the_rest = [line for line in before if line.startswith("fork ") or " gold" not in line]
+    assert seized and ask("RECALL") == the_rest + seized
+    assert ask("UNBALANCED") == []
+
+
 server = start_server()
 try:
     report_long_history()
@@ -343,6 +362,7 @@ try:
     check_queries_sent_together()
     check_largest_events()
     check_recall()
+    check_seizures()
     check_long_lists()
     check_crowd()
     check_rivals()
