@@ -38,6 +38,7 @@ pub fn follow(ledger: Ledger, forks: [Version]) -> Flow {
   }
 
   claim if ledger.is_valid() { result.lists_no_stack_twice() }
+  claim result.marks_just_seizures(ledger)
 
   descent = lineage.descent(ledger, forks)
   var flow = Flow {}
@@ -119,6 +120,21 @@ fn Flow.go_through(edit self, ledger: Ledger, descent: Descent, id: EventId) {
   }
 
   claim if ledger.is_valid() and (old self).is_ready_for(id) { @lists_no_stack_twice() }
+  claim if (old self).marks_just_seizures(ledger) { @marks_just_seizures(ledger) }
+
+  // What a SEIZE removes comes off the share that it's brought. The total stays the same, so those
+  // units are neither passed on nor owed.
+  claim if ledger.is_valid()
+      and ledger.events.row(id) is some(seizure)
+      and seizure.action is :seize
+      and descent.get(id) is some(descendant)
+      and not descendant.descends_from_itself
+      and (old @brought).get(id) is some([share])
+      and fits(ledger, share) {
+    every kind: Label {
+      @seized(kind) == (old self).seized(kind) + recovered(ledger, share, seizure.outputs, kind)
+    }
+  }
 
   shares = @brought.swap_remove(id) else return
   event = ledger.event(id)
@@ -174,17 +190,18 @@ fn Flow.pass_on(
   }
 
   claim if ledger.is_valid() and (old self).is_ready_for(id) { @lists_no_stack_twice() }
-
-  brought = shares.map(share => Stack { ..ledger.stack(share.version), quantity: share.amount })
-  passed = if action is :seize {
-    fill(
-      outputs,
-      shares.filter_map(share => unseized(ledger.stack(share.version), share.amount, outputs)),
-    )
-  } else {
-    fill(outputs, brought)
+  claim every loss in @lost {
+    (old @lost).has(loss) or (loss.id == id and loss.is_seized == (action is :seize))
   }
 
+  claim if ledger.is_valid() and action is :seize and shares is [share] and fits(ledger, share) {
+    every kind: Label {
+      @seized(kind) == (old self).seized(kind) + recovered(ledger, share, outputs, kind)
+    }
+  }
+
+  brought = shares.map(share => Stack { ..ledger.stack(share.version), quantity: share.amount })
+  passed = fill(outputs, if action is :seize { unseized(ledger, shares, outputs) } else { brought })
   prove if ledger.is_valid() {
     every kind: Label { balance.units(brought, kind) == units(ledger, shares, kind) }
   }
@@ -192,6 +209,7 @@ fn Flow.pass_on(
   @lose(id, action, balance.imbalances(brought, passed))
   spec before = self
   for done, stack in passed {
+    invariant @lost == before.lost
     invariant if ledger.is_valid() {
       every kind: Label {
         @total(ledger, kind) == before.total(ledger, kind) + balance.units(passed[..done], kind)
@@ -229,15 +247,40 @@ fn Flow.lose(edit self, id: EventId, action: Action, shortfalls: [balance.Imbala
     @total(ledger, kind) == (old self).total(ledger, kind) - balance.change_in(shortfalls, kind)
   }
 
+  claim every loss in @lost {
+    (old @lost).has(loss) or (loss.id == id and loss.is_seized == (action is :seize))
+  }
+
+  claim if action is :seize {
+    every kind: Label {
+      @seized(kind) == (old self).seized(kind) - balance.change_in(shortfalls, kind)
+    }
+  }
+
   for each in shortfalls {
     @lost.push(Loss { id, kind: each.kind, amount: -each.change, is_seized: action is :seize })
   }
 }
 
 // The units that a SEIZE removes come off its input's share first. Returns the rest of that share.
-fn unseized(input: Stack, share: Quantity, kept: [Stack]) -> Stack? {
-  removed = max(input.quantity - balance.total(kept, input.kind), 0)
-  if share > removed { Stack { ..input, quantity: Int(share - removed) } } else { none }
+fn unseized(ledger: Ledger, shares: [Share], kept: [Stack]) -> List<Stack> {
+  claim if ledger.is_valid() {
+    every kind: Label {
+      balance.units(result, kind)
+        == units(ledger, shares, kind) - shares.sum(share => recovered(ledger, share, kept, kind))
+    }
+  }
+
+  var left = List<Stack>()
+  for share in shares {
+    input = ledger.stack(share.version)
+    removed = max(input.quantity - balance.total(kept, input.kind), 0)
+    if share.amount > removed {
+      left.push(Stack { ..input, quantity: Int(share.amount - removed) })
+    }
+  }
+
+  left
 }
 
 // Fills an event's outputs with what its inputs brought. In `brought` and in the result, a stack's

@@ -30,9 +30,11 @@ spec fn Flow.total(self, ledger: Ledger, kind: Label) -> Int {
 
 // Whether nothing has consumed the version, and its stack has that many units.
 spec fn is_there(ledger: Ledger, share: Share) -> Bool {
-  ledger.times_named(share.version) == 0
-    and ledger.reported_stack(share.version) is some(stack)
-    and share.amount <= stack.quantity
+  ledger.times_named(share.version) == 0 and fits(ledger, share)
+}
+
+spec fn fits(ledger: Ledger, share: Share) -> Bool {
+  ledger.reported_stack(share.version) is some(stack) and share.amount <= stack.quantity
 }
 
 spec fn Flow.lists_no_stack_twice(self) -> Bool { @held.all_distinct(share => share.version) }
@@ -40,4 +42,22 @@ spec fn Flow.lists_no_stack_twice(self) -> Bool { @held.all_distinct(share => sh
 // That holds so far, and none of this event's outputs is listed yet.
 spec fn Flow.is_ready_for(self, id: EventId) -> Bool {
   @lists_no_stack_twice() and every share in @held { share.version.maker != id }
+}
+
+// Whether a loss is marked as seized exactly if its event is a SEIZE.
+spec fn Flow.marks_just_seizures(self, ledger: Ledger) -> Bool {
+  every loss in @lost {
+    ledger.events.row(loss.id) is some(event) and loss.is_seized == (event.action is :seize)
+  }
+}
+
+spec fn Flow.seized(self, kind: Label) -> Int {
+  @lost.sum(loss => if loss.is_seized and loss.kind == kind { loss.amount } else { 0 })
+}
+
+// How much of a share is among the units that a SEIZE of its stack removed, if those go first.
+spec fn recovered(ledger: Ledger, share: Share, kept: [Stack], kind: Label) -> Int {
+  input = ledger.reported_stack(share.version) else return 0
+  removed = input.quantity - balance.units(kept, kind)
+  if input.kind == kind and removed > 0 { min(share.amount, removed) } else { 0 }
 }
