@@ -9,7 +9,7 @@ Collects item events from a game's world servers over TCP, links them into histo
 
 The names in WORLD_TOKENS are the worlds to wait for. The data goes in the folder DATA, or ./data. Nothing is encrypted, so use a private network, and random tokens of 16 bytes or more.
 
-The first start on data from before rivals were kept indexes its events, which takes about 2 s for each million. Once a refusal has been saved, a build from before then won't open the data.
+The first start on data from before rivals were kept indexes its events, which takes about 2 s for each million. Once a refusal has been saved, a build from before then won't open the data. Nor will one from before `SEIZE`, once one of those has been saved.
 
 In another bash, let two worlds trade the same sword, and then trace it:
 
@@ -40,6 +40,7 @@ Requests and replies are lines of UTF-8, with one space between words. A world s
 - An output is `item:kind:quantity:holder`. The quantity is a whole number from 1 to 2^63 − 1. The other parts have 1 to 128 bytes, with no space, `:`, `@`, control character, line or paragraph separator, or mark that changes the direction of text. A world has to escape those in its players' names, since a malformed event holds up all its later ones. An event's outputs have different items.
 - An input is a version, `item@world.serial`: the item as that event left it.
 - `CREATE` has no inputs, `MOVE` turns one stack into one, `SPLIT` one into several, and `MERGE` several into one. `CRAFT` turns one or more into any number, which is none for a failed craft or an item that's used up. Each side has 100 stacks at most.
+- `SEIZE` reports a confiscation. It has one input, and its output is what the player keeps, or is left out if the whole stack was taken. The units that it *removed* are the input's quantity, less what's kept of that kind.
 
 The reply is `OK serial new` once the event is on disk, or `OK serial resent`. With no reply, send it again.
 
@@ -72,7 +73,7 @@ Send `STAFF token`, and then queries. An answer shows one moment, and is complet
 | `RECALL` | The same for all forks together. Separate answers could claim the same coins twice, so don't add them up. |
 | `HISTORY item` | The events that made or consumed that item, and then its forks, gaps and holders. |
 | `GAPS` | The versions that were consumed, and whose making hasn't arrived. |
-| `UNBALANCED` | The moves, splits and merges that don't add up, or can't be checked for a gap. |
+| `UNBALANCED` | The moves, splits and merges that don't add up, the seizures that gain units, and any of the four that can't be checked for a gap. |
 | `WORLDS` | Each world's last serial, and how many events have arrived since it caught up. If one of its lines has been refused, and no new event of its own has been recorded since, the latest reason follows. |
 
     fork VERSION consumed TIMES surplus QUANTITY KIND    (or `surplus unknown`, while it's a gap)
@@ -117,19 +118,43 @@ The groups come in that order. Amounts are exact however large, and one of zero 
 | `owes HOLDER AMOUNT KIND` | The total of a holder's `take` and `spent` lines of one kind. | Kind, largest amount, holder |
 | `take VERSION SHARE of QUANTITY KIND HOLDER` | The surplus in a version that nothing has consumed. | Item, world, serial |
 | `spent VERSION AMOUNT KIND HOLDER` | All that one version brought into crafts. | Item, world, serial |
-| `lost ID AMOUNT KIND` | What an event didn't pass on. | World, serial, kind |
+| `lost ID AMOUNT KIND` | What an event didn't pass on. A SEIZE's line ends with `seized`. | World, serial, kind |
 
 A version's *share* is how many of its units are surplus.
 - A fork's *first use* is its earliest by time, then by world and serial, then by place among the event's inputs.
 - A version's first or only use brings its share into the event. Each other use brings the whole quantity if that fork is being recalled, and otherwise nothing.
 - A move, split or merge passes on what was brought, kind by kind, filling one output before the next. Outputs come first if their holder held an input that brought some of that kind. Then the larger comes first, and then the event's order decides. What doesn't fit is *lost*, and units that an event gained aren't surplus.
+- The units that a SEIZE removed come off what was brought, and are *lost*, so nobody owes them. The kept stack gets the rest.
 - What's brought into a craft is *spent*, and is charged to that input's holder. Its products get no share.
-- An event that descends from itself, even a craft, loses all that's brought into it.
+- An event that descends from itself, even a craft or a SEIZE, loses all that's brought into it.
 - A gap brings nothing until its making arrives. Rivals count for nothing.
 
-**Limits.** Nothing can tell the original from the copy, so the worlds' clocks and these rules decide who owes. A slow clock, or an event that's still to arrive, can move a debt to another player. **A share is no proof of cheating:** 태양 above may only have been paid. RECALL changes nothing and doesn't know what staff have taken back, so if a world reports that as a craft, it's still owed, as `spent`.
+**Limits.** Nothing can tell the original from the copy, so the worlds' clocks and these rules decide who owes. A slow clock, or an event that's still to arrive, can move a debt to another player. **A share is no proof of cheating:** 태양 above may only have been paid. RECALL changes nothing.
 
 With 1,000 forks among 300,000 events, plain RECALL took 13 s in one run, where a TRACE through them took 12 s.
+
+### Reporting a confiscation
+When staff take units from a stack, its world reports a `SEIZE`. Here they take 100 of 태양's 150 gold:
+
+    busan: SEIZE 5 2027-01-07T12:06:00Z pay@busan.4 > pay:gold:50:태양
+
+`RECALL` now gives:
+
+    fork coin@seoul.1 consumed 2 surplus 500 gold
+    owes 하나 300 gold
+    owes 태양 50 gold
+    take pay@busan.5 50 of 50 gold 태양
+    spent purse@busan.2 300 gold 하나
+    lost busan.4 50 gold
+    lost busan.5 100 gold seized
+    OK
+
+Taking the rest would be `SEIZE 6 2027-01-07T12:07:00Z pay@busan.5 >`. The fork stays in FORKS with its whole surplus.
+
+- Only a SEIZE counts. Units that are split off and destroyed can be asked for again, and those that go into a craft are still owed, as `spent`.
+- It counts only against the share of the stack that it names. So if staff take 하나's 300 gold from another stack, she's still shown as owing it.
+- It's a use like any other, so a SEIZE of a version that something else consumes makes a fork. If the SEIZE is the earlier, RECALL takes the other copy for the surplus.
+- Separate answers can each count the same seized units, and can put a share in different stacks. Where forks have mixed, work from plain `RECALL`.
 
 ## What's proved
 These hold after any sequence of parsed requests, given that the libraries for the store and for tokens work. They're about the requests that get an answer: that none panics or runs forever is only tested.
@@ -148,7 +173,7 @@ These hold after any sequence of parsed requests, given that the libraries for t
 **Answers**
 - TRACE has every event that descends from the version, the forks and holders of what they made, what's true of the version itself, and nothing else.
 - ORIGIN has just the forks and gaps behind the version. HISTORY has just the events that made or consumed the item, and its forks, gaps and holders. All three refuse only what no event names.
-- UNBALANCED has every move, split and merge that has an unknown input or a kind that doesn't add up, and no other event. Each difference is worked out exactly.
+- UNBALANCED has every move, split and merge that has an unknown input or a kind that doesn't add up, every SEIZE that has an unknown input or gains a kind, and no other event. Each difference is worked out exactly.
 - A `fork` line has the exact count and surplus that the stored events give, and a `held` line has the stack that was reported.
 - A gap's line says `pending` exactly while some world hasn't caught up to its first consumer's arrival, and every world still has to when that arrives.
 - The forks in FORKS, and GAPS, are proved only in part, since a proof can't see into an index on disk. That they list nothing false is checked on every call. That they leave nothing out is proved of the same code on a table in memory, and only tested on disk.
@@ -156,6 +181,8 @@ These hold after any sequence of parsed requests, given that the libraries for t
 - RECALL accounts for the fork that it's given, or for those that FORKS finds, and lists each, with its gap if it is one. It refuses only a version that no event names or that isn't a fork.
 - For each kind, the amounts that it finds to take, spent and lost add up to exactly the known surplus of those forks. That rests on one thing that's checked on every call: that no surplus is left on its way to an event.
 - What it finds to take is in a stack that nothing has consumed and that descends from one of those forks. It's no more than the stack holds, and no stack comes twice.
+- A loss that it finds is marked as seized exactly if its event is a SEIZE.
+- When it follows a share into a SEIZE that doesn't descend from itself, it counts as seized exactly that share or the units removed, whichever is less. That a SEIZE is brought just its input's share, and no more than that stack holds, is only tested.
 
 **Access**
 - A session serves a world only after a world's token, and staff only after a staff token. Only staff's sessions make answers.
@@ -166,9 +193,10 @@ These hold after any sequence of parsed requests, given that the libraries for t
 - The order of an answer's lines, and so which fork leads an ORIGIN and which rivals a `disputed` line follows, and that no other line comes twice.
 - Turning what was found into lines and sending them, apart from the text of `fork`, `held`, `pending`, `missing`, `take` and `spent`. Even there, how a version is spelled is only tested.
 - Which stacks, crafts and losses a RECALL's surplus goes to, its `owes` totals, and that its amounts are the same whatever order the events arrived in.
+- That seizing the amount in a `take` line turns it into a `seized` line, and changes no other stack's share.
 - That an answer shows one moment.
 - Parsing, reading the settings, and that a good token is let in.
 - That a world is sent just its replies and its last serial, and only once they're on disk, and that events, rivals and reasons survive a crash.
 - That worlds and short queries don't wait for long queries.
 
-Every query's whole answer is compared with a slow model on random games. Scenes run the real server through faults, races and power cuts, and test/load.py runs the built one on long histories and lists, with many rivals and forks, and with a crowd of staff.
+Every query's whole answer is compared with a slow model on random games. Scenes run the real server through faults, races and power cuts, and test/load.py runs the built one on long histories and lists, with many rivals, forks and seizures, and with a crowd of staff.
