@@ -6,6 +6,7 @@
     original, and RECALL still asks for the one that moved.
   - If a seized stack turns out to have an earlier use too, its share follows that copy. Plain RECALL
     still counts what was seized, but a RECALL of just the older fork asks for its share of the copy.
+    Rule 12 is read as being about the units in the stack that was seized, and not their copies.
 - Should a SEIZE that descends from itself count only what it removed as `seized`? Today it loses all
   that's brought into it, like any such event, and that one line says `seized`. Only a broken world
   reports one.
