@@ -157,32 +157,37 @@ Taking the rest would be `SEIZE 6 2027-01-07T12:07:00Z pay@busan.5 >`. The fork 
 - Separate answers can each count the same seized units, and can put a share in different stacks. Where forks have mixed, work from plain `RECALL`.
 
 ## What's proved
-These hold after any sequence of parsed requests, given that the libraries for the store and for tokens work. They're about the requests that get an answer: that none panics or runs forever is only tested.
+These hold after any sequence of parsed requests, given that the libraries for the store and for tokens work. Two limits apply to all of them:
+- They cover what the collector stores and what a query finds. **That the lines staff read say just what was found is only tested,** including a RECALL's amounts and the word `seized`.
+- They're about the requests that get an answer. That none panics or runs forever is only tested.
 
 **Recording**
 - A world's stored events are just those from 1 to its last serial. So its next serial is always recorded, and CAUGHTUP is taken only once every event that it speaks of is stored.
 - An event that gets an `OK` is stored as it was parsed, and no change alters or removes it. That last rule is also checked on every save.
-- Sending a recorded event again changes nothing. Under its serial, neither it nor a rival adds an event or a rival when it's sent again with any time.
-- A refused line changes only the rivals and its world's reason.
+- Sending a recorded event again changes nothing. Sending it or a rival again under its own serial adds no event or rival, even with another time.
 - An event that's refused for a conflict is saved as a rival, unless it's such a resend. No rival is changed or removed, and no event or rival is saved that its world didn't report.
-- A world's stored reason is that of its latest refusal, and only a new event of its own clears it.
+- A refused line changes only the rivals, and the reason that WORLDS gives. That reason is the world's latest refusal, and only a new event of its own clears it.
 - A world catches up only by its own CAUGHTUP, and only to the checkpoint that it names.
 - A version's stack is the output that its maker reported, and no other version has one.
 - A version that two different recorded events consumed is a fork. One is a fork only if the recorded events name it at least twice.
 
-**Answers**
-- TRACE has every event that descends from the version, the forks and holders of what they made, what's true of the version itself, and nothing else.
+**What a query finds**
+- TRACE has every event that descends from the version, the forks and holders of what they made, whether the version itself is a fork, a gap or held, and nothing else.
 - ORIGIN has just the forks and gaps behind the version. HISTORY has just the events that made or consumed the item, and its forks, gaps and holders. All three refuse only what no event names.
 - UNBALANCED has every move, split and merge that has an unknown input or a kind that doesn't add up, every SEIZE that has an unknown input or gains a kind, and no other event. Each difference is worked out exactly.
-- A `fork` line has the exact count and surplus that the stored events give, and a `held` line has the stack that was reported.
-- A gap's line says `pending` exactly while some world hasn't caught up to its first consumer's arrival, and every world still has to when that arrives.
-- The forks in FORKS, and GAPS, are proved only in part, since a proof can't see into an index on disk. That they list nothing false is checked on every call. That they leave nothing out is proved of the same code on a table in memory, and only tested on disk.
+- A fork's count and surplus are exactly what the stored events give, and a held stack is the one that was reported.
+- A gap starts out pending. It stays so just until every world has caught up with the first event that consumed it.
+- FORKS lists just the forks, and GAPS just the gaps. That's proved for a table in memory, but the real one is on disk. There, that they list nothing false is checked on every call, and that they leave nothing out is only tested.
 - FORKS has every open rival, and no other query has any. A version is disputed exactly if a listed rival consumed it, and so did a recorded event or another listed rival. That a closed rival isn't listed is only tested.
-- RECALL accounts for the fork that it's given, or for those that FORKS finds, and lists each, with its gap if it is one. It refuses only a version that no event names or that isn't a fork.
-- For each kind, the amounts that it finds to take, spent and lost add up to exactly the known surplus of those forks. That rests on one thing that's checked on every call: that no surplus is left on its way to an event.
-- What it finds to take is in a stack that nothing has consumed and that descends from one of those forks. It's no more than the stack holds, and no stack comes twice.
-- A loss that it finds is marked as seized exactly if its event is a SEIZE.
-- When it follows a share into a SEIZE that doesn't descend from itself, it counts as seized exactly that share or the units removed, whichever is less. That a SEIZE is brought just its input's share, and no more than that stack holds, is only tested.
+
+**What a RECALL finds**
+- It follows the fork that it's given, or all those that FORKS finds, and says which of them are gaps. It refuses only a version that isn't a fork.
+- For each kind, the amounts to take, spent and lost add up to exactly the known surplus of those forks. Part of that is checked on every call: that all of the surplus was followed to its end.
+- An amount to take is in a stack that nothing has consumed and that descends from one of those forks. It's no more than the stack holds, and no stack comes twice.
+- A loss counts as seized exactly if its event is a SEIZE.
+- A SEIZE recovers its input's share or the units that it removed, whichever is less, unless it descends from itself. Only that arithmetic is proved. That it's given the right share, and finding which events descend from themselves, are only tested.
+
+**Who owes, and how much, is only tested.** The proofs would still hold if a share went to the wrong descendant, or were wrongly counted as lost.
 
 **Access**
 - A session serves a world only after a world's token, and staff only after a staff token. Only staff's sessions make answers.
@@ -190,9 +195,9 @@ These hold after any sequence of parsed requests, given that the libraries for t
 - The reply to a world's request depends only on its own events and on the count of all events, so it gives away no finding.
 
 ## What's only tested
+Besides what's named above:
 - The order of an answer's lines, and so which fork leads an ORIGIN and which rivals a `disputed` line follows, and that no other line comes twice.
-- Turning what was found into lines and sending them, apart from the text of `fork`, `held`, `pending`, `missing`, `take` and `spent`. Even there, how a version is spelled is only tested.
-- Which stacks, crafts and losses a RECALL's surplus goes to, its `owes` totals, and that its amounts are the same whatever order the events arrived in.
+- That a RECALL's amounts are the same whatever order the events arrived in.
 - That seizing the amount in a `take` line turns it into a `seized` line, and changes no other stack's share.
 - That an answer shows one moment.
 - Parsing, reading the settings, and that a good token is let in.
