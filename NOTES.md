@@ -34,6 +34,7 @@
 
 ## Other rules
 - A duplicate is seen only once both copies have been moved or used.
+- Nothing marks an event as a reversal, so one that comes after play has resumed removes no fork.
 - A stack that's merged with itself is a fork. An id that's created twice isn't, and HISTORY shows
   both.
 - A move, a split or a merge that doesn't add up is kept, and listed for staff, as is a SEIZE that

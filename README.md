@@ -46,7 +46,7 @@ The reply is `OK serial new` once the event is on disk, or `OK serial resent`. W
 
 **Catching up.** Every few seconds, even when it's idle, a world sends `CHECKPOINT` and gets `OK n`. *After that,* it looks up its newest serial, sends its events up to there, and sends `CAUGHTUP n serial`, which gets `OK caughtup`. For this to be exact, a world has to number an event before it lets another world have the item.
 
-**After a rollback,** a world has to number its new events from beyond the serial that it gets at sign-in. If it can't tell whether it was rolled back, it should first send its own event of that serial again. It was, if it has none or gets `ERR conflict`.
+**After a rollback,** a world has to number its new events from beyond the serial that it gets at sign-in. If it can't tell whether it was rolled back, it should first send its own event of that serial again. It was, if it has none or gets `ERR conflict`. **A world that may have been rolled back has to settle its numbering before it hands any item to another world.** Otherwise that world's event names a version that means something else here, which can invent a fork, and can't be corrected. It should also [reverse its undone events](#reversing-undone-events) before play resumes.
 
 An event that gets `ERR conflict` is first saved as a *rival*, unless it differs at most in its time from the recorded event or a saved rival of that serial. A rival makes no version, and counts in no fork, surplus, gap or checkpoint. It's *open* while its world has no recorded event, earlier or later, that's the same apart from serials: its own, and those in its inputs. So renumbering it closes it. Only FORKS shows rivals. A world still has to renumber before its events are traced, and those that it never sends can't be seen.
 
@@ -60,6 +60,26 @@ An error closes the connection, and no later line is run:
 | `malformed`, `long` | The line breaks the rules above, or is over 64 KB. |
 | `denied`, `busy` | The token is wrong, or the collector has no room for the connection. |
 | `down` | The store failed, and may or may not have saved the lines that got no `OK`. |
+
+### Reversing undone events
+An event that a rollback undid counts until its world reports the reversal, as ordinary events. A world that has kept its undone events does that before play resumes, for those up to the serial that it gets at sign-in, newest first. Each reversal consumes the current versions of the stacks that the event made, and makes the stacks that it consumed, as they were.
+
+| Undone | Reversed by |
+|-|-|
+| `MOVE` | `MOVE` |
+| `SPLIT` | `MERGE` |
+| `MERGE` | `SPLIT` |
+| `CREATE` | `CRAFT`, with no outputs |
+| `CRAFT`, `SEIZE` | `CRAFT`, or `CREATE` if it had no outputs |
+
+Play then goes on from the versions that the reversals made, and not from those in the restored data. Here seoul is rolled back to before 12:01:
+
+    seoul: CREATE 1 2027-01-07T12:00:00Z > g:gold:100:a
+    seoul: MOVE 2 2027-01-07T12:01:00Z g@seoul.1 > g:gold:100:b    (undone)
+    seoul: MOVE 3 2027-01-07T12:29:00Z g@seoul.2 > g:gold:100:a    (its reversal)
+    seoul: MOVE 4 2027-01-07T12:30:00Z g@seoul.3 > g:gold:100:c    (play resumes)
+
+`FORKS` and `RECALL` give only `OK`. Had seoul gone on from `g@seoul.1`, that would be a fork for good, and c would owe 100 gold. An item that had left for another world really is in two places, and still makes a fork.
 
 ## The protocol for staff
 Send `STAFF token`, and then queries. An answer shows one moment, and is complete only when it ends with `OK`. A bad query gets `ERR malformed`, an item or a version that no event names gets `ERR unknown`, and a RECALL of any other version that isn't a fork gets `ERR unforked`. None of those closes the connection, but `ERR down` does.
@@ -130,6 +150,8 @@ A version's *share* is how many of its units are surplus.
 - A gap brings nothing until its making arrives. Rivals count for nothing.
 
 **Limits.** Nothing can tell the original from the copy, so the worlds' clocks and these rules decide who owes. A slow clock, or an event that's still to arrive, can move a debt to another player. **A share is no proof of cheating:** 태양 above may only have been paid. RECALL changes nothing.
+
+**A rollback can make innocent players owe.** An undone event counts until its world [reports the reversal](#reversing-undone-events). Without one, the next use of each stack that it consumed looks just like a duplication, so ask whether a world was rolled back before you take anything. Even after a reversal, **an undone SEIZE still counts as seized,** though the player has the units back. What an undone craft spent stays `spent`, and a share follows the rules above, so it may not go back to its earlier holder.
 
 With 1,000 forks among 300,000 events, plain RECALL took 13 s in one run, where a TRACE through them took 12 s.
 
