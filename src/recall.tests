@@ -202,3 +202,35 @@ test "a SEIZE that descends from itself loses all that's brought into it" {
   expect ask(ledger, "RECALL")
     == ["fork g@seoul.2 consumed 2 surplus 5 gold", "lost seoul.2 5 gold seized"]
 }
+
+// ## Crafts
+
+test "a craft's change keeps the surplus, and seizing it there settles the debt" {
+  var ledger = ledger_after(
+    tainted_purse + ["busan CRAFT 2 12:03 purse@busan.1 > ring:반지:1:하나 purse:gold:1490:하나"]
+  )
+  expect ask(ledger, "RECALL")
+    == [coin_fork, "owes 하나 500 gold", "take purse@busan.2 500 of 1490 gold 하나"]
+
+  send_all(edit ledger, ["busan SEIZE 3 12:04 purse@busan.2 > purse:gold:990:하나"])
+  expect ask(ledger, "RECALL") == [coin_fork, "lost busan.3 500 gold seized"]
+}
+
+test "inputs compete for too little change, and another holder's output gets no share" {
+  ledger = ledger_after([
+    "seoul CREATE 1 12:00 > x:ore:30:a y:ore:50:a",
+    "seoul MERGE 2 12:01 x@seoul.1 y@seoul.1 > x:ore:80:b",
+    "busan CRAFT 1 12:02 y@seoul.1 x@seoul.1 > bar:iron:1:a fee:ore:20:smith p:ore:15:a q:ore:25:a",
+  ])
+  x = "fork x@seoul.1 consumed 2 surplus 30 ore"
+  expect ask(ledger, "RECALL") == [
+    x,
+    "fork y@seoul.1 consumed 2 surplus 50 ore",
+    "owes a 80 ore",
+    "take p@busan.1 15 of 15 ore a",
+    "take q@busan.1 25 of 25 ore a",
+    "spent y@seoul.1 40 ore a",
+  ]
+  expect ask(ledger, "RECALL x@seoul.1")
+    == [x, "owes a 30 ore", "take p@busan.1 5 of 15 ore a", "take q@busan.1 25 of 25 ore a"]
+}
