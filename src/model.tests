@@ -47,7 +47,7 @@ fn play(edit rng: random.Rng) -> List<List<Deed>> {
       ("MOVE", 1, 1),
       ("SPLIT", 1, 2),
       ("MERGE", 2, 1),
-      ("CRAFT", 2, rng.below(2)),
+      ("CRAFT", 2, rng.below(4)),
       ("SEIZE", 1, rng.below(2)),
     ][rng.below(6)]
 
@@ -90,6 +90,36 @@ fn play_tangled(edit rng: random.Rng) -> List<List<Deed>> {
   }
 
   logs
+}
+
+// Returns the logs of a game in which Busan crafts with copies of stacks that Seoul has used up.
+// There are few kinds and holders, so that the inputs often compete for the change.
+fn play_craft(edit rng: random.Rng) -> List<List<Deed>> {
+  made = draw_outputs(edit rng, "seoul.1", 4)
+  versions = made.map(output => output.version)
+  inputs = List.filled_by(1 + rng.below(5), _ => versions[rng.below(versions.size)])
+  count = rng.below(6)
+  outputs = draw_outputs(edit rng, "busan.1", count)
+  [
+    [Deed { id: "busan.1", time: "12:00", verb: "CRAFT", inputs, outputs }],
+    [],
+    [
+      Deed { id: "seoul.1", time: "10:00", verb: "CREATE", inputs: [], outputs: made },
+      Deed { id: "seoul.2", time: "11:00", verb: "CRAFT", inputs: versions, outputs: [] },
+    ],
+  ]
+}
+
+fn draw_outputs(edit rng: random.Rng, id: Str, count: Int) -> List<Output> {
+  var outputs = List.filled_by(count, number => Output {
+    version: "i{number}@{id}",
+    kind: kinds[rng.below(4) / 3],
+    quantity: 1 + rng.below(4),
+    holder: holders[rng.below(4) / 3],
+  })
+
+  rng.shuffle(edit outputs)
+  outputs
 }
 
 // Returns what a restored world might send under an id that it has used. It's a copy of one of
@@ -361,6 +391,10 @@ fn exact_units(outputs: [Output], kind: Str) -> i128 {
   outputs.filter(output => output.kind == kind).sum(output => i128(output.quantity))
 }
 
+fn held_by(outputs: [Output], holder: Str) -> List<Output> {
+  outputs.filter(output => output.holder == holder)
+}
+
 fn Model.removed(self, deed: Deed, kind: Str) -> i128 {
   if deed.verb != "SEIZE" { return 0 }
   input = @output(deed.inputs[0]) else return 0
@@ -369,9 +403,14 @@ fn Model.removed(self, deed: Deed, kind: Str) -> i128 {
 
 fn Model.share(self, recalled: [Text], output: Output) -> Int {
   deed = @deeds.first_where(each => each.outputs.has(output)) else panic("a deed made it")
-  if deed.verb == "CRAFT" or @descends_from_itself(deed) { return 0 }
-  brought = @brought(recalled, deed).filter(each => each.kind == output.kind)
-  by_size = deed.outputs.sorted_by(each => -each.quantity)
+  if @descends_from_itself(deed) { return 0 }
+  var brought = @brought(recalled, deed).filter(each => each.kind == output.kind)
+  var by_size = deed.outputs.sorted_by(each => -each.quantity)
+  if deed.verb == "CRAFT" {
+    brought = held_by(brought, output.holder)
+    by_size = held_by(by_size, output.holder)
+  }
+
   kept = by_size.filter(each => brought.any(input => input.holder == each.holder))
   queue = kept + by_size.filter(each => not kept.has(each))
   ahead = queue[..queue.find(output) else panic("it's one of the outputs")]
@@ -388,10 +427,21 @@ fn Model.lost(self, recalled: [Text], deed: Deed, kind: Str) -> i128 {
   if deed.verb == "CRAFT" { 0 } else { max(0, brought - exact_units(deed.outputs, kind)) }
 }
 
+// Each input of a craft, with what didn't fit in its holder's change as its quantity.
+fn Model.spent(self, recalled: [Text], deed: Deed) -> List<Output> {
+  queue = @brought(recalled, deed).sorted_by(each => split_version(each.version))
+  List.filled_by(queue.size, place => {
+    input = queue[place]
+    room = exact_units(held_by(deed.outputs, input.holder), input.kind)
+      - exact_units(held_by(queue[..place], input.holder), input.kind)
+    Output { ..input, quantity: Int(max(0, input.quantity - max(0, room))) }
+  })
+}
+
 fn Model.recall(self, recalled: [Text]) -> List<Text> {
   crafted = @deeds
     .filter(deed => deed.verb == "CRAFT" and not @descends_from_itself(deed))
-    .flat_map(deed => @brought(recalled, deed))
+    .flat_map(deed => @spent(recalled, deed))
   var charged = copy crafted, takes = List<Text>(), spends = List<Text>(), losses = List<Text>()
   for version in @versions().sorted_by(each => split_version(each)) {
     output = @output(version) else continue
@@ -614,4 +664,30 @@ test "what staff seize as a recall tells them is never asked for again" (seed: u
     expect ask(ledger, "FORKS") == ask(delivered, "FORKS")
     expect ask(ledger, "UNBALANCED") == ask(delivered, "UNBALANCED")
   }
+}
+
+test "a craft moves no debt, and what its holder got back can be paid off" (seed: u64) {
+  set_time_limit(120s)
+  var rng = random.new(seed)
+  logs = play_craft(edit rng)
+  craft = logs[0][0]
+  (delivered, model) = deliver(edit rng, logs)
+  copies = craft.inputs.filter_map(input => model.output(input))
+  lines = ask(delivered, "RECALL")
+  expect lines.filter(line => line.starts_with("owes ")) == owes_lines(copies)
+
+  var ledger = copy delivered, used_up = List<Output>()
+  for line in lines {
+    if line.starts_with("take ") { _ = seize(edit rng, edit ledger, line) }
+  }
+
+  for kind in kinds {
+    for holder in holders {
+      quantity = units(held_by(copies, holder), kind) - units(held_by(craft.outputs, holder), kind)
+      used_up.push(Output { version: "", kind, quantity, holder })
+    }
+  }
+
+  expect ask(ledger, "RECALL").filter(line => line.starts_with("owes ")) == owes_lines(used_up)
+  expect_same_recalls(delivered, model)
 }
