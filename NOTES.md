@@ -31,6 +31,7 @@
 11. The same recorded events give a RECALL the same amounts, whatever order they arrived in.
 12. Once a world reports the amount in a `take` line as seized from that stack, RECALL doesn't ask
     for those units again.
+13. A craft never moves a debt to another holder.
 
 ## Other rules
 - A duplicate is seen only once both copies have been moved or used.
@@ -55,7 +56,7 @@
   that didn't name it, the clocks decide which part is listed first.
 - GAPS begins with the version that was first consumed longest ago. Ties there and in FORKS, and
   the versions in a HISTORY, go by item, world and serial.
-- Crafting isn't checked against recipes, and a move may change an item's id.
+- Crafting isn't checked against recipes or for balance, and a move may change an item's id.
 - A missing ancestor that turns up after all is linked like any other.
 - A world has caught up with an event once it has sent everything that it had done when that event
   reached the collector. No clock is involved.

@@ -137,7 +137,7 @@ The groups come in that order. Amounts are exact however large, and one of zero 
 | `fork …` | A recalled fork. One that's a gap is followed by its `pending` or `missing` line. | As in FORKS |
 | `owes HOLDER AMOUNT KIND` | The total of a holder's `take` and `spent` lines of one kind. | Kind, largest amount, holder |
 | `take VERSION SHARE of QUANTITY KIND HOLDER` | The surplus in a version that nothing has consumed. | Item, world, serial |
-| `spent VERSION AMOUNT KIND HOLDER` | All that one version brought into crafts. | Item, world, serial |
+| `spent VERSION AMOUNT KIND HOLDER` | What one version brought into crafts that didn't fit in their change. | Item, world, serial |
 | `lost ID AMOUNT KIND` | What an event didn't pass on. A SEIZE's line ends with `seized`. | World, serial, kind |
 
 A version's *share* is how many of its units are surplus.
@@ -145,7 +145,7 @@ A version's *share* is how many of its units are surplus.
 - A version's first or only use brings its share into the event. Each other use brings the whole quantity if that fork is being recalled, and otherwise nothing.
 - A move, split or merge passes on what was brought, kind by kind, filling one output before the next. Outputs come first if their holder held an input that brought some of that kind. Then the larger comes first, and then the event's order decides. What doesn't fit is *lost*, and units that an event gained aren't surplus.
 - The units that a SEIZE removed come off what was brought, and are *lost*, so nobody owes them. The kept stack gets the rest.
-- What's brought into a craft is *spent*, and is charged to that input's holder. Its products get no share.
+- What an input brings into a craft passes on to its *change*: the outputs that have both its kind and its holder, filling one before the next. The larger comes first, and then the event's order decides. Inputs that compete for room go by item, world and serial. What doesn't fit is *spent*, and is charged to that input's holder. Other outputs get no share.
 - An event that descends from itself, even a craft or a SEIZE, loses all that's brought into it.
 - A gap brings nothing until its making arrives. Rivals count for nothing.
 
@@ -173,8 +173,8 @@ When staff take units from a stack, its world reports a `SEIZE`. Here they take 
 
 Taking the rest would be `SEIZE 6 2027-01-07T12:07:00Z pay@busan.5 >`. The fork stays in FORKS with its whole surplus.
 
-- Only a SEIZE counts. Units that are split off and destroyed can be asked for again, and those that go into a craft are still owed, as `spent`.
-- It counts only against the share of the stack that it names. So if staff take 하나's 300 gold from another stack, she's still shown as owing it.
+- Only a SEIZE counts. Units that are split off and destroyed can be asked for again, and those that a craft takes are still owed.
+- It counts only against the share of the stack that it names, so **what's `spent` can't be paid off.** If staff take 하나's ring, or 300 gold from another stack, she's still shown as owing it. They have to keep their own record, or they could charge her twice.
 - It's a use like any other, so a SEIZE of a version that something else consumes makes a fork. If the SEIZE is the earlier, RECALL takes the other copy for the surplus.
 - Separate answers can each count the same seized units, and can put a share in different stacks. Where forks have mixed, work from plain `RECALL`.
 

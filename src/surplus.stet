@@ -2,6 +2,7 @@
 part surplus_terms
 
 import ./balance
+import ./change { Brought }
 import ./events { Action, EventId, Label, Quantity, Stack, Version }
 import ./ledger { Ledger }
 import ./lineage { Descendant }
@@ -143,21 +144,48 @@ fn Flow.go_through(edit self, ledger: Ledger, descent: Descent, id: EventId) {
   } else if event.action.carries_over {
     @pass_on(ledger, descent, id, event.action, shares, event.outputs)
   } else {
-    @spend(shares)
+    @craft(ledger, descent, id, shares, event.outputs)
   }
 }
 
-fn Flow.spend(edit self, shares: [Share]) {
-  claim every ledger: Ledger, kind: Label {
-    @total(ledger, kind) == (old self).total(ledger, kind) + units(ledger, shares, kind)
+// What doesn't fit in the change is spent.
+fn Flow.craft(
+  edit self,
+  ledger: Ledger,
+  descent: Descent,
+  id: EventId,
+  shares: [Share],
+  outputs: [Stack],
+) {
+  proved require if ledger.is_valid() { are_within_outputs(ledger, id, outputs) }
+  claim if ledger.is_valid() {
+    every kind: Label {
+      @total(ledger, kind) == (old self).total(ledger, kind) + units(ledger, shares, kind)
+    }
   }
 
-  for done, share in shares {
-    invariant every ledger: Ledger, kind: Label {
-      @total(ledger, kind) == (old self).total(ledger, kind) + units(ledger, shares[..done], kind)
+  claim if ledger.is_valid() {
+    every share in @held {
+      (old @held).has(share) or (share.version.maker == id and is_there(ledger, share))
     }
+  }
 
-    @spent.get_or_insert(share.version, 0) += share.amount
+  claim if ledger.is_valid() and (old self).is_ready_for(id) { @lists_no_stack_twice() }
+  claim @lost == old @lost
+
+  var left = shares.sorted().map(share => {
+    input = ledger.stack(share.version)
+    Brought { version: share.version, kind: input.kind, holder: input.holder, amount: share.amount }
+  })
+
+  passed = change.give(edit left, outputs)
+  @spend(left)
+  @place(ledger, descent, id, passed)
+}
+
+fn Flow.spend(edit self, left: [Brought]) {
+  for each in left {
+    if each.amount > 0 { @spent.get_or_insert(each.version, 0) += each.amount }
   }
 }
 
@@ -171,12 +199,7 @@ fn Flow.pass_on(
   shares: [Share],
   outputs: [Stack],
 ) {
-  proved require if ledger.is_valid() {
-    outputs.all_distinct(stack => stack.item) and every stack in outputs {
-      ledger.reported_stack(Version { item: stack.item, maker: id }) == some(stack)
-    }
-  }
-
+  proved require if ledger.is_valid() { are_within_outputs(ledger, id, outputs) }
   claim if ledger.is_valid() {
     every kind: Label {
       @total(ledger, kind) == (old self).total(ledger, kind) + units(ledger, shares, kind)
@@ -207,12 +230,30 @@ fn Flow.pass_on(
   }
 
   @lose(id, action, balance.imbalances(brought, passed))
-  spec before = self
+  @place(ledger, descent, id, passed)
+}
+
+// Each of an event's outputs takes its share into its first use, or else still holds it.
+fn Flow.place(edit self, ledger: Ledger, descent: Descent, id: EventId, passed: [Stack]) {
+  proved require if ledger.is_valid() { are_within_outputs(ledger, id, passed) }
+  claim if ledger.is_valid() {
+    every kind: Label {
+      @total(ledger, kind) == (old self).total(ledger, kind) + balance.units(passed, kind)
+    }
+  }
+
+  claim if ledger.is_valid() {
+    every share in @held {
+      (old @held).has(share) or (share.version.maker == id and is_there(ledger, share))
+    }
+  }
+
+  claim if ledger.is_valid() and (old self).is_ready_for(id) { @lists_no_stack_twice() }
+
   for done, stack in passed {
-    invariant @lost == before.lost
     invariant if ledger.is_valid() {
       every kind: Label {
-        @total(ledger, kind) == before.total(ledger, kind) + balance.units(passed[..done], kind)
+        @total(ledger, kind) == (old self).total(ledger, kind) + balance.units(passed[..done], kind)
       }
     }
 
@@ -293,7 +334,7 @@ fn fill(outputs: [Stack], brought: [Stack]) -> List<Stack> {
 
   claim every each in result {
     any output in outputs {
-      each.item == output.item and each.kind == output.kind and each.quantity <= output.quantity
+      each == Stack { ..output, quantity: each.quantity } and each.quantity <= output.quantity
     }
   }
 

@@ -37,6 +37,16 @@ spec fn fits(ledger: Ledger, share: Share) -> Bool {
   ledger.reported_stack(share.version) is some(stack) and share.amount <= stack.quantity
 }
 
+// Whether each of `stacks` is all or part of a different output of the event.
+spec fn are_within_outputs(ledger: Ledger, id: EventId, stacks: [Stack]) -> Bool {
+  stacks.all_distinct(stack => stack.item) and every stack in stacks {
+    ledger.reported_stack(Version { item: stack.item, maker: id }) is some(made)
+      and made.kind == stack.kind
+      and made.holder == stack.holder
+      and stack.quantity <= made.quantity
+  }
+}
+
 spec fn Flow.lists_no_stack_twice(self) -> Bool { @held.all_distinct(share => share.version) }
 
 // That holds so far, and none of this event's outputs is listed yet.
