@@ -163,24 +163,32 @@ test "seized units are sorted with the other losses, and pay off no other stack'
   ]
 }
 
-test "a copy that's seized before it has moved is the surplus, unless that's the first use" {
-  (time, amounts): (Str, List<Text>) = each(
-    ("12:02", ["lost busan.1 1 월광검 seized"]),
-    ("12:00", ["owes 지수 1 월광검", "take sword7@seoul.2 1 of 1 월광검 지수"]),
-  )
+test "a copy that's seized is the surplus, whether the other moves before or after" {
   ledger = ledger_after([
     "seoul CREATE 1 12:00 > sword7:월광검:1:민지",
-    "seoul MOVE 2 12:01 sword7@seoul.1 > sword7:월광검:1:지수",
-    "busan SEIZE 1 {time} sword7@seoul.1 >",
+    "busan SEIZE 1 {each("12:01", "12:02", "12:03")} sword7@seoul.1 >",
+    "seoul MOVE 2 12:02 sword7@seoul.1 > sword7:월광검:1:지수",
   ])
-  expect ask(ledger, "RECALL") == ["fork sword7@seoul.1 consumed 2 surplus 1 월광검"] + amounts
+  expect ask(ledger, "RECALL")
+    == ["fork sword7@seoul.1 consumed 2 surplus 1 월광검", "lost busan.1 1 월광검 seized"]
 }
 
-test "a seized stack that turns out to have moved earlier is a fork of its own" {
+test "if every use is a SEIZE, the earliest is the first" {
+  ledger = ledger_after([
+    "seoul CREATE 1 12:00 > sword7:월광검:1:민지",
+    "busan SEIZE 1 12:02 sword7@seoul.1 >",
+    "seoul SEIZE 2 12:01 sword7@seoul.1 >",
+  ])
+  expect ask(ledger, "RECALL")
+    == ["fork sword7@seoul.1 consumed 2 surplus 1 월광검", "lost busan.1 1 월광검 seized"]
+}
+
+test "a seized stack that turns out to have a copy is a fork of its own" {
+  (seized_at, moved_at) = each(("12:03", "12:04"), ("12:04", "12:03"))
   ledger = ledger_after(
     tainted_purse + [
-      "busan SEIZE 2 12:04 purse@busan.1 > purse:gold:1000:하나",
-      "seoul MOVE 3 12:03 purse@busan.1 > purse:gold:1500:준호",
+      "busan SEIZE 2 {seized_at} purse@busan.1 > purse:gold:1000:하나",
+      "seoul MOVE 3 {moved_at} purse@busan.1 > purse:gold:1500:준호",
     ]
   )
   in_the_copy = "take purse@seoul.3 500 of 1500 gold 준호"
