@@ -357,7 +357,11 @@ fn Model.origin(self, version: Str, earlier: [Text]) -> List<Text> {
 // `recalled` is the forks that are being recalled.
 
 fn Model.is_first_use(self, deed: Deed, place: Size) -> Bool {
-  for other in @deeds {
+  uses = @deeds.filter(other => other.inputs.has(deed.inputs[place]))
+  in_play = uses.filter(other => other.verb != "SEIZE")
+  candidates = if in_play.is_empty() { uses } else { in_play }
+  if not candidates.has(deed) { return false }
+  for other in candidates {
     for other_place, input in other.inputs {
       is_earlier =
         (other.time, split_id(other.id), other_place) < (deed.time, split_id(deed.id), place)
@@ -663,6 +667,24 @@ test "what staff seize as a recall tells them is never asked for again" (seed: u
 
     expect ask(ledger, "FORKS") == ask(delivered, "FORKS")
     expect ask(ledger, "UNBALANCED") == ask(delivered, "UNBALANCED")
+  }
+}
+
+test "all that's seized from a fork is credited, so long as a copy stayed in play" (seed: u64) {
+  set_time_limit(120s)
+  var rng = random.new(seed)
+  logs = play_tangled(edit rng)
+  (delivered, model) = deliver(edit rng, logs)
+  for version in model.versions() {
+    stack = model.output(version) else continue
+    if not model.deeds.any(deed => deed.verb != "SEIZE" and deed.inputs.has(version)) { continue }
+
+    // Staff find another copy, at any time, and take some or all of it.
+    var ledger = copy delivered
+    amount = stack.quantity - rng.below(2) * (stack.quantity / 2)
+    found = "take {version} {amount} of {stack.quantity} {stack.kind} {stack.holder}"
+    credit = seize(edit rng, edit ledger, found)
+    expect ask(ledger, "RECALL").has(credit) and ask(ledger, "RECALL {version}").has(credit)
   }
 }
 
