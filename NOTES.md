@@ -1,15 +1,7 @@
 # Notes
 
 ## Open questions
-- Should a SEIZE be able to be a fork's first use? Today it can, like any other use.
-  - If staff seize one copy of a sword before the other copy moves, the SEIZE counts as taking the
-    original, and RECALL still asks for the one that moved.
-  - If a seized stack turns out to have an earlier use too, its share follows that copy. Plain RECALL
-    still counts what was seized, but a RECALL of just the older fork asks for its share of the copy.
-    Rule 12 is read as being about the units in the stack that was seized, and not their copies.
-- Should a SEIZE that descends from itself count only what it removed as `seized`? Today it loses all
-  that's brought into it, like any such event, and that one line says `seized`. Only a broken world
-  reports one.
+None.
 
 ## Rules that must always hold
 1. An item version that two different events consumed is always flagged, whatever order they arrive
@@ -30,7 +22,7 @@
     recalled fork.
 11. The same recorded events give a RECALL the same amounts, whatever order they arrived in.
 12. Once a world reports the amount in a `take` line as seized from that stack, RECALL doesn't ask
-    for those units again.
+    for those units again. That covers the stack that was seized, and not its copies.
 13. A craft never moves a debt to another holder.
 
 ## Other rules
@@ -44,14 +36,16 @@
   has no line, and pays off no other `take` or `spent`.
 - A SEIZE may change its stack's id or holder, as a move may. One that keeps as much as it consumed
   removes nothing, and one that keeps another kind removes the whole input.
+- A SEIZE that descends from itself has one line, marked `seized`, for all that was brought into it,
+  whatever it removed.
 - A surplus is the version's quantity for each use after the first. A later fork has its own.
 - A trace follows every branch of a fork, and all of a merge or a craft that any of it went into.
 - Events are listed by time, except that one is moved up to come before any that consumed its
   output. Those that are moved up go by the same rule among themselves, and a tie goes by world and
   serial. Only events that descend from each other can come before their makers.
 - An ORIGIN's forks are moved up in the same way, and a tie goes by item, world and serial. A stack
-  that's merged with itself has two uses at that time, and a rival has none. Forks that descend from
-  each other are listed together, by time.
+  that's merged with itself has two uses at that time, and a rival has none. A SEIZE goes by its
+  time here, like any other use. Forks that descend from each other are listed together, by time.
 - A HISTORY follows only the links among its own events. If an item's id comes back after events
   that didn't name it, the clocks decide which part is listed first.
 - GAPS begins with the version that was first consumed longest ago. Ties there and in FORKS, and

@@ -141,7 +141,7 @@ The groups come in that order. Amounts are exact however large, and one of zero 
 | `lost ID AMOUNT KIND` | What an event didn't pass on. A SEIZE's line ends with `seized`. | World, serial, kind |
 
 A version's *share* is how many of its units are surplus.
-- A fork's *first use* is its earliest by time, then by world and serial, then by place among the event's inputs.
+- A fork's *first use* is its earliest by time, then by world and serial, then by place among the event's inputs. A SEIZE is the first use only if every use is a SEIZE.
 - A version's first or only use brings its share into the event. Each other use brings the whole quantity if that fork is being recalled, and otherwise nothing.
 - A move, split or merge passes on what was brought, kind by kind, filling one output before the next. Outputs come first if their holder held an input that brought some of that kind. Then the larger comes first, and then the event's order decides. What doesn't fit is *lost*, and units that an event gained aren't surplus.
 - The units that a SEIZE removed come off what was brought, and are *lost*, so nobody owes them. The kept stack gets the rest.
@@ -175,7 +175,8 @@ Taking the rest would be `SEIZE 6 2027-01-07T12:07:00Z pay@busan.5 >`. The fork 
 
 - Only a SEIZE counts. Units that are split off and destroyed can be asked for again, and those that a craft takes are still owed.
 - It counts only against the share of the stack that it names, so **what's `spent` can't be paid off.** If staff take 하나's ring, or 300 gold from another stack, she's still shown as owing it. They have to keep their own record, or they could charge her twice.
-- It's a use like any other, so a SEIZE of a version that something else consumes makes a fork. If the SEIZE is the earlier, RECALL takes the other copy for the surplus.
+- It's a use like any other, so a SEIZE of a version that something else consumes makes a fork. The seized copy counts as that fork's surplus, even if the other moved later.
+- The promise not to ask again covers the stack that was seized, and not its copies. If it turns out to have one, a share from an older fork follows the first use, so a RECALL of just that fork asks for it there.
 - Separate answers can each count the same seized units, and can put a share in different stacks. Where forks have mixed, work from plain `RECALL`.
 
 ## What's proved

@@ -4,7 +4,7 @@
 part lineage_terms
 
 import graph { Graph }
-import ./events { EventId, Label, Version }
+import ./events { Action, EventId, Label, Version }
 import ./ledger { Ledger }
 import ./timeline { Node }
 
@@ -44,7 +44,7 @@ pub fn descendants(ledger: Ledger, version: Version) -> List<EventId> {
   in_order(ledger, find_descendants(ledger, [version]))
 }
 
-pub data Descendant { at: Moment, descends_from_itself: Bool }
+pub data Descendant { at: Moment, action: Action, descends_from_itself: Bool }
 
 // Returns the events that descend from any of these versions. Each comes after all that it descends
 // from, apart from those that also descend from it.
@@ -57,7 +57,8 @@ pub fn descent(ledger: Ledger, versions: [Version]) -> Map<EventId, Descendant> 
   nodes = link(ledger, ids)
   var found = Map<EventId, Descendant>()
   for (position, descends_from_itself) in timeline.parents_first(nodes) {
-    found[ids[position]] = Descendant { at: nodes[position].at, descends_from_itself }
+    node = nodes[position]
+    found[ids[position]] = Descendant { at: node.at, action: node.action, descends_from_itself }
   }
 
   found
@@ -216,6 +217,6 @@ fn link(ledger: Ledger, ids: [EventId]) -> List<Node> {
       }
     }
 
-    Node { at: event.at, parents }
+    Node { at: event.at, action: event.action, parents }
   })
 }

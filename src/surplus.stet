@@ -94,11 +94,15 @@ fn Flow.add_fork(edit self, ledger: Ledger, descent: Descent, fork: Version) {
 }
 
 // An event comes once for each time that it names the version. Which of its inputs counts as the
-// first use makes no difference, since they have the same kind and holder.
+// first use makes no difference, since they have the same kind and holder. Seizures come last, so
+// that the copy that staff took counts as the surplus.
 fn uses_in_order(ledger: Ledger, descent: Descent, version: Version) -> List<EventId> {
   claim if ledger.is_valid() { result.size == ledger.times_named(version) }
 
-  ledger.consumers_of(version).sorted_by(id => (descent[id].at, id))
+  ledger.consumers_of(version).sorted_by(id => {
+    consumer = descent[id]
+    (consumer.action is :seize, consumer.at, id)
+  })
 }
 
 fn Flow.bring(edit self, id: EventId, share: Share) {

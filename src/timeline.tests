@@ -15,6 +15,7 @@ fn linked_nodes(links: Int) -> List<Node> {
   positions = List<Size>.filled_by(size, i => i)
   positions.map(child => Node {
     at: Moment.epoch(),
+    action: :craft,
     parents: positions.filter(parent => ((links >> (child * size + parent)) & 1) == 1),
   })
 }
