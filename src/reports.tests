@@ -335,6 +335,49 @@ test "an origin that isn't all there doesn't look clean" {
   expect ask(ledger_after([trade_in_busan]), "ORIGIN sword@busan.1") == ["pending sword@seoul.1"]
 }
 
+const gaining_split: List<Text> = [
+  "seoul CREATE 1 12:00 > g:gold:100:a",
+  "seoul SPLIT 2 12:01 g@seoul.1 > g:gold:100:a h:gold:100:a",
+  "seoul MOVE 3 12:02 h@seoul.2 > h:gold:100:b",
+]
+
+test "an origin ends with the gains behind it, and has no loss or unchecked event" {
+  var ledger = ledger_after(gaining_split)
+  expect ask(ledger, "ORIGIN h@seoul.3") == ["unbalanced seoul.2 gained 100 gold"]
+  expect ask(ledger, "ORIGIN g@seoul.1") == [] and ask(ledger, "RECALL") == []
+
+  send_all(edit ledger, [
+    "busan MOVE 1 12:03 h@seoul.2 > h:gold:107:c",
+    "busan MOVE 2 12:04 h@busan.1 > h:gold:90:c",
+    "busan MERGE 3 12:05 h@busan.2 k@seoul.9 > h:gold:95:c",
+  ])
+  expect ask(ledger, "ORIGIN h@busan.3") == [
+    "fork h@seoul.2 consumed 2 surplus 100 gold",
+    "pending k@seoul.9",
+    "unbalanced busan.1 gained 7 gold",
+    "unbalanced seoul.2 gained 100 gold",
+  ]
+}
+
+test "an origin has no gain of an event that didn't make the version" {
+  ledger = ledger_after(gaining_split + ["busan CRAFT 1 12:03 ghost@seoul.2 > ring:ring:1:a"])
+  expect ask(ledger, "ORIGIN {each("ghost@seoul.2", "ring@busan.1")}") == ["pending ghost@seoul.2"]
+}
+
+test "an origin's gains go by serial and kind, each once, and UNBALANCED keeps its order" {
+  creates = List.filled_by(8, at => "seoul CREATE {at + 1} 12:00 > g:gold:5:a")
+  ledger = ledger_after(
+    creates + [
+      "seoul SPLIT 9 12:01 g@seoul.8 > x:tin:1:a y:iron:2:a",
+      "seoul MERGE 10 12:02 x@seoul.9 y@seoul.9 > x:tin:4:a",
+    ]
+  )
+  iron = "unbalanced seoul.9 gained 2 iron"
+  tin = "unbalanced seoul.9 gained 1 tin"
+  expect ask(ledger, "UNBALANCED")[1..4] == ["unbalanced seoul.9 lost 5 gold", tin, iron]
+  expect ask(ledger, "ORIGIN x@seoul.10") == [iron, tin, "unbalanced seoul.10 gained 3 tin"]
+}
+
 test "events that descend from each other are each shown once" {
   ledger = ledger_after([
     "seoul MOVE 1 12:00 a@busan.1 > a:gold:1:minji",
