@@ -287,6 +287,21 @@ pub fn Ledger.verdict(self, event: Event) -> Verdict {
   if found.is_empty() { :sound } else { :unbalanced(found) }
 }
 
+pub fn Ledger.gains(self, id: EventId) -> List<Imbalance> {
+  // It names just the kinds that the event gained, with the exact difference.
+  claim if @is_valid() {
+    every kind: Label { result.any(each => each.kind == kind) == @did_gain(id, kind) }
+  }
+
+  claim every each in result {
+    @events.row(id) is some(event) and each.change == @gain(event, each.kind)
+  }
+
+  if not @unsettled.has(id) { return [] }
+  :unbalanced(found) = @verdict(@event(id)) else return []
+  found.filter(each => each.change > 0)
+}
+
 pub fn Ledger.unsound_events(self) -> List<EventId> {
   claim if @is_valid() {
     every id: EventId {

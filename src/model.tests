@@ -345,12 +345,19 @@ fn Model.listed_forks(self, forks: [Text]) -> List<Text> {
   @listed_forks(moved_up) + [earliest] + @listed_forks(rest)
 }
 
+fn Model.gains(self, deed: Deed, kind: Str) -> List<Text> {
+  @imbalances(deed).filter(line => line.contains(" gained ") and line.ends_with(" {kind}"))
+}
+
 // `earlier` is the version and all that it's made from.
 fn Model.origin(self, version: Str, earlier: [Text]) -> List<Text> {
   deeds = @deeds.filter(deed => deed.outputs.any(output => earlier.has(output.version)))
   versions = Set.of(listed(deeds).flat_map(deed => deed.inputs) + [Text(version)]).keys()
   forks = @listed_forks(earlier.filter(each => @uses(each) >= 2))
-  forks.filter_map(each => @fork(each)) + versions.filter_map(each => @gap(each))
+  gains = deeds
+    .sorted_by(deed => split_id(deed.id))
+    .flat_map(deed => kinds.flat_map(kind => @gains(deed, kind)))
+  forks.filter_map(each => @fork(each)) + versions.filter_map(each => @gap(each)) + gains
 }
 
 // ## The model's recall
@@ -505,7 +512,7 @@ fn expect_same_traces(ledger: Ledger, model: Model) {
   for version, later in lineages {
     expect answer(ledger, "TRACE {version}") == model.trace(version, later)
 
-    origin = answer(ledger, "ORIGIN {version}")
+    origin = ask(ledger, "ORIGIN {version}")
     earlier = lineages.keys().filter(each => lineages[each].has(version))
     expect origin == model.origin(version, earlier)
 

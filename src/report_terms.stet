@@ -82,6 +82,10 @@ spec fn is_behind(ledger: Ledger, earlier: Version, version: Version) -> Bool {
 }
 
 spec fn is_in_origin(ledger: Ledger, version: Version, topic: Topic) -> Bool {
+  if topic is :gains(id) {
+    return lineage.is_ancestor(ledger, id, version) and ledger.has_gained(id)
+  }
+
   topic is not :held(_)
     and finding_about(ledger, topic) is some(earlier)
     and is_behind(ledger, earlier, version)

@@ -2,6 +2,7 @@
 // finds what it's about, and `describe` writes a piece of it at a time.
 part report_terms
 
+import ./balance { Imbalance }
 import ./events { EventId, Label, Version, World }
 import ./ledger { Ledger, RivalKey }
 import ./lineage
@@ -13,6 +14,7 @@ pub type Topic =
   | gap(Version)
   | held(Version)
   | event(EventId)
+  | gains(EventId)  // Just the kinds that it gained.
   | world(World)
   | rival(RivalKey)
   | disputed(Version)
@@ -356,6 +358,7 @@ pub fn describe(ledger: Ledger, roster: [World], topics: [Topic]) -> Text {
       :gap(version) => text.add(gap_line(ledger, roster, version))
       :held(version) => text.add(held_line(ledger, version))
       :event(id) => text.add(event_lines(ledger, id))
+      :gains(id) => text.add(gain_lines(ledger, id))
       :world(world) => text.add(world_lines(ledger, world))
       :rival(key) => text.add("rival {key.0} {protocol.event_text(ledger.rival(key))}\n")
       :disputed(version) => text.add("disputed {version}\n")
@@ -422,13 +425,20 @@ fn event_lines(ledger: Ledger, id: EventId) -> Text {
   match ledger.verdict(event) {
     :sound => {}
     :unchecked => text.add("unchecked {id}\n")
-    :unbalanced(imbalances) => for each in imbalances {
-      direction = if each.change > 0 { "gained {each.change}" } else { "lost {-each.change}" }
-      text.add("unbalanced {id} {direction} {each.kind}\n")
-    }
+    :unbalanced(imbalances) => for each in imbalances { text.add(imbalance_line(id, each)) }
   }
 
   text
+}
+
+fn gain_lines(ledger: Ledger, id: EventId) -> Text {
+  ledger.gains(id).sorted_by(gain => gain.kind[..]).map(gain => imbalance_line(id, gain)).join("")
+}
+
+fn imbalance_line(id: EventId, imbalance: Imbalance) -> Text {
+  change = imbalance.change
+  direction = if change > 0 { "gained {change}" } else { "lost {-change}" }
+  "unbalanced {id} {direction} {imbalance.kind}\n"
 }
 
 fn world_lines(ledger: Ledger, world: World) -> Text {
