@@ -24,6 +24,7 @@ None.
 12. Once a world reports the amount in a `take` line as seized from that stack, RECALL doesn't ask
     for those units again. That covers the stack that was seized, and not its copies.
 13. A craft never moves a debt to another holder.
+14. ORIGIN shows every gain behind a version, and no other.
 
 ## Other rules
 - A duplicate is seen only once both copies have been moved or used.
@@ -71,7 +72,8 @@ None.
   `ERR unforked`.
 - Times are kept to the microsecond, so uses within the same one go by world and serial.
 - A gap links no events, so naming one never makes an event descend from itself. An event with a gap
-  among its inputs still passes on what the others brought.
+  among its inputs still passes on what the others brought. A gap's ORIGIN has no gain, even if the
+  event that it names gained.
 - Nothing is ever removed, and neither a fork nor an open rival can be dismissed.
 - Queries have no quota, and any number may run at once. One goes on after its reader leaves, until
   it has something to send.

@@ -87,7 +87,7 @@ Send `STAFF token`, and then queries. An answer shows one moment, and is complet
 | Query | Answer |
 |-|-|
 | `FORKS` | Every fork, with the one that was consumed most recently last. Then the open rivals as they arrived, each followed by those of its inputs that are disputed. |
-| `ORIGIN version` | The forks behind a version, and then any gaps in its ancestry. A fork goes by the time of its second-earliest use, whether or not that leads to the version, but is moved up to come before any that descends from it. |
+| `ORIGIN version` | The forks behind a version, and then any gaps in its ancestry. A fork goes by the time of its second-earliest use, whether or not that leads to the version, but is moved up to come before any that descends from it. Last come the `unbalanced … gained` lines that UNBALANCED has for the version's maker, or for an event that the maker descends from, by world, serial and kind. |
 | `TRACE version` | Its surplus if it's a fork, each event that descends from it, and who holds the results. |
 | `RECALL version` | Where that fork's surplus is now, and who owes it. |
 | `RECALL` | The same for all forks together. Separate answers could claim the same coins twice, so don't add them up. |
@@ -107,6 +107,8 @@ Send `STAFF token`, and then queries. An answer shows one moment, and is complet
     unchecked ID
     world NAME serial SERIAL behind EVENTS
     refused NAME REASON                                  (what followed `ERR`, such as `conflict 2`)
+
+**FORKS and RECALL leave out gains,** such as a split that turned 100 gold into 200. UNBALANCED lists them all, and ORIGIN those behind a version. A craft isn't checked for balance, so what it gains shows nowhere.
 
 In one run on a small machine, it saved about 40,000 moves a second, at 200 bytes of disk each. A trace through three million events took a minute and 700 MB of memory, and the worlds went on reporting meanwhile. A query that runs out of memory loses its connection. One that takes over 10 s while the store is compacting its files can get `ERR down`, and has to be asked again.
 

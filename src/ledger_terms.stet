@@ -216,7 +216,8 @@ spec fn Ledger.is_off(self, event: Event, kind: Str) -> Bool {
   if event.action is :seize { @gain(event, kind) > 0 } else { @gain(event, kind) != 0 }
 }
 
-// Whether a move, a split, a merge or a SEIZE is known to have made more of a kind than it consumed.
+// Whether a move, a split, a merge or a SEIZE is known to have made more of a kind than it
+// consumed.
 pub spec fn Ledger.did_gain(self, id: EventId, kind: Label) -> Bool {
   @events.row(id) is some(event)
     and event.action is not :create | :craft
@@ -224,7 +225,9 @@ pub spec fn Ledger.did_gain(self, id: EventId, kind: Label) -> Bool {
     and @gain(event, kind) > 0
 }
 
-pub spec fn Ledger.has_gained(self, id: EventId) -> Bool { any kind: Label { @did_gain(id, kind) } }
+pub spec fn Ledger.has_gained(self, id: EventId) -> Bool {
+  any kind: Label { @did_gain(id, kind) }
+}
 
 spec fn Ledger.adds_up(self, event: Event) -> Bool {
   (every input in event.inputs { @stack_of(input) is not none })

@@ -237,7 +237,7 @@ fn history(ledger: Ledger, item: Label) -> List<Topic>? {
 }
 
 // The forks behind a version, with the first one leading. Then come the gaps, behind which there
-// may be earlier ones.
+// may be earlier ones, and the events that made units out of nothing.
 fn origin(ledger: Ledger, version: Version) -> List<Topic>? {
   claim if ledger.is_valid() { (result is not none) == ledger.mentions(version) }
   claim if ledger.is_valid() and result is some(found) {
@@ -269,6 +269,17 @@ fn origin(ledger: Ledger, version: Version) -> List<Topic>? {
 
   lineage.forks_in_order(ledger, forks.keys(), ids).map(fork => Topic.fork(fork))
     + gaps.keys().map(gap => Topic.gap(gap))
+    + gains_among(ledger, ids)
+}
+
+fn gains_among(ledger: Ledger, ids: [EventId]) -> List<Topic> {
+  claim if ledger.is_valid() {
+    every topic: Topic {
+      result.has(topic) == (topic is :gains(id) and ids.has(id) and ledger.has_gained(id))
+    }
+  }
+
+  ids.filter(id => not ledger.gains(id).is_empty()).sorted().map(id => Topic.gains(id))
 }
 
 fn sort_out(
