@@ -346,6 +346,19 @@ test "staff see a rollback's duplicate until it's renumbered, and why a world ha
   })
 }
 
+test "an event can't consume its own output, or a later one of its world" {
+  with_server(() => {
+    expect report("seoul", "CREATE 1 12:00 > g:gold:100:a") == "OK 1 new"
+    for serial in [2, 3] {
+      expect report("seoul", "MOVE 2 12:01 g@seoul.{serial} > g:gold:100:d") == "ERR malformed"
+      expect refused_lines() == ["refused seoul malformed"]
+    }
+
+    expect report("seoul", "MOVE 2 12:01 g@seoul.1 > g:gold:100:d") == "OK 2 new"
+    expect report("busan", "MOVE 1 12:02 g@seoul.3 > g:gold:100:e") == "OK 1 new"
+  })
+}
+
 test "a recall that's refused doesn't end the session, and one that's answered changes nothing" {
   with_server(() => {
     merge = "MERGE 1 12:02 purse@seoul.1 coin@seoul.1 > purse:gold:1500:하나"
