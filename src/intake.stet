@@ -1,7 +1,7 @@
 // Takes a world's stream of events. Each is acknowledged only once it's on disk.
 import server/listener
 import server/rules
-import ./events { Event, EventId, World }
+import ./events { Event, EventId, Version, World }
 import ./ledger { database, Ledger, RivalKey }
 import ./protocol { WorldRequest }
 
@@ -60,6 +60,13 @@ pub fn apply_all(edit ledger: Ledger, world: World, batch: [WorldRequest]) -> Li
   claim every id: EventId {
     ledger.events.row(id) == (old ledger).events.row(id)
       or any request in batch { reports(request, id, ledger.events.row(id)) }
+  }
+
+  // Within a world, each new link leads to an earlier event, so new events make no circle there.
+  claim every id: EventId {
+    if (old ledger).events.row(id) is none and ledger.events.row(id) is some(event) {
+      looks_only_back(id, event)
+    }
   }
 
   claim ledger.caught_up_to(world) == (old ledger).caught_up_to(world) or any request in batch {
@@ -127,6 +134,14 @@ fn apply(edit ledger: Ledger, world: World, request: WorldRequest) -> Reply {
   claim every id: EventId {
     ledger.events.row(id) == (old ledger).events.row(id)
       or reports(request, id, ledger.events.row(id))
+  }
+
+  // A new event consumes nothing that its own world has yet to report.
+  claim every id: EventId, input: Version {
+    is_new_use = ledger.did_consume(id, input) and not (old ledger).did_consume(id, input)
+    if (old ledger).is_valid() and is_new_use and input.maker.world == world {
+      (old ledger).events.row(input.maker) is not none
+    }
   }
 
   claim ledger.last_serial(world) >= (old ledger).last_serial(world)
@@ -201,6 +216,12 @@ spec fn speaks_for_itself(before: Ledger, after: Ledger, world: World) -> Bool {
         or (after.caught_up_to(other) == before.caught_up_to(other)
           and after.refusals.row(other) == before.refusals.row(other))
     })
+}
+
+spec fn looks_only_back(id: EventId, event: Event) -> Bool {
+  every input in event.inputs {
+    if input.maker.world == id.world { input.maker.serial < id.serial }
+  }
 }
 
 spec fn is_stored(ledger: Ledger, world: World, request: WorldRequest) -> Bool {
