@@ -38,7 +38,7 @@ Requests and replies are lines of UTF-8, with one space between words. A world s
 
 - A world numbers its events 1, 2, 3 and so on. The time is RFC 3339, and is used only for sorting, and to choose a fork's first use in RECALL.
 - An output is `item:kind:quantity:holder`. The quantity is a whole number from 1 to 2^63 − 1. The other parts have 1 to 128 bytes, with no space, `:`, `@`, control character, line or paragraph separator, or mark that changes the direction of text. A world has to escape those in its players' names, since a malformed event holds up all its later ones. An event's outputs have different items.
-- An input is a version, `item@world.serial`: the item as that event left it.
+- An input is a version, `item@world.serial`: the item as that event left it. A new event is malformed if an input names its own world with its own serial or a later one. Such events in older data stay, and a resend, a conflict or a skipped serial gets its usual reply. **A circle through several worlds is still accepted,** and can make units from nothing without being flagged.
 - `CREATE` has no inputs, `MOVE` turns one stack into one, `SPLIT` one into several, and `MERGE` several into one. `CRAFT` turns one or more into any number, which is none for a failed craft or an item that's used up. Each side has 100 stacks at most.
 - `SEIZE` reports a confiscation. It has one input, and its output is what the player keeps, or is left out if the whole stack was taken. The units that it *removed* are the input's quantity, less what's kept of that kind.
 

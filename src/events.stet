@@ -64,6 +64,11 @@ pub fn Event.checked(
   CheckedEvent.of(Event { at, action, inputs, outputs })
 }
 
+// Whether the event, under this id, would consume its own output or a later one of its world.
+pub fn Event.looks_ahead(self, id: EventId) -> Bool {
+  @inputs.any(input => input.maker.world == id.world and input.maker.serial >= id.serial)
+}
+
 pub fn Event.is_same_but_for_time(self, other: Event) -> Bool {
   claim result == (Event { ..self, at: other.at } == other)
 

@@ -1,19 +1,23 @@
 // Lets a test use the protocol's lines on a plain Ledger, with no server.
-import ./events { World }
+import ./events { EventId, World }
 import ./intake
 import ./ledger { Ledger }
-import ./protocol
+import ./protocol { WorldRequest }
 import ./reports
 
 const roster: List<World> = ["busan", "daegu", "seoul"]
 
-// Sends a line that starts with its world, as in "seoul CREATE 1 12:00 > …", and returns the reply.
-// An event's time is only hours and minutes.
-pub fn send(edit ledger: Ledger, line: Str) -> intake.Reply {
+// Reads a line that starts with its world, as in "seoul CREATE 1 12:00 > …". An event's time is
+// only hours and minutes.
+fn parse(line: Str) -> (World, WorldRequest) {
   var words = line.words().map(word => Text(word))
   world = words.remove(0)
   if words.has(">") { words[2] = "2027-01-07T{words[2]}:00Z" }
-  request = protocol.parse_world_request(words.join(" ")) else panic("malformed: {line}")
+  (world, protocol.parse_world_request(words.join(" ")) else panic("malformed: {line}"))
+}
+
+pub fn send(edit ledger: Ledger, line: Str) -> intake.Reply {
+  (world, request) = parse(line)
   intake.apply_all(edit ledger, world, [request]).remove(0)
 }
 
@@ -24,6 +28,19 @@ pub fn send_all(edit ledger: Ledger, lines: [Str]) {
 pub fn ledger_after(lines: [Str]) -> Ledger {
   var ledger = Ledger.new()
   send_all(edit ledger, lines)
+  ledger
+}
+
+// Records an event as older builds did, even if an input names a serial that its world hasn't
+// reached.
+pub fn record_as_old_data(edit ledger: Ledger, line: Str) {
+  (world, :report(serial, event)) = parse(line) else panic("not an event: {line}")
+  expect ledger.record(EventId { world, serial }, event) is :new
+}
+
+pub fn old_ledger_after(lines: [Str]) -> Ledger {
+  var ledger = Ledger.new()
+  for line in lines { record_as_old_data(edit ledger, line) }
   ledger
 }
 

@@ -181,8 +181,14 @@ fn apply(edit ledger: Ledger, world: World, request: WorldRequest) -> Reply {
 
   match request {
     :report(serial, event) => {
-      receipt = ledger.record(EventId { world, serial }, event)
-      if receipt is :conflict { ledger.add_rival(EventId { world, serial }, event) }
+      id = EventId { world, serial }
+
+      // The parser can't refuse this, since older data may have such events, which can be resent.
+      is_next = serial - 1 == ledger.progress(world).last_serial
+      if is_next and event.looks_ahead(id) { return :refused("malformed") }
+
+      receipt = ledger.record(id, event)
+      if receipt is :conflict { ledger.add_rival(id, event) }
       match receipt {
         :new | :resent => :ok("{serial} {receipt.name}")
         :conflict | :skipped => :refused("{receipt.name} {serial}")
@@ -253,7 +259,11 @@ spec fn is_due(ledger: Ledger, world: World, request: WorldRequest, reply: Reply
   match request {
     :report(serial, event) => {
       if serial > last_serial + 1 { return reply == :refused("skipped {serial}") }
-      if serial > last_serial { return reply == :ok("{serial} new") }
+      if serial > last_serial {
+        if looks_only_back(EventId { world, serial }, event) { return reply == :ok("{serial} new") }
+        return reply == :refused("malformed")
+      }
+
       is_same = ledger.events.row(EventId { world, serial }) == some(event)
       if is_same { reply == :ok("{serial} resent") } else { reply == :refused("conflict {serial}") }
     }

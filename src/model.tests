@@ -1,7 +1,7 @@
 // Compares the collector with a slow model that's written from the spec's words. The model keeps
 // only a list of the events, and uses none of the collector's code.
 import random
-import ./helpers { ask, send }
+import ./helpers { ask, record_as_old_data, send }
 import ./ledger { Ledger }
 
 const worlds: List<Text> = ["busan", "daegu", "seoul"]
@@ -532,6 +532,20 @@ fn expect_same_recalls(ledger: Ledger, model: Model) {
   }
 }
 
+// Sends a world's next deed. One that looks ahead in its own world has to be refused, and is then
+// recorded after all, since older data can have it.
+fn send_next(edit ledger: Ledger, deed: Deed) {
+  (world, serial) = split_id(deed.id)
+  makers = deed.inputs.map(input => split_version(input).1)
+  reply = send(edit ledger, deed.line())
+  if makers.all(maker => maker.0 != world or maker.1 < serial) {
+    expect reply == :ok("{serial} new")
+  } else {
+    expect reply == :refused("malformed")
+    record_as_old_data(edit ledger, deed.line())
+  }
+}
+
 test "the collector agrees with the model, however the worlds lag, resend and roll back" (
   seed: u64,
 ) {
@@ -560,7 +574,7 @@ test "the collector agrees with the model, however the worlds lag, resend and ro
       }
     } else if logs[world].get(sent[world]) is some(deed) {
       sent[world] += 1
-      expect send(edit ledger, deed.line()) == :ok("{sent[world]} new")
+      send_next(edit ledger, deed)
       model.deeds.push(deed)
       model.refusals[world] = none
     }
@@ -582,7 +596,7 @@ fn deliver(edit rng: random.Rng, take logs: List<List<Deed>>) -> (Ledger, Model)
     world = rng.below(3)
     if logs[world].is_empty() { continue }
     deed = logs[world].remove(0)
-    expect send(edit ledger, deed.line()) is :ok(_)
+    send_next(edit ledger, deed)
     model.deeds.push(deed)
   }
 

@@ -1,4 +1,4 @@
-import ./helpers { ask, ledger_after, send, send_all }
+import ./helpers { ask, ledger_after, old_ledger_after, send, send_all }
 
 test "a recall follows a surplus through a merge, a split, a craft, a loss and a later fork" {
   // The use that arrives second is the first by time.
@@ -87,7 +87,7 @@ test "a fork brings nothing until its making arrives, and then an exact amount h
 }
 
 test "events that descend from each other lose what's brought into them" {
-  ledger = ledger_after([
+  ledger = old_ledger_after([
     "seoul CREATE 1 12:00 > g:gold:5:a",
     "seoul MOVE 2 12:01 g@seoul.1 > g:gold:5:b",
     "seoul MERGE 3 12:02 g@seoul.1 h@seoul.4 > g:gold:8:c",
@@ -205,8 +205,10 @@ test "a seized stack that turns out to have a copy is a fork of its own" {
 }
 
 test "a SEIZE that descends from itself loses all that's brought into it" {
-  ledger =
-    ledger_after(["seoul CRAFT 1 12:00 g@seoul.2 >", "seoul SEIZE 2 12:01 g@seoul.2 > g:gold:5:a"])
+  ledger = old_ledger_after([
+    "seoul CRAFT 1 12:00 g@seoul.2 >",
+    "seoul SEIZE 2 12:01 g@seoul.2 > g:gold:5:a",
+  ])
   expect ask(ledger, "RECALL")
     == ["fork g@seoul.2 consumed 2 surplus 5 gold", "lost seoul.2 5 gold seized"]
 }

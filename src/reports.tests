@@ -1,4 +1,5 @@
-import ./helpers { ask, ledger_after, send, send_all }
+import ./helpers { ask, ledger_after, old_ledger_after, send, send_all }
+import ./intake
 
 // ## Forks
 
@@ -50,6 +51,21 @@ test "a SEIZE is a use of its input, and can be resent or be a rival" {
     "fork sword@seoul.1 consumed 2 surplus 1 moonblade",
     "rival busan.1 12:03 SEIZE sword@seoul.2 >",
   ]
+}
+
+test "an event that looks ahead is malformed only if it would be new, and an old one stays" {
+  circle = "seoul MOVE 1 12:00 g@seoul.1 > g:gold:100:a"
+  var ledger = old_ledger_after([circle])
+  before = ask(ledger, "HISTORY g")
+  (line, reply): (Str, intake.Reply) = each(
+    (circle, :ok("1 resent")),
+    ("seoul MOVE 1 12:01 g@seoul.2 > g:gold:100:b", :refused("conflict 1")),
+    ("seoul MOVE 3 12:01 g@seoul.3 > g:gold:100:b", :refused("skipped 3")),
+    ("seoul MERGE 2 12:01 g@seoul.1 ghost@seoul.2 > g:gold:100:b", :refused("malformed")),
+    ("seoul SEIZE 2 12:01 g@seoul.9223372036854775807 >", :refused("malformed")),
+  )
+  expect send(edit ledger, line) == reply and ask(ledger, "HISTORY g") == before
+  expect ask(ledger, "FORKS").is_empty() == (reply != :refused("conflict 1"))
 }
 
 test "names that only look alike are different items" {

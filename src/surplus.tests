@@ -1,4 +1,4 @@
-import ./helpers { ledger_after }
+import ./helpers { old_ledger_after }
 
 const create = "seoul CREATE 1 12:00 > g:gold:10:a h:gold:4:b ore:iron:3:a"
 
@@ -7,7 +7,7 @@ const use_up_gold = "seoul CRAFT 2 12:01 g@seoul.1 >"
 
 // Says where the surplus of every fork is after those two events and these.
 fn whereabouts(lines: [Str]) -> List<Text> {
-  ledger = ledger_after([create, use_up_gold] + lines)
+  ledger = old_ledger_after([create, use_up_gold] + lines)
   flow = follow(ledger, ledger.forks())
   flow.held.map(share => "held {share.version} {share.amount}")
     + flow.spent.map((version, amount) => "spent {version} {amount}")
