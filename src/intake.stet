@@ -184,8 +184,7 @@ fn apply(edit ledger: Ledger, world: World, request: WorldRequest) -> Reply {
       id = EventId { world, serial }
 
       // The parser can't refuse this, since older data may have such events, which can be resent.
-      is_next = serial - 1 == ledger.progress(world).last_serial
-      if is_next and event.looks_ahead(id) { return :refused("malformed") }
+      if event.looks_ahead(id) and ledger.would_be_new(id) { return :refused("malformed") }
 
       receipt = ledger.record(id, event)
       if receipt is :conflict { ledger.add_rival(id, event) }

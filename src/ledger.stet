@@ -159,6 +159,10 @@ pub fn Ledger.record(edit self, id: EventId, event: CheckedEvent) -> Receipt {
   :new
 }
 
+pub fn Ledger.would_be_new(self, id: EventId) -> Bool {
+  not @events.has(id) and id.serial == @progress(id.world).last_serial + 1
+}
+
 pub fn Ledger.note_refusal(edit self, world: World, reason: Text) {
   claim @refusals.row(world) == some(reason)
   claim @refusals.differs_only_at(old @refusals, world)
@@ -293,6 +297,7 @@ pub fn Ledger.gains(self, id: EventId) -> List<Imbalance> {
     every kind: Label { result.any(each => each.kind == kind) == @did_gain(id, kind) }
   }
 
+  claim if @is_valid() { result.is_empty() != @has_gained(id) }
   claim every each in result {
     @events.row(id) is some(event) and each.change == @gain(event, each.kind)
   }

@@ -267,9 +267,17 @@ fn origin(ledger: Ledger, version: Version) -> List<Topic>? {
     }
   }
 
-  lineage.forks_in_order(ledger, forks.keys(), ids).map(fork => Topic.fork(fork))
+  topics = lineage.forks_in_order(ledger, forks.keys(), ids).map(fork => Topic.fork(fork))
     + gaps.keys().map(gap => Topic.gap(gap))
-    + gains_among(ledger, ids)
+  prove every topic: Topic {
+    topics.has(topic) == match topic {
+      :fork(each) => forks.has(each)
+      :gap(each) => gaps.has(each)
+      else => false
+    }
+  }
+
+  topics + gains_among(ledger, ids)
 }
 
 fn gains_among(ledger: Ledger, ids: [EventId]) -> List<Topic> {
@@ -279,7 +287,18 @@ fn gains_among(ledger: Ledger, ids: [EventId]) -> List<Topic> {
     }
   }
 
-  ids.filter(id => not ledger.gains(id).is_empty()).sorted().map(id => Topic.gains(id))
+  var found = List<EventId>()
+  for done, next in ids {
+    invariant if ledger.is_valid() {
+      every id: EventId {
+        found.has(id) == (ids[..done].has(id) and ledger.has_gained(id))
+      }
+    }
+
+    if not ledger.gains(next).is_empty() { found.push(next) }
+  }
+
+  found.sorted().map(id => Topic.gains(id))
 }
 
 fn sort_out(

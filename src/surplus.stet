@@ -177,18 +177,38 @@ fn Flow.craft(
   claim if ledger.is_valid() and (old self).is_ready_for(id) { @lists_no_stack_twice() }
   claim @lost == old @lost
 
-  var left = shares.sorted().map(share => {
-    input = ledger.stack(share.version)
-    Brought { version: share.version, kind: input.kind, holder: input.holder, amount: share.amount }
-  })
-
+  var left = look_up(ledger, shares.sorted())
   passed = change.give(edit left, outputs)
   @spend(left)
   @place(ledger, descent, id, passed)
 }
 
+fn look_up(ledger: Ledger, shares: [Share]) -> List<Brought> {
+  claim if ledger.is_valid() { are_reported(ledger, result) }
+  claim if ledger.is_valid() {
+    every kind: Label { change.units(result, kind) == units(ledger, shares, kind) }
+  }
+
+  shares.map(share => {
+    input = ledger.stack(share.version)
+    Brought { version: share.version, kind: input.kind, holder: input.holder, amount: share.amount }
+  })
+}
+
 fn Flow.spend(edit self, left: [Brought]) {
-  for each in left {
+  claim every ledger: Ledger, kind: Label {
+    if are_reported(ledger, left) {
+      @total(ledger, kind) == (old self).total(ledger, kind) + change.units(left, kind)
+    }
+  }
+
+  for done, each in left {
+    invariant every ledger: Ledger, kind: Label {
+      if are_reported(ledger, left) {
+        @total(ledger, kind) == (old self).total(ledger, kind) + change.units(left[..done], kind)
+      }
+    }
+
     if each.amount > 0 { @spent.get_or_insert(each.version, 0) += each.amount }
   }
 }

@@ -47,6 +47,15 @@ spec fn are_within_outputs(ledger: Ledger, id: EventId, stacks: [Stack]) -> Bool
   }
 }
 
+// Whether each has the kind and the holder of its version.
+spec fn are_reported(ledger: Ledger, brought: [Brought]) -> Bool {
+  every each in brought {
+    ledger.reported_stack(each.version) is some(made)
+      and made.kind == each.kind
+      and made.holder == each.holder
+  }
+}
+
 spec fn Flow.lists_no_stack_twice(self) -> Bool { @held.all_distinct(share => share.version) }
 
 // That holds so far, and none of this event's outputs is listed yet.
