@@ -9,6 +9,14 @@ pub spec fn units(brought: [Brought], kind: Label) -> Int {
   brought.sum(each => if each.kind == kind { each.amount } else { 0 })
 }
 
+pub spec fn brought_by(brought: [Brought], holder: Label, kind: Label) -> Int {
+  brought.sum(each => if each.holder == holder and each.kind == kind { each.amount } else { 0 })
+}
+
+pub spec fn held_by(stacks: [Stack], holder: Label, kind: Label) -> Int {
+  stacks.sum(each => if each.holder == holder and each.kind == kind { each.quantity } else { 0 })
+}
+
 // Whether only the amounts differ.
 spec fn are_same_inputs(before: [Brought], after: [Brought]) -> Bool {
   after.size == before.size
@@ -23,6 +31,12 @@ pub fn give(edit brought: List<Brought>, outputs: [Stack]) -> List<Stack> {
     units(brought, kind) + balance.units(result, kind) == units(old brought, kind)
   }
 
+  claim every holder: Label, kind: Label {
+    owed = brought_by(old brought, holder, kind)
+    held_by(result, holder, kind) == min(owed, held_by(outputs, holder, kind))
+      and brought_by(brought, holder, kind) == owed - held_by(result, holder, kind)
+  }
+
   claim every each in result {
     any output in outputs {
       each == Stack { ..output, quantity: each.quantity } and each.quantity <= output.quantity
@@ -34,6 +48,12 @@ pub fn give(edit brought: List<Brought>, outputs: [Stack]) -> List<Stack> {
   var passed = List<Stack>()
   queue = outputs.sorted_by(each => -each.quantity)
   for done, output in queue {
+    invariant every holder: Label, kind: Label {
+      owed = brought_by(old brought, holder, kind)
+      held_by(passed, holder, kind) == min(owed, held_by(queue[..done], holder, kind))
+        and brought_by(brought, holder, kind) == owed - held_by(passed, holder, kind)
+    }
+
     invariant every each in passed { queue[..done].any(earlier => earlier.item == each.item) }
     invariant if queue.all_distinct(each => each.item) { passed.all_distinct(each => each.item) }
 
@@ -46,7 +66,13 @@ pub fn give(edit brought: List<Brought>, outputs: [Stack]) -> List<Stack> {
 
 // Takes as much as fits in one output, and returns how much that is.
 fn draw(edit brought: List<Brought>, output: Stack) -> Int {
-  claim are_same_inputs(old brought, brought) and 0 <= result <= output.quantity
+  claim are_same_inputs(old brought, brought)
+  claim result == min(output.quantity, brought_by(old brought, output.holder, output.kind))
+  claim every holder: Label, kind: Label {
+    drawn = if holder == output.holder and kind == output.kind { result } else { 0 }
+    brought_by(brought, holder, kind) == brought_by(old brought, holder, kind) - drawn
+  }
+
   claim every kind: Label {
     units(brought, kind) == units(old brought, kind) - if kind == output.kind { result } else { 0 }
   }

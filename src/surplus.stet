@@ -110,7 +110,18 @@ fn Flow.bring(edit self, id: EventId, share: Share) {
     @total(ledger, kind) == (old self).total(ledger, kind) + units(ledger, [share], kind)
   }
 
+  claim every ledger: Ledger, holder: Label, kind: Label {
+    @debt(ledger, holder, kind)
+      == (old self).debt(ledger, holder, kind) + units_of(ledger, [share], holder, kind)
+  }
+
+  spec earlier = @brought.get(id) else []
   @brought.get_or_insert(id, []).push(share)
+  prove @brought.get(id) == some(earlier + [share])
+  prove every ledger: Ledger, holder: Label, kind: Label {
+    units_of(ledger, @brought[id], holder, kind)
+      == units_of(ledger, earlier, holder, kind) + units_of(ledger, [share], holder, kind)
+  }
 }
 
 fn Flow.go_through(edit self, ledger: Ledger, descent: Descent, id: EventId) {
@@ -138,6 +149,21 @@ fn Flow.go_through(edit self, ledger: Ledger, descent: Descent, id: EventId) {
       and fits(ledger, share) {
     every kind: Label {
       @seized(kind) == (old self).seized(kind) + recovered(ledger, share, seizure.outputs, kind)
+    }
+  }
+
+  // A craft changes nobody's debt, and only what its holder didn't get back becomes spent.
+  claim if ledger.is_valid()
+      and ledger.events.row(id) is some(craft)
+      and craft.action is :craft
+      and descent.get(id) is some(descendant)
+      and not descendant.descends_from_itself
+      and (old @brought).get(id) is some(inputs) {
+    every holder: Label, kind: Label {
+      @debt(ledger, holder, kind) == (old self).debt(ledger, holder, kind)
+        and @spent_by(ledger, holder, kind)
+          == (old self).spent_by(ledger, holder, kind)
+            + shortfall(ledger, inputs, craft.outputs, holder, kind)
     }
   }
 
@@ -176,6 +202,15 @@ fn Flow.craft(
 
   claim if ledger.is_valid() and (old self).is_ready_for(id) { @lists_no_stack_twice() }
   claim @lost == old @lost
+  claim if ledger.is_valid() {
+    every holder: Label, kind: Label {
+      @debt(ledger, holder, kind)
+          == (old self).debt(ledger, holder, kind) + units_of(ledger, shares, holder, kind)
+        and @spent_by(ledger, holder, kind)
+          == (old self).spent_by(ledger, holder, kind)
+            + shortfall(ledger, shares, outputs, holder, kind)
+    }
+  }
 
   var left = look_up(ledger, shares.sorted())
   passed = change.give(edit left, outputs)
@@ -187,6 +222,12 @@ fn look_up(ledger: Ledger, shares: [Share]) -> List<Brought> {
   claim if ledger.is_valid() { are_reported(ledger, result) }
   claim if ledger.is_valid() {
     every kind: Label { change.units(result, kind) == units(ledger, shares, kind) }
+  }
+
+  claim if ledger.is_valid() {
+    every holder: Label, kind: Label {
+      change.brought_by(result, holder, kind) == units_of(ledger, shares, holder, kind)
+    }
   }
 
   shares.map(share => {
@@ -202,7 +243,22 @@ fn Flow.spend(edit self, left: [Brought]) {
     }
   }
 
+  claim every ledger: Ledger, holder: Label, kind: Label {
+    if are_reported(ledger, left) {
+      @spent_by(ledger, holder, kind)
+        == (old self).spent_by(ledger, holder, kind) + change.brought_by(left, holder, kind)
+    }
+  }
+
   for done, each in left {
+    invariant every ledger: Ledger, holder: Label, kind: Label {
+      if are_reported(ledger, left) {
+        @spent_by(ledger, holder, kind)
+          == (old self).spent_by(ledger, holder, kind)
+            + change.brought_by(left[..done], holder, kind)
+      }
+    }
+
     invariant every ledger: Ledger, kind: Label {
       if are_reported(ledger, left) {
         @total(ledger, kind) == (old self).total(ledger, kind) + change.units(left[..done], kind)
@@ -274,7 +330,21 @@ fn Flow.place(edit self, ledger: Ledger, descent: Descent, id: EventId, passed: 
 
   claim if ledger.is_valid() and (old self).is_ready_for(id) { @lists_no_stack_twice() }
 
+  claim if ledger.is_valid() {
+    every holder: Label, kind: Label {
+      @debt(ledger, holder, kind)
+        == (old self).debt(ledger, holder, kind) + change.held_by(passed, holder, kind)
+    }
+  }
+
   for done, stack in passed {
+    invariant if ledger.is_valid() {
+      every holder: Label, kind: Label {
+        @debt(ledger, holder, kind)
+          == (old self).debt(ledger, holder, kind) + change.held_by(passed[..done], holder, kind)
+      }
+    }
+
     invariant if ledger.is_valid() {
       every kind: Label {
         @total(ledger, kind) == (old self).total(ledger, kind) + balance.units(passed[..done], kind)

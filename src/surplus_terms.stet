@@ -28,6 +28,41 @@ spec fn Flow.total(self, ledger: Ledger, kind: Label) -> Int {
   @settled(ledger, kind) + @brought.values().sum(shares => units(ledger, shares, kind))
 }
 
+spec fn belongs_to(ledger: Ledger, version: Version, holder: Label, kind: Label) -> Bool {
+  ledger.reported_stack(version) is some(stack) and stack.holder == holder and stack.kind == kind
+}
+
+spec fn units_of(ledger: Ledger, shares: [Share], holder: Label, kind: Label) -> Int {
+  shares.sum(share => if belongs_to(ledger, share.version, holder, kind) {
+    share.amount
+  } else {
+    0
+  })
+}
+
+spec fn Flow.spent_by(self, ledger: Ledger, holder: Label, kind: Label) -> Int {
+  @spent.entry_list()
+    .sum(each => if belongs_to(ledger, each.key, holder, kind) { each.value } else { 0 })
+}
+
+// What a holder has spent, still holds, or is bringing into events that are still to be followed.
+spec fn Flow.debt(self, ledger: Ledger, holder: Label, kind: Label) -> Int {
+  @spent_by(ledger, holder, kind)
+    + units_of(ledger, @held, holder, kind)
+    + @brought.values().sum(shares => units_of(ledger, shares, holder, kind))
+}
+
+// How much more of a kind a holder brought into a craft than it gave back to them.
+spec fn shortfall(
+  ledger: Ledger,
+  shares: [Share],
+  outputs: [Stack],
+  holder: Label,
+  kind: Label,
+) -> Int {
+  max(0, units_of(ledger, shares, holder, kind) - change.held_by(outputs, holder, kind))
+}
+
 // Whether nothing has consumed the version, and its stack has that many units.
 spec fn is_there(ledger: Ledger, share: Share) -> Bool {
   ledger.times_named(share.version) == 0 and fits(ledger, share)
