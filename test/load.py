@@ -17,6 +17,7 @@ MOVES = int(os.environ.get("MOVES", 20_000))  # In each of two worlds.
 GEMS = int(os.environ.get("GEMS", 40_000))  # Enough for the indexes to span several files.
 RIVALS = int(os.environ.get("RIVALS", 1_000))
 PAYMENTS = int(os.environ.get("PAYMENTS", 20_000))  # Each is two events.
+CRAFTS = int(os.environ.get("CRAFTS", 20))  # Each has 100 stacks on each side.
 CROWD = 60  # How many staff ask at once.
 NOON = "2027-01-07T12:00:00Z"
 SWORD_FORK = "fork sword@seoul.1 consumed 2 surplus 1 월광검"
@@ -76,6 +77,10 @@ def report(world, lines, receipt="new"):
         reply = client.read()
         assert reply == f"OK {line.split(' ', 2)[1]} {receipt}", reply
     print(f"{len(lines)} {receipt} events: {time.monotonic() - began:.1f} s", flush=True)
+
+
+def next_serial(world):
+    return int(Client(f"WORLD token-of-the-world-{world}").greeting.removeprefix("OK ")) + 1
 
 
 def ask(query):
@@ -339,9 +344,8 @@ def check_seizures():
     """Ulsan seizes all the gold that it's told to, and after a kill none of it is asked for."""
     before = ask("RECALL")
     takes = [line.split(" ") for line in before if line.startswith("take ") and " gold " in line]
-    last_serial = int(Client("WORLD token-of-the-world-ulsan").greeting.removeprefix("OK "))
     lines, seized = [], []
-    for serial, (_, version, share, _, gold, _, holder) in enumerate(takes, last_serial + 1):
+    for serial, (_, version, share, _, gold, _, holder) in enumerate(takes, next_serial("ulsan")):
         left = int(gold) - int(share)
         kept = f" purse:gold:{left}:{holder}" if left else ""
         lines.append(f"SEIZE {serial} {NOON} {version} >{kept}")
@@ -352,6 +356,45 @@ def check_seizures():
     the_rest = [line for line in before if line.startswith("fork ") or " gold" not in line]
     assert seized and ask("RECALL") == the_rest + seized
     assert ask("UNBALANCED") == []
+
+
+def check_change():
+    """Copies of 100 of the largest stacks go through crafts that each use up one unit of each."""
+    items, name, most = [f"{number:0128}" for number in range(100)], "n" * 128, 2**63 - 1
+    first = next_serial(LONG_WORLD)
+
+    def inputs(serial):
+        return " ".join(f"{item}@{LONG_WORLD}.{serial}" for item in items)
+
+    def outputs(quantity):
+        return " ".join(f"{item}:{name}:{quantity}:{name}" for item in items)
+
+    lines = [
+        f"CREATE {first} {NOON} > {outputs(most)}",
+        f"CRAFT {first + 1} {NOON} {inputs(first)} >",
+    ]
+    maker, spent = first, []
+    for used, serial in enumerate(range(first + 2, first + 2 + CRAFTS), 1):
+        lines.append(f"CRAFT {serial} {NOON} {inputs(maker)} > {outputs(most - used)}")
+        spent.append(f"spent {items[-1]}@{LONG_WORLD}.{maker} 100 {name} {name}")
+        maker = serial
+    report(LONG_WORLD, lines)
+
+    left = most - CRAFTS
+    takes = [f"take {item}@{LONG_WORLD}.{maker} {left} of {left} {name} {name}" for item in items]
+    amounts = [line for line in ask("RECALL") if name in line and not line.startswith("fork ")]
+    assert amounts == [f"owes {name} {100 * most} {name}"] + takes + spent
+
+
+def check_gains():
+    """Every move in a long history gains a unit, and ORIGIN has them all after a kill."""
+    first = next_serial("jeju")
+    serials = range(first + 1, first + 1 + MOVES)
+    moves = [f"MOVE {n} {NOON} jade@jeju.{n - 1} > jade:jade:{n}:민지" for n in serials]
+    report("jeju", [f"CREATE {first} {NOON} > jade:jade:{first}:민지"] + moves)
+    restart()
+    gains = [f"unbalanced jeju.{n} gained 1 jade" for n in serials]
+    assert ask(f"ORIGIN jade@jeju.{serials[-1]}") == gains
 
 
 server = start_server()
@@ -366,6 +409,8 @@ try:
     check_long_lists()
     check_crowd()
     check_rivals()
+    check_change()
+    check_gains()
     server.terminate()
     assert server.wait(30) == 0
 finally:
