@@ -38,7 +38,7 @@ None.
 - A SEIZE may change its stack's id or holder, as a move may. One that keeps as much as it consumed
   removes nothing, and one that keeps another kind removes the whole input.
 - A SEIZE that descends from itself has one line, marked `seized`, for all that was brought into it,
-  whatever it removed.
+  whatever it removed. Like any SEIZE, it's a first use only if every use is a SEIZE.
 - A surplus is the version's quantity for each use after the first. A later fork has its own.
 - A trace follows every branch of a fork, and all of a merge or a craft that any of it went into.
 - Events are listed by time, except that one is moved up to come before any that consumed its

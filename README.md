@@ -187,7 +187,8 @@ These hold after any sequence of parsed requests, given that the libraries for t
 - They're about the requests that get an answer. That none panics or runs forever is only tested.
 
 **Recording**
-- A world's stored events are just those from 1 to its last serial. So its next serial is always recorded, and CAUGHTUP is taken only once every event that it speaks of is stored.
+- A world's stored events are just those from 1 to its last serial. So CAUGHTUP is taken only once every event that it speaks of is stored.
+- A world's next serial is refused as malformed if an input names that serial or a later one of its own, and is otherwise always recorded.
 - An event that gets an `OK` is stored as it was parsed, and no change alters or removes it. That last rule is also checked on every save.
 - Sending a recorded event again changes nothing. Sending it or a rival again under its own serial adds no event or rival, even with another time.
 - An event that's refused for a conflict is saved as a rival, unless it's such a resend. No rival is changed or removed, and no event or rival is saved that its world didn't report.
@@ -198,7 +199,7 @@ These hold after any sequence of parsed requests, given that the libraries for t
 
 **What a query finds**
 - TRACE has every event that descends from the version, the forks and holders of what they made, whether the version itself is a fork, a gap or held, and nothing else.
-- ORIGIN has just the forks and gaps behind the version. HISTORY has just the events that made or consumed the item, and its forks, gaps and holders. All three refuse only what no event names.
+- ORIGIN has just the forks, the gaps and the gains behind the version, and each gain is worked out exactly. HISTORY has just the events that made or consumed the item, and its forks, gaps and holders. All three refuse only what no event names.
 - UNBALANCED has every move, split and merge that has an unknown input or a kind that doesn't add up, every SEIZE that has an unknown input or gains a kind, and no other event. Each difference is worked out exactly.
 - A fork's count and surplus are exactly what the stored events give, and a held stack is the one that was reported.
 - A gap starts out pending. It stays so just until every world has caught up with the first event that consumed it.
@@ -211,6 +212,7 @@ These hold after any sequence of parsed requests, given that the libraries for t
 - An amount to take is in a stack that nothing has consumed and that descends from one of those forks. It's no more than the stack holds, and no stack comes twice.
 - A loss counts as seized exactly if its event is a SEIZE.
 - A SEIZE recovers its input's share or the units that it removed, whichever is less, unless it descends from itself. Only that arithmetic is proved. That it's given the right share, and finding which events descend from themselves, are only tested.
+- A craft changes no holder's debt of any kind, and adds to what they've spent just what they brought beyond their change, unless it descends from itself. That too is only the arithmetic of one event. Which output gets a share, and which input is spent, are only tested.
 
 **Who owes, and how much, is only tested.** The proofs would still hold if a share went to the wrong descendant, or were wrongly counted as lost.
 
@@ -224,9 +226,11 @@ Besides what's named above:
 - The order of an answer's lines, and so which fork leads an ORIGIN and which rivals a `disputed` line follows, and that no other line comes twice.
 - That a RECALL's amounts are the same whatever order the events arrived in.
 - That seizing the amount in a `take` line turns it into a `seized` line, and changes no other stack's share.
+- Which use of a fork is its first, and so that a seized copy counts as the surplus.
+- That a world that reverses its undone events as shown above makes no fork by its rollback.
 - That an answer shows one moment.
 - Parsing, reading the settings, and that a good token is let in.
 - That a world is sent just its replies and its last serial, and only once they're on disk, and that events, rivals and reasons survive a crash.
 - That worlds and short queries don't wait for long queries.
 
-Every query's whole answer is compared with a slow model on random games. Scenes run the real server through faults, races and power cuts, and test/load.py runs the built one on long histories and lists, with many rivals, forks and seizures, and with a crowd of staff.
+Every query's whole answer is compared with a slow model on random games. Scenes run the real server through faults, races and power cuts, and test/load.py runs the built one on long histories and lists, with many rivals, forks, seizures and gains, with the largest crafts, and with a crowd of staff.
