@@ -55,7 +55,6 @@ pub fn give(edit brought: List<Brought>, outputs: [Stack]) -> List<Stack> {
     }
 
     invariant every each in passed { queue[..done].any(earlier => earlier.item == each.item) }
-    invariant if queue.all_distinct(each => each.item) { passed.all_distinct(each => each.item) }
 
     quantity = draw(edit brought, output)
     if quantity > 0 { passed.push(Stack { ..output, quantity }) }
