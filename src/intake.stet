@@ -109,6 +109,13 @@ pub fn apply_all(edit ledger: Ledger, world: World, batch: [WorldRequest]) -> Li
 
   var replies = List<Reply>()
   for request in batch {
+    // Without this, the proof needs a long search.
+    invariant every id: EventId {
+      if (old ledger).events.row(id) is none and ledger.events.row(id) is some(event) {
+        looks_only_back(id, event)
+      }
+    }
+
     reply = apply(edit ledger, world, request)
     replies.push(reply)
     if reply is :refused(reason) {
@@ -134,6 +141,12 @@ fn apply(edit ledger: Ledger, world: World, request: WorldRequest) -> Reply {
   claim every id: EventId {
     ledger.events.row(id) == (old ledger).events.row(id)
       or reports(request, id, ledger.events.row(id))
+  }
+
+  claim every id: EventId {
+    if (old ledger).events.row(id) is none and ledger.events.row(id) is some(event) {
+      looks_only_back(id, event)
+    }
   }
 
   // A new event consumes nothing that its own world has yet to report.
