@@ -55,12 +55,11 @@ None.
 - A missing ancestor that turns up after all is linked like any other.
 - A world has caught up with an event once it has sent everything that it had done when that event
   reached the collector. No clock is involved.
-- An event that's malformed for naming its own serial, or a later one, isn't saved as a rival.
 - A gap waits only for the worlds in WORLD_TOKENS, even if its maker is another. One that has never
   connected is waited for. Taking a world out ends the wait for it, and adding one makes every gap
   pending until it catches up.
 - One malformed event stops its world, since no serial can be skipped. New gaps stay pending
-  meanwhile.
+  meanwhile. One that's malformed for naming its own serial, or a later one, isn't saved as a rival.
 - A refusal is saved before the world is told of it, so the reply is `ERR down` if that fails.
   WORLDS doesn't show `down`, `busy`, `denied` or a sign-in that's too long.
 - Names are compared byte for byte, with no Unicode normalization.
