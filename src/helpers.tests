@@ -7,13 +7,17 @@ import ./reports
 
 const roster: List<World> = ["busan", "daegu", "seoul"]
 
-// Reads a line that starts with its world, as in "seoul CREATE 1 12:00 > …". An event's time is
-// only hours and minutes.
-fn parse(line: Str) -> (World, WorldRequest) {
+// Spells out an event's time, if it's only hours and minutes.
+fn with_full_time(line: Str) -> Text {
   var words = line.words().map(word => Text(word))
-  world = words.remove(0)
-  if words.has(">") { words[2] = "2027-01-07T{words[2]}:00Z" }
-  (world, protocol.parse_world_request(words.join(" ")) else panic("malformed: {line}"))
+  if words.has(">") and not words[2].has('T') { words[2] = "2027-01-07T{words[2]}:00Z" }
+  words.join(" ")
+}
+
+// Reads a line that starts with its world, as in "seoul CREATE 1 12:00 > …".
+fn parse(line: Str) -> (World, WorldRequest) {
+  (world, some(request)) = line.cut(' ') else panic("no request: {line}")
+  (world, protocol.parse_world_request(with_full_time(request)) else panic("malformed: {line}"))
 }
 
 pub fn send(edit ledger: Ledger, line: Str) -> intake.Reply {

@@ -1,5 +1,13 @@
 import ./helpers { ask, ledger_after, old_ledger_after, send, send_all }
 
+// Any further use of g@seoul.1 makes a fork.
+const moved_gold: List<Text> = [
+  "seoul CREATE 1 12:00 > g:gold:100:a",
+  "seoul MOVE 2 12:01 g@seoul.1 > g:gold:100:b",
+]
+
+const gold_fork: Text = "fork g@seoul.1 consumed 2 surplus 100 gold"
+
 test "a recall follows a surplus through a merge, a split, a craft, a loss and a later fork" {
   // The use that arrives second is the first by time.
   var ledger = ledger_after([
@@ -108,6 +116,35 @@ test "a rival neither makes a fork, nor is a first use, nor consumes a share" {
   expect ask(ledger, "RECALL") == before
   expect ask(ledger, "RECALL h@seoul.1") == ["ERR unforked"]
   expect ask(ledger, "RECALL ghost@seoul.1") == ["ERR unknown"]
+}
+
+test "holders that only look alike owe separately" {
+  ledger = ledger_after(
+    moved_gold + [
+      "busan MOVE 1 12:02 g@seoul.1 > g:gold:100:하나\u{200b}",
+      "busan MOVE 2 12:03 g@seoul.1 > g:gold:100:하나",
+    ]
+  )
+  expect ask(ledger, "RECALL") == [
+    "fork g@seoul.1 consumed 3 surplus 200 gold",
+    "owes 하나 100 gold",
+    "owes 하나\u{200b} 100 gold",
+    "take g@busan.1 100 of 100 gold 하나\u{200b}",
+    "take g@busan.2 100 of 100 gold 하나",
+  ]
+}
+
+test "uses within one microsecond tie, and then go by world" {
+  (seconds, expected) = each(
+    ("00.0000009", "take g@seoul.2 100 of 100 gold b"),
+    ("00.000001", "take g@busan.1 100 of 100 gold c"),
+  )
+  ledger = ledger_after([
+    "seoul CREATE 1 12:00 > g:gold:100:a",
+    "seoul MOVE 2 2027-01-07T12:01:00.0000001Z g@seoul.1 > g:gold:100:b",
+    "busan MOVE 1 2027-01-07T12:01:{seconds}Z g@seoul.1 > g:gold:100:c",
+  ])
+  expect ask(ledger, "RECALL").filter(line => line.starts_with("take ")) == [expected]
 }
 
 // ## Seizures
@@ -243,4 +280,38 @@ test "inputs compete for too little change, and another holder's output gets no 
   ]
   expect ask(ledger, "RECALL x@seoul.1")
     == [x, "owes a 30 ore", "take p@busan.1 5 of 15 ore a", "take q@busan.1 25 of 25 ore a"]
+}
+
+test "a split and a craft with the same stacks charge different players" {
+  stacks = "g@seoul.1 > fee:gold:50:smith p:gold:10:a q:gold:30:a"
+  expect ask(ledger_after(moved_gold + ["busan SPLIT 1 12:02 {stacks}"]), "RECALL") == [
+    gold_fork,
+    "owes smith 50 gold",
+    "owes a 40 gold",
+    "take fee@busan.1 50 of 50 gold smith",
+    "take p@busan.1 10 of 10 gold a",
+    "take q@busan.1 30 of 30 gold a",
+    "lost busan.1 10 gold",
+  ]
+  expect ask(ledger_after(moved_gold + ["busan CRAFT 1 12:02 {stacks}"]), "RECALL") == [
+    gold_fork,
+    "owes a 100 gold",
+    "take p@busan.1 10 of 10 gold a",
+    "take q@busan.1 30 of 30 gold a",
+    "spent g@seoul.1 60 gold a",
+  ]
+}
+
+test "what's spent stays spent, even once the craft is reversed and the gold is seized" {
+  var ledger = ledger_after(
+    moved_gold + [
+      "busan CRAFT 1 12:02 g@seoul.1 > ring:ring:1:a",
+      "busan CRAFT 2 12:29 ring@busan.1 > g:gold:100:a",
+    ]
+  )
+  still_owed: List<Text> = [gold_fork, "owes a 100 gold", "spent g@seoul.1 100 gold a"]
+  expect ask(ledger, "RECALL") == still_owed
+
+  send_all(edit ledger, ["busan SEIZE 3 12:30 g@busan.2 >"])
+  expect ask(ledger, "RECALL") == still_owed
 }

@@ -91,6 +91,28 @@ test "a surplus is exact however large, and the latest abuse is listed last" {
   ]
 }
 
+test "forks and gaps go by when their uses arrived, whatever the times and names" {
+  ledger = ledger_after([
+    "seoul CRAFT 1 15:00 y@daegu.1 y@daegu.1 >",
+    "busan CRAFT 1 12:00 x@daegu.1 x@daegu.1 >",
+  ])
+  expect ask(ledger, "FORKS")
+    == ["fork y@daegu.1 consumed 2 surplus unknown", "fork x@daegu.1 consumed 2 surplus unknown"]
+  expect ask(ledger, "GAPS") == ["pending y@daegu.1", "pending x@daegu.1"]
+}
+
+test "an id that's created twice isn't a fork, and its history has both" {
+  ledger =
+    ledger_after(["seoul CREATE 1 12:00 > s:sword:1:a", "busan CREATE 1 12:01 > s:sword:1:b"])
+  expect ask(ledger, "FORKS") == []
+  expect ask(ledger, "HISTORY s") == [
+    "event seoul.1 12:00 CREATE > s:sword:1:a",
+    "event busan.1 12:01 CREATE > s:sword:1:b",
+    "held s@busan.1 1 sword b",
+    "held s@seoul.1 1 sword a",
+  ]
+}
+
 // ## Gaps
 
 test "a missing ancestor is pending until the last world catches up, and may still turn up" {
