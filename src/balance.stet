@@ -8,7 +8,7 @@ pub spec fn units(stacks: [Stack], kind: Str) -> Int {
   stacks.sum(stack => if stack.kind == kind { stack.quantity } else { 0 })
 }
 
-pub spec fn change_in(listed: [Imbalance], kind: Label) -> Int {
+spec fn change_in(listed: [Imbalance], kind: Label) -> Int {
   listed.sum(each => if each.kind == kind { each.change } else { 0 })
 }
 
@@ -52,7 +52,7 @@ fn add_kinds(edit kinds: List<Label>, stacks: [Stack]) {
   for stack in stacks { kinds.push_unique(stack.kind) }
 }
 
-pub fn total(stacks: [Stack], kind: Str) -> i128 {
+fn total(stacks: [Stack], kind: Str) -> i128 {
   claim result == units(stacks, kind)
 
   stacks.sum(stack => if stack.kind == kind { i128(stack.quantity) } else { 0 })

@@ -1,7 +1,8 @@
 // Tells staff how much to take back, and from whom.
 import ./events { Label, Stack, Version }
 import ./ledger { Ledger }
-import ./surplus { Flow, Loss, Share }
+import ./shares { Share }
+import ./surplus { Flow, Loss }
 
 // An outline is copied in one step, while the worlds wait. That's slow if each line is apart.
 const lines_per_piece = 32
@@ -12,14 +13,15 @@ data Debt { holder: Label, kind: Label, amount: i128 }
 pub fn amounts(ledger: Ledger, forks: [Version]) -> List<Text> {
   claim before surplus.follow(_, followed) { followed == forks }
 
-  flow = surplus.follow(ledger, forks)
+  var flow = surplus.follow(ledger, forks)
+  flow.sort_held()
   var pieces = List<Text>()
   add_lines(
     edit pieces,
     debts(ledger, flow).sorted_by(debt => (debt.kind[..], -debt.amount, debt.holder[..])),
     debt => "owes {debt.holder} {debt.amount} {debt.kind}\n",
   )
-  add_lines(edit pieces, flow.held.sorted(), share => take_line(ledger, share))
+  add_lines(edit pieces, flow.held, share => take_line(share))
   add_lines(
     edit pieces,
     flow.spent.keys().sorted(),
@@ -35,10 +37,7 @@ fn add_lines<T>(edit pieces: List<Text>, items: [T], line: fn(T) -> Text) {
 
 fn debts(ledger: Ledger, flow: Flow) -> List<Debt> {
   var totals = Map<(Label, Label), i128>()
-  for share in flow.held {
-    charge(edit totals, ledger.stack(share.version), share.amount)
-  }
-
+  for share in flow.held { charge(edit totals, share.stack, share.amount) }
   for version, amount in flow.spent { charge(edit totals, ledger.stack(version), amount) }
   totals.map(((holder, kind), amount) => Debt { holder, kind, amount })
 }
@@ -47,15 +46,13 @@ fn charge(edit totals: Map<(Label, Label), i128>, stack: Stack, amount: i128) {
   totals.get_or_insert((stack.holder, stack.kind), 0) += amount
 }
 
-fn take_line(ledger: Ledger, share: Share) -> Text {
-  claim if ledger.is_valid() {
-    ledger.reported_stack(share.version) is some(made)
-      and result
-        == "take {share.version} {share.amount} of {made.quantity} {made.kind} {made.holder}\n"
-  }
+fn take_line(share: Share) -> Text {
+  spec version = Version { item: share.stack.item, maker: share.maker }
+  spec made = share.stack
+  claim result == "take {version} {share.amount} of {made.quantity} {made.kind} {made.holder}\n"
 
-  stack = ledger.stack(share.version)
-  "take {share.version} {share.amount} of {stack.quantity} {stack.kind} {stack.holder}\n"
+  stack = share.stack
+  "take {share.version()} {share.amount} of {stack.quantity} {stack.kind} {stack.holder}\n"
 }
 
 fn spent_line(ledger: Ledger, version: Version, amount: i128) -> Text {

@@ -9,7 +9,7 @@ const use_up_gold = "seoul CRAFT 2 12:01 g@seoul.1 >"
 fn whereabouts(lines: [Str]) -> List<Text> {
   ledger = old_ledger_after([create, use_up_gold] + lines)
   flow = follow(ledger, ledger.forks())
-  flow.held.map(share => "held {share.version} {share.amount}")
+  flow.held.map(share => "held {share.version()} {share.amount}")
     + flow.spent.map((version, amount) => "spent {version} {amount}")
     + flow.lost.map(loss => "lost {loss.id} {loss.amount} {loss.kind}")
 }

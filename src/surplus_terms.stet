@@ -1,4 +1,4 @@
-// The terms of the claims about surplus. Kinds and quantities come from the stored events alone.
+// The terms of the claims about surplus. A holder of none stands for all holders together.
 part of surplus
 
 // It's 0 for a gap, whose surplus is unknown.
@@ -7,95 +7,72 @@ spec fn known_surplus(ledger: Ledger, fork: Version, kind: Label) -> Int {
   if stack.kind == kind { stack.quantity * (ledger.times_named(fork) - 1) } else { 0 }
 }
 
-spec fn is_of_kind(ledger: Ledger, version: Version, kind: Label) -> Bool {
-  ledger.reported_stack(version) is some(stack) and stack.kind == kind
+// ## Where the surplus is
+
+// What's being brought into events that are still to be followed.
+spec fn Flow.on_its_way(self, kind: Label, holder: Label?) -> Int {
+  @brought.values().sum(inputs => units(inputs, kind, holder))
 }
 
-spec fn units(ledger: Ledger, shares: [Share], kind: Label) -> Int {
-  shares.sum(share => if is_of_kind(ledger, share.version, kind) { share.amount } else { 0 })
+spec fn Flow.in_play(self, kind: Label, holder: Label?) -> Int {
+  units(@held, kind, holder) + @on_its_way(kind, holder)
 }
 
-// How much of a kind is held, spent or lost.
-spec fn Flow.settled(self, ledger: Ledger, kind: Label) -> Int {
-  units(ledger, @held, kind)
-    + @spent.entry_list()
-      .sum(each => if is_of_kind(ledger, each.key, kind) { each.value } else { 0 })
-    + @lost.sum(loss => if loss.kind == kind { loss.amount } else { 0 })
-}
-
-// That, and what's still on its way.
-spec fn Flow.total(self, ledger: Ledger, kind: Label) -> Int {
-  @settled(ledger, kind) + @brought.values().sum(shares => units(ledger, shares, kind))
-}
-
-spec fn belongs_to(ledger: Ledger, version: Version, holder: Label, kind: Label) -> Bool {
-  ledger.reported_stack(version) is some(stack) and stack.holder == holder and stack.kind == kind
-}
-
-spec fn units_of(ledger: Ledger, shares: [Share], holder: Label, kind: Label) -> Int {
-  shares.sum(share => if belongs_to(ledger, share.version, holder, kind) {
-    share.amount
-  } else {
-    0
+spec fn Flow.spent_by(self, ledger: Ledger, kind: Label, holder: Label?) -> Int {
+  @spent.entry_list().sum(each => {
+    is_counted =
+      ledger.reported_stack(each.key) is some(stack) and shares.counts(stack, kind, holder)
+    if is_counted { each.value } else { 0 }
   })
 }
 
-spec fn Flow.spent_by(self, ledger: Ledger, holder: Label, kind: Label) -> Int {
-  @spent.entry_list()
-    .sum(each => if belongs_to(ledger, each.key, holder, kind) { each.value } else { 0 })
+spec fn Flow.lost_of(self, kind: Label) -> Int {
+  @lost.sum(loss => if loss.kind == kind { loss.amount } else { 0 })
 }
 
-// What a holder has spent, still holds, or is bringing into events that are still to be followed.
-spec fn Flow.debt(self, ledger: Ledger, holder: Label, kind: Label) -> Int {
-  @spent_by(ledger, holder, kind)
-    + units_of(ledger, @held, holder, kind)
-    + @brought.values().sum(shares => units_of(ledger, shares, holder, kind))
+spec fn Flow.seized(self, kind: Label) -> Int {
+  @lost.sum(loss => if loss.is_seized and loss.kind == kind { loss.amount } else { 0 })
 }
 
-// How much more of a kind a holder brought into a craft than it gave back to them.
-spec fn shortfall(
-  ledger: Ledger,
-  shares: [Share],
-  outputs: [Stack],
-  holder: Label,
-  kind: Label,
-) -> Int {
-  max(0, units_of(ledger, shares, holder, kind) - change.held_by(outputs, holder, kind))
+spec fn Flow.settled(self, ledger: Ledger, kind: Label) -> Int {
+  units(@held, kind, none) + @spent_by(ledger, kind, none) + @lost_of(kind)
+}
+
+spec fn Flow.total(self, ledger: Ledger, kind: Label) -> Int {
+  @settled(ledger, kind) + @on_its_way(kind, none)
+}
+
+spec fn Flow.debt(self, ledger: Ledger, kind: Label, holder: Label) -> Int {
+  @spent_by(ledger, kind, holder) + @in_play(kind, holder)
+}
+
+// ## Whether shares agree with the stored events
+
+// Whether a share's stack is the one that its maker reported.
+spec fn is_real(ledger: Ledger, share: Share) -> Bool {
+  ledger.reported_stack(Version { item: share.stack.item, maker: share.maker }) == some(share.stack)
 }
 
 // Whether nothing has consumed the version, and its stack has that many units.
 spec fn is_there(ledger: Ledger, share: Share) -> Bool {
-  ledger.times_named(share.version) == 0 and fits(ledger, share)
+  ledger.times_named(Version { item: share.stack.item, maker: share.maker }) == 0
+    and is_real(ledger, share)
+    and 0 < share.amount <= share.stack.quantity
 }
 
-spec fn fits(ledger: Ledger, share: Share) -> Bool {
-  ledger.reported_stack(share.version) is some(stack) and share.amount <= stack.quantity
-}
-
-// Whether each of `stacks` is all or part of a different output of the event.
-spec fn are_within_outputs(ledger: Ledger, id: EventId, stacks: [Stack]) -> Bool {
-  stacks.all_distinct(stack => stack.item) and every stack in stacks {
-    ledger.reported_stack(Version { item: stack.item, maker: id }) is some(made)
-      and made.kind == stack.kind
-      and made.holder == stack.holder
-      and stack.quantity <= made.quantity
+spec fn Flow.brings_real_stacks(self, ledger: Ledger) -> Bool {
+  every _, inputs in @brought {
+    every share in inputs { is_real(ledger, share) }
   }
 }
 
-// Whether each has the kind and the holder of its version.
-spec fn are_reported(ledger: Ledger, brought: [Brought]) -> Bool {
-  every each in brought {
-    ledger.reported_stack(each.version) is some(made)
-      and made.kind == each.kind
-      and made.holder == each.holder
-  }
+spec fn Flow.lists_no_stack_twice(self) -> Bool {
+  @held.all_distinct(share => (share.stack.item, share.maker))
 }
-
-spec fn Flow.lists_no_stack_twice(self) -> Bool { @held.all_distinct(share => share.version) }
 
 // That holds so far, and none of this event's outputs is listed yet.
 spec fn Flow.is_ready_for(self, id: EventId) -> Bool {
-  @lists_no_stack_twice() and every share in @held { share.version.maker != id }
+  @lists_no_stack_twice() and every share in @held { share.maker != id }
 }
 
 // Whether a loss is marked as seized exactly if its event is a SEIZE.
@@ -105,13 +82,38 @@ spec fn Flow.marks_just_seizures(self, ledger: Ledger) -> Bool {
   }
 }
 
-spec fn Flow.seized(self, kind: Label) -> Int {
-  @lost.sum(loss => if loss.is_seized and loss.kind == kind { loss.amount } else { 0 })
+// ## What following one event may do
+
+// Whether each new share fits its stack, and each that's held is in an output of this event.
+spec fn Flow.has_placed_outputs(self, before: Flow, ledger: Ledger, id: EventId) -> Bool {
+  @brings_real_stacks(ledger)
+    and (every share in @held {
+      before.held.has(share) or (share.maker == id and is_there(ledger, share))
+    })
+    and (if before.is_ready_for(id) { @lists_no_stack_twice() })
 }
 
-// How much of a share is among the units that a SEIZE of its stack removed, if those go first.
-spec fn recovered(ledger: Ledger, share: Share, kept: [Stack], kind: Label) -> Int {
-  input = ledger.reported_stack(share.version) else return 0
-  removed = input.quantity - balance.units(kept, kind)
-  if input.kind == kind and removed > 0 { min(share.amount, removed) } else { 0 }
+// What a SEIZE removes comes off the share that it's brought. The total stays the same, so those
+// units are neither passed on nor owed.
+spec fn Flow.credits_seizure(self, before: Flow, inputs: [Share], kept: [Stack]) -> Bool {
+  if inputs is [share] {
+    every kind: Label {
+      @seized(kind) == before.seized(kind) + shares.recovered(share, kept, kind)
+    }
+  }
+}
+
+// A craft changes nobody's debt, and only what its holder didn't get back becomes spent.
+spec fn Flow.keeps_debts(
+  self,
+  before: Flow,
+  ledger: Ledger,
+  inputs: [Share],
+  outputs: [Stack],
+) -> Bool {
+  every kind: Label, holder: Label {
+    used_up = max(0, units(inputs, kind, holder) - shares.room(outputs, kind, holder))
+    @debt(ledger, kind, holder) == before.debt(ledger, kind, holder)
+      and @spent_by(ledger, kind, holder) == before.spent_by(ledger, kind, holder) + used_up
+  }
 }
