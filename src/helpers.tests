@@ -4,6 +4,7 @@ import ./intake
 import ./ledger { Ledger }
 import ./protocol { WorldRequest }
 import ./reports
+import ./wording
 
 const roster: List<World> = ["busan", "daegu", "seoul"]
 
@@ -52,7 +53,7 @@ pub fn old_ledger_after(lines: [Str]) -> Ledger {
 pub fn ask(ledger: Ledger, line: Str) -> List<Text> {
   query = protocol.parse_query(line) else panic("malformed: {line}")
   text = match reports.outline(ledger, roster, query) {
-    :found(topics) => reports.describe(ledger, roster, topics)
+    :found(topics) => wording.describe(ledger, roster, topics)
     :unknown => return ["ERR unknown"]
     :unforked => return ["ERR unforked"]
   }

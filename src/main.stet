@@ -15,10 +15,11 @@ import ./ledger { database, Ledger }
 import ./reports
 import ./staff
 import ./talk
+import ./wording
 
 // There's no way to the findings or to the ledger's changes but through a sign-in.
 claim never uses reports.outline except [staff.serve]
-claim never uses reports.describe except [staff.serve]
+claim never uses wording.describe except [staff.serve]
 claim never uses store.read_state except [staff.serve]
 claim never uses saved_state.Database.change except [intake.serve]
 claim never uses staff.serve except [talk.run_session]

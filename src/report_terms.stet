@@ -18,8 +18,8 @@ spec fn belongs(ledger: Ledger, roster: [World], query: Query, topic: Topic) -> 
       topic is :event(id) and ledger.events.row(id) is some(event) and not ledger.is_sound(event)
     :worlds => topic is :world(world) and roster.has(world)
     :history(item) => is_in_history(ledger, item, topic)
-    :origin(version) => is_in_origin(ledger, version, topic)
-    :trace(version) => is_in_aftermath(ledger, version, topic)
+    :origin(version) => origin.is_in_origin(ledger, version, topic)
+    :trace(version) => is_in_trace(ledger, version, topic)
     :recall(version) => topic is :amounts(_) or finding_about(ledger, topic) == some(version)
     :recall_all => topic is :amounts(_)
       or (finding_about(ledger, topic) is some(version) and ledger.times_named(version) >= 2)
@@ -39,29 +39,6 @@ spec fn is_in_forks(ledger: Ledger, topic: Topic) -> Bool {
   }
 }
 
-spec fn rivals_consumed(ledger: Ledger, rivals: [RivalKey], version: Version) -> Bool {
-  any key in rivals { ledger.rival_consumed(key, version) }
-}
-
-// Whether one of these rivals consumed a version, and so did a recorded event or another of them.
-spec fn is_disputed(ledger: Ledger, rivals: [RivalKey], version: Version) -> Bool {
-  any key in rivals {
-    ledger.rival_consumed(key, version)
-      and (ledger.times_named(version) > 0
-        or any other in rivals { other != key and ledger.rival_consumed(other, version) })
-  }
-}
-
-// The version that a finding is about, if the finding is true.
-spec fn finding_about(ledger: Ledger, topic: Topic) -> Version? {
-  match topic {
-    :fork(version) if ledger.times_named(version) >= 2 => version
-    :gap(version) if not ledger.was_made(version) => version
-    :held(version) if ledger.times_named(version) == 0 => version
-    else => none
-  }
-}
-
 spec fn is_in_history(ledger: Ledger, item: Label, topic: Topic) -> Bool {
   if topic is :event(id) {
     return any version: Version {
@@ -74,31 +51,14 @@ spec fn is_in_history(ledger: Ledger, item: Label, topic: Topic) -> Bool {
     and ledger.mentions(version)
 }
 
-// Whether `earlier` is the version itself, or went into it.
-spec fn is_behind(ledger: Ledger, earlier: Version, version: Version) -> Bool {
-  earlier == version or any id: EventId {
-    lineage.is_ancestor(ledger, id, version) and ledger.did_consume(id, earlier)
-  }
-}
-
-spec fn is_in_origin(ledger: Ledger, version: Version, topic: Topic) -> Bool {
-  if topic is :gains(id) {
-    return lineage.is_ancestor(ledger, id, version) and ledger.has_gained(id)
-  }
-
-  topic is not :held(_)
-    and finding_about(ledger, topic) is some(earlier)
-    and is_behind(ledger, earlier, version)
-}
-
-spec fn is_in_aftermath(ledger: Ledger, version: Version, topic: Topic) -> Bool {
+spec fn is_in_trace(ledger: Ledger, version: Version, topic: Topic) -> Bool {
   if topic is :event(id) { return lineage.is_descendant(ledger, id, version) }
   later = finding_about(ledger, topic) else return false
   later == version
     or (ledger.was_made(later) and lineage.is_descendant(ledger, later.maker, version))
 }
 
-// The part of an aftermath that some of its events account for.
+// The part of a TRACE that some of its events account for.
 spec fn is_about(ledger: Ledger, version: Version, ids: [EventId], topic: Topic) -> Bool {
   if topic is :event(id) { return ids.has(id) }
   later = finding_about(ledger, topic) else return false

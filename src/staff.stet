@@ -5,13 +5,14 @@ import ./events { World }
 import ./ledger { database }
 import ./protocol { Query }
 import ./reports
+import ./wording
 
 const max_query_size = 1_024
 const topics_per_read = 64
 
 pub fn serve(edit connection: listener.Connection, roster: [World]) {
   // No world is left out of those that a gap waits for.
-  claim before reports.describe(_, awaited, _) { awaited == roster }
+  claim before wording.describe(_, awaited, _) { awaited == roster }
 
   connection.send("OK\n")
   loop {
@@ -45,7 +46,7 @@ fn answer(edit connection: listener.Connection, roster: [World], query: Query) {
 
   for piece in topics.chunks(topics_per_read) {
     connection.send(
-      store.read_state(copy snapshot, ledger => reports.describe(ledger, roster, piece))
+      store.read_state(copy snapshot, ledger => wording.describe(ledger, roster, piece))
     )
   }
 
