@@ -3,7 +3,9 @@ import ./events { EventId, World }
 import ./intake
 import ./ledger { Ledger }
 import ./protocol { WorldRequest }
+import ./recall
 import ./reports
+import ./topics { forks_among }
 import ./wording
 
 const roster: List<World> = ["busan", "daegu", "seoul"]
@@ -52,10 +54,15 @@ pub fn old_ledger_after(lines: [Str]) -> Ledger {
 // Returns the lines of the answer, with times as `send` takes them.
 pub fn ask(ledger: Ledger, line: Str) -> List<Text> {
   query = protocol.parse_query(line) else panic("malformed: {line}")
-  text = match reports.outline(ledger, roster, query) {
-    :found(topics) => wording.describe(ledger, roster, topics)
+  topics = match reports.outline(ledger, roster, query) {
+    :found(found) => found
     :unknown => return ["ERR unknown"]
     :unforked => return ["ERR unforked"]
+  }
+
+  var text = wording.describe(ledger, roster, topics)
+  if query.is_recall() {
+    text.add(recall.amounts(ledger, forks_among(topics)).join(""))
   }
 
   text.lines().map(each => each.replace("2027-01-07T", "").replace(":00.000Z", ""))

@@ -12,6 +12,7 @@ import server/saved_state_disk
 import server/store
 import ./intake
 import ./ledger { database, Ledger }
+import ./recall
 import ./reports
 import ./staff
 import ./talk
@@ -20,6 +21,7 @@ import ./wording
 // There's no way to the findings or to the ledger's changes but through a sign-in.
 claim never uses reports.outline except [staff.serve]
 claim never uses wording.describe except [staff.serve]
+claim never uses recall.amounts except [staff.serve]
 claim never uses store.read_state except [staff.serve]
 claim never uses saved_state.Database.change except [intake.serve]
 claim never uses staff.serve except [talk.run_session]

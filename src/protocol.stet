@@ -26,6 +26,8 @@ pub type Query =
   | recall(Version)
   | recall_all
 
+pub fn Query.is_recall(self) -> Bool { self is :recall(_) | :recall_all }
+
 pub fn parse_query(line: [u8]) -> Query? {
   match (try line.utf8()).words().list()[..] {
     ["FORKS"] => :forks

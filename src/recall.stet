@@ -4,8 +4,9 @@ import ./ledger { Ledger }
 import ./shares { Share }
 import ./surplus { Flow, Loss }
 
-// An outline is copied in one step, while the worlds wait. That's slow if each line is apart.
-const lines_per_piece = 32
+// The result of a read is copied in one step, while the worlds wait. That's slow if it has millions
+// of small parts, so the amounts leave their read as large pieces of text, and not as topics.
+const lines_per_piece = 2_048
 
 data Debt { holder: Label, kind: Label, amount: i128 }
 

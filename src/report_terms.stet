@@ -9,6 +9,10 @@ spec fn is_known(ledger: Ledger, query: Query) -> Bool {
   }
 }
 
+spec fn is_unforked(ledger: Ledger, query: Query) -> Bool {
+  query is :recall(version) and ledger.mentions(version) and ledger.times_named(version) < 2
+}
+
 spec fn belongs(ledger: Ledger, roster: [World], query: Query, topic: Topic) -> Bool {
   match query {
     :forks => is_in_forks(ledger, topic)
@@ -20,9 +24,18 @@ spec fn belongs(ledger: Ledger, roster: [World], query: Query, topic: Topic) -> 
     :history(item) => is_in_history(ledger, item, topic)
     :origin(version) => origin.is_in_origin(ledger, version, topic)
     :trace(version) => is_in_trace(ledger, version, topic)
-    :recall(version) => topic is :amounts(_) or finding_about(ledger, topic) == some(version)
-    :recall_all => topic is :amounts(_)
-      or (finding_about(ledger, topic) is some(version) and ledger.times_named(version) >= 2)
+    :recall(version) => finding_about(ledger, topic) == some(version)
+    :recall_all =>
+      finding_about(ledger, topic) is some(version) and ledger.times_named(version) >= 2
+  }
+}
+
+// Whether an answer has to have a topic, whatever the indexes on disk give.
+spec fn is_due(ledger: Ledger, roster: [World], query: Query, topic: Topic) -> Bool {
+  match query {
+    :forks => is_about_open_rivals(ledger, topic)
+    :gaps | :recall_all => false
+    else => belongs(ledger, roster, query, topic)
   }
 }
 
@@ -36,6 +49,42 @@ spec fn is_in_forks(ledger: Ledger, topic: Topic) -> Bool {
           or any other: RivalKey { other != key and ledger.rival_consumed(other, version) })
     }
     else => false
+  }
+}
+
+// An open rival, or a version that one of them and something else consumed.
+spec fn is_about_open_rivals(ledger: Ledger, topic: Topic) -> Bool {
+  match topic {
+    :rival(key) => ledger.is_open(key)
+    :disputed(version) => any key: RivalKey {
+      is_open_use(ledger, key, version)
+        and ((any id: EventId { ledger.did_consume(id, version) })
+          or any other: RivalKey { other != key and is_open_use(ledger, other, version) })
+    }
+    else => false
+  }
+}
+
+spec fn is_open_use(ledger: Ledger, key: RivalKey, version: Version) -> Bool {
+  ledger.is_open(key) and ledger.rival_consumed(key, version)
+}
+
+// Whether a FORKS has just these rivals, and just the versions that they dispute.
+spec fn has_disputes(ledger: Ledger, found: [Topic], rivals: [RivalKey]) -> Bool {
+  if ledger.is_valid() {
+    (every key: RivalKey { found.has(:rival(key)) == rivals.has(key) })
+      and (every version: Version {
+        found.has(:disputed(version)) == disputes.is_disputed(ledger, rivals, version)
+      })
+  }
+}
+
+// Whether a RECALL lists just these forks, each with its gap if it has one.
+spec fn recalls_just(ledger: Ledger, found: [Topic], forks: [Version]) -> Bool {
+  if ledger.is_valid() {
+    topics.listed_forks(found) == forks and every fork in forks {
+      found.has(:fork(fork)) and found.has(:gap(fork)) != ledger.was_made(fork)
+    }
   }
 }
 

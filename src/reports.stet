@@ -1,5 +1,4 @@
-// Answers the staff's questions. An answer can be very long, so it's made in two parts: `outline`
-// finds what it's about, and `wording.describe` writes a piece of it at a time.
+// Chooses the topics of each query's answer. It writes no lines: see `staff.answer` for that.
 part report_terms
 
 import ./disputes
@@ -8,7 +7,6 @@ import ./ledger { Ledger, RivalKey }
 import ./lineage
 import ./origin
 import ./protocol { Query }
-import ./recall
 import ./topics { all_findings, finding_about, findings, Topic }
 
 pub type Outline =
@@ -19,88 +17,32 @@ pub type Outline =
 // `roster` is every world that may report, including any that never has.
 pub fn outline(ledger: Ledger, roster: [World], query: Query) -> Outline {
   claim if ledger.is_valid() { (result is not :unknown) == is_known(ledger, query) }
-  claim if ledger.is_valid() {
-    (result is :unforked)
-      == (query is :recall(version)
-        and ledger.mentions(version)
-        and ledger.times_named(version) < 2)
-  }
+  claim if ledger.is_valid() { (result is :unforked) == is_unforked(ledger, query) }
 
+  // Nothing is false, and nothing is left out, unless an index on disk leaves it out.
   claim if ledger.is_valid() and result is :found(found) {
-    every topic in found { belongs(ledger, roster, query, topic) }
-  }
-
-  claim if ledger.is_valid()
-      and result is :found(found)
-      and query is not :forks | :gaps | :recall(_) | :recall_all {
-    every topic: Topic {
-      if belongs(ledger, roster, query, topic) { found.has(topic) }
-    }
-  }
-
-  // FORKS and GAPS have all that their indexes give (see `indexes_list_just_forks_and_gaps`).
-  claim if query is :forks and result is :found(found) {
-    any Ledger.forks(_) returned listed {
-      every version in listed { found.has(:fork(version)) }
-    }
-  }
-
-  claim if ledger.is_valid() and query is :forks and result is :found(found) {
-    any Ledger.open_rivals(_) returned listed {
-      (every key: RivalKey { found.has(:rival(key)) == listed.has(key) })
-        and (every version: Version {
-          found.has(:disputed(version)) == disputes.is_disputed(ledger, listed, version)
-        })
-    }
-  }
-
-  // No open rival is left out, and nor is any version that one of them and something else consumed.
-  claim if ledger.is_valid() and query is :forks and result is :found(found) {
-    (every key: RivalKey {
-      if ledger.is_open(key) { found.has(:rival(key)) }
-    })
-      and (every key: RivalKey, id: EventId, version: Version {
-        if ledger.is_open(key)
-            and ledger.rival_consumed(key, version)
-            and ledger.did_consume(id, version) {
-          found.has(:disputed(version))
-        }
-      })
-      and (every a: RivalKey, b: RivalKey, version: Version {
-        if a != b
-            and ledger.is_open(a)
-            and ledger.is_open(b)
-            and ledger.rival_consumed(a, version)
-            and ledger.rival_consumed(b, version) {
-          found.has(:disputed(version))
-        }
+    (every topic in found { belongs(ledger, roster, query, topic) })
+      and (every topic: Topic {
+        if is_due(ledger, roster, query, topic) { found.has(topic) }
       })
   }
 
-  claim if query is :gaps and result is :found(found) {
-    any Ledger.gaps(_) returned listed {
-      every version in listed { found.has(:gap(version)) }
-    }
-  }
-
-  // A RECALL accounts for just the forks that were asked for, and lists each, with its gap if any.
-  claim before recall.amounts(_, forks) {
-    if query is :recall(version) {
-      forks == [version]
-    } else {
-      any Ledger.forks(_) returned listed { forks == listed }
-    }
-  }
-
-  claim if ledger.is_valid() and query is :recall(_) | :recall_all and result is :found(found) {
-    any recall.amounts(_, forks) returned _ {
-      every fork in forks {
-        found.has(:fork(fork)) and found.has(:gap(fork)) != ledger.was_made(fork)
+  // It has all that those indexes give (see `indexes_list_just_forks_and_gaps`).
+  claim if result is :found(found) {
+    match query {
+      :forks => (any Ledger.forks(_) returned listed {
+        every fork in listed { found.has(:fork(fork)) }
+      }) and (any Ledger.open_rivals(_) returned listed { has_disputes(ledger, found, listed) })
+      :gaps => any Ledger.gaps(_) returned listed {
+        every gap in listed { found.has(:gap(gap)) }
       }
+      :recall_all => any Ledger.forks(_) returned listed { recalls_just(ledger, found, listed) }
+      :recall(version) => recalls_just(ledger, found, [version])
+      else => true
     }
   }
 
-  topics: List<Topic> = match query {
+  chosen: List<Topic> = match query {
     :forks => ledger.forks().map(version => Topic.fork(version))
       + disputes.outline(ledger, ledger.open_rivals())
     :gaps => ledger.gaps().map(version => Topic.gap(version))
@@ -111,16 +53,11 @@ pub fn outline(ledger: Ledger, roster: [World], query: Query) -> Outline {
     :trace(version) => trace_topics(ledger, version) else return :unknown
     :recall(version) if not ledger.knows(version) => return :unknown
     :recall(version) if not ledger.version(version).is_fork() => return :unforked
-    :recall(version) => account(ledger, [version])
-    :recall_all => account(ledger, ledger.forks())
+    :recall(version) => all_findings(ledger, [version])
+    :recall_all => all_findings(ledger, ledger.forks())
   }
 
-  :found(topics)
-}
-
-// Some forks, and then where their surplus is.
-fn account(ledger: Ledger, forks: [Version]) -> List<Topic> {
-  all_findings(ledger, forks) + recall.amounts(ledger, forks).map(lines => Topic.amounts(lines))
+  :found(chosen)
 }
 
 fn history_topics(ledger: Ledger, item: Label) -> List<Topic>? {

@@ -4,7 +4,9 @@ import server/store
 import ./events { World }
 import ./ledger { database }
 import ./protocol { Query }
+import ./recall
 import ./reports
+import ./topics { forks_among, listed_forks }
 import ./wording
 
 const max_query_size = 1_024
@@ -34,7 +36,20 @@ fn read_query(edit connection: listener.Connection) -> Query? {
   protocol.parse_query(line)
 }
 
+// An answer can be very long, so its topics are chosen first, and then written a few at a time. A
+// RECALL's topics are its forks, and it goes on to say where their surplus is.
 fn answer(edit connection: listener.Connection, roster: [World], query: Query) {
+  // A RECALL that isn't refused accounts for just the forks that it lists.
+  claim before recall.amounts(_, forks) {
+    any reports.outline(_, _, asked) returned chosen {
+      asked == query and chosen is :found(listed) and forks == listed_forks(listed)
+    }
+  }
+
+  claim if succeeds and query is :recall(_) | :recall_all {
+    recall.amounts returned _ or reports.outline returned :unknown | :unforked
+  }
+
   connection.flush()  // Earlier answers mustn't wait for this one.
   snapshot = database.state()
   outline = store.read_state(copy snapshot, ledger => reports.outline(ledger, roster, query))
@@ -48,6 +63,11 @@ fn answer(edit connection: listener.Connection, roster: [World], query: Query) {
     connection.send(
       store.read_state(copy snapshot, ledger => wording.describe(ledger, roster, piece))
     )
+  }
+
+  if query.is_recall() {
+    amounts = store.read_state(copy snapshot, ledger => recall.amounts(ledger, forks_among(topics)))
+    for piece in amounts { connection.send(piece) }
   }
 
   connection.send("OK\n")

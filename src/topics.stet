@@ -11,7 +11,12 @@ pub type Topic =
   | world(World)
   | rival(RivalKey)
   | disputed(Version)
-  | amounts(Text)  // Some whole lines of a RECALL.
+
+pub fn forks_among(topics: [Topic]) -> List<Version> {
+  claim result == listed_forks(topics)
+
+  topics.filter_map(topic => if topic is :fork(version) { some(version) } else { none })
+}
 
 // A finding is that a version is a fork, is a gap or is held.
 pub fn all_findings(ledger: Ledger, versions: [Version]) -> List<Topic> {
@@ -21,8 +26,18 @@ pub fn all_findings(ledger: Ledger, versions: [Version]) -> List<Topic> {
     }
   }
 
+  claim if ledger.is_valid() and versions.all(version => ledger.times_named(version) >= 2) {
+    listed_forks(result) == versions
+  }
+
   var topics = List<Topic>()
-  for version in versions { topics.append(findings(ledger, version)) }
+  for done, version in versions {
+    invariant if ledger.is_valid() and versions.all(each => ledger.times_named(each) >= 2) {
+      listed_forks(topics) == versions[..done]
+    }
+
+    topics.append(findings(ledger, version))
+  }
 
   topics
 }
@@ -33,6 +48,10 @@ pub fn findings(ledger: Ledger, version: Version) -> List<Topic> {
     every topic: Topic {
       result.has(topic) == (finding_about(ledger, topic) == some(version))
     }
+  }
+
+  claim if ledger.is_valid() and ledger.times_named(version) >= 2 {
+    listed_forks(result) == [version]
   }
 
   facts = ledger.version(version)
@@ -51,4 +70,8 @@ pub spec fn finding_about(ledger: Ledger, topic: Topic) -> Version? {
     :held(version) if ledger.times_named(version) == 0 => version
     else => none
   }
+}
+
+pub spec fn listed_forks(topics: [Topic]) -> [Version] {
+  topics.flat_map(topic => if topic is :fork(version) { [version] } else { [] })
 }

@@ -18,7 +18,6 @@ pub fn describe(ledger: Ledger, roster: [World], topics: [Topic]) -> Text {
       :world(world) => text.add(world_lines(ledger, world))
       :rival(key) => text.add("rival {key.0} {protocol.event_text(ledger.rival(key))}\n")
       :disputed(version) => text.add("disputed {version}\n")
-      :amounts(lines) => text.add(lines)
     }
   }
 
