@@ -42,7 +42,9 @@ pub fn ledger_after(lines: [Str]) -> Ledger {
 // reached.
 pub fn record_as_old_data(edit ledger: Ledger, line: Str) {
   (world, :report(serial, event)) = parse(line) else panic("not an event: {line}")
-  expect ledger.record(EventId { world, serial }, event) is :new
+  id = EventId { world, serial }
+  expect ledger.receipt_for(id, event) is :new | :looks_ahead
+  ledger.record(id, event)
 }
 
 pub fn old_ledger_after(lines: [Str]) -> Ledger {

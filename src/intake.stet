@@ -63,11 +63,7 @@ pub fn apply_all(edit ledger: Ledger, world: World, batch: [WorldRequest]) -> Li
   }
 
   // Within a world, each new link leads to an earlier event, so new events make no circle there.
-  claim every id: EventId {
-    if (old ledger).events.row(id) is none and ledger.events.row(id) is some(event) {
-      looks_only_back(id, event)
-    }
-  }
+  claim new_events_look_back(old ledger, ledger)
 
   claim ledger.caught_up_to(world) == (old ledger).caught_up_to(world) or any request in batch {
     vouches_for(request, ledger.caught_up_to(world), ledger.last_serial(world))
@@ -110,11 +106,7 @@ pub fn apply_all(edit ledger: Ledger, world: World, batch: [WorldRequest]) -> Li
   var replies = List<Reply>()
   for request in batch {
     // Without this, the proof needs a long search.
-    invariant every id: EventId {
-      if (old ledger).events.row(id) is none and ledger.events.row(id) is some(event) {
-        looks_only_back(id, event)
-      }
-    }
+    invariant new_events_look_back(old ledger, ledger)
 
     reply = apply(edit ledger, world, request)
     replies.push(reply)
@@ -143,19 +135,7 @@ fn apply(edit ledger: Ledger, world: World, request: WorldRequest) -> Reply {
       or reports(request, id, ledger.events.row(id))
   }
 
-  claim every id: EventId {
-    if (old ledger).events.row(id) is none and ledger.events.row(id) is some(event) {
-      looks_only_back(id, event)
-    }
-  }
-
-  // A new event consumes nothing that its own world has yet to report.
-  claim every id: EventId, input: Version {
-    is_new_use = ledger.did_consume(id, input) and not (old ledger).did_consume(id, input)
-    if (old ledger).is_valid() and is_new_use and input.maker.world == world {
-      (old ledger).events.row(input.maker) is not none
-    }
-  }
+  claim new_events_look_back(old ledger, ledger)
 
   claim ledger.last_serial(world) >= (old ledger).last_serial(world)
   spec mark = (old ledger).caught_up_to(world)
@@ -195,15 +175,18 @@ fn apply(edit ledger: Ledger, world: World, request: WorldRequest) -> Reply {
   match request {
     :report(serial, event) => {
       id = EventId { world, serial }
-
-      // The parser can't refuse this, since older data may have such events, which can be resent.
-      if event.looks_ahead(id) and ledger.would_be_new(id) { return :refused("malformed") }
-
-      receipt = ledger.record(id, event)
-      if receipt is :conflict { ledger.add_rival(id, event) }
-      match receipt {
-        :new | :resent => :ok("{serial} {receipt.name}")
-        :conflict | :skipped => :refused("{receipt.name} {serial}")
+      match ledger.receipt_for(id, event) {
+        :new => {
+          ledger.record(id, event)
+          :ok("{serial} new")
+        }
+        :resent => :ok("{serial} resent")
+        :conflict => {
+          ledger.add_rival(id, event)
+          :refused("conflict {serial}")
+        }
+        :skipped => :refused("skipped {serial}")
+        :looks_ahead => :refused("malformed")
       }
     }
     :checkpoint => :ok("{ledger.last_arrival}")
@@ -234,6 +217,14 @@ spec fn speaks_for_itself(before: Ledger, after: Ledger, world: World) -> Bool {
         or (after.caught_up_to(other) == before.caught_up_to(other)
           and after.refusals.row(other) == before.refusals.row(other))
     })
+}
+
+spec fn new_events_look_back(before: Ledger, after: Ledger) -> Bool {
+  every id: EventId {
+    if before.events.row(id) is none and after.events.row(id) is some(event) {
+      looks_only_back(id, event)
+    }
+  }
 }
 
 spec fn looks_only_back(id: EventId, event: Event) -> Bool {

@@ -82,44 +82,61 @@ pub Ledger is saved_state.Stored {
 
 // ## Recording
 
-// What became of a reported event. Only a new one changes the ledger.
+// What's to be done with a reported event. Only a new one is recorded.
 pub type Receipt =
   | new
-  | resent    // The ledger already has this very event.
-  | conflict  // The world has used this serial for a different event.
-  | skipped   // An earlier event of this world hasn't arrived.
+  | resent       // The ledger already has this very event.
+  | conflict     // The world has used this serial for a different event.
+  | skipped      // An earlier event of this world hasn't arrived.
+  | looks_ahead  // It would consume its own output, or a later one of its world.
 
-pub fn Ledger.record(edit self, id: EventId, event: CheckedEvent) -> Receipt {
-  // The next event of a world is always taken, and one that's sent again changes nothing.
-  spec stored_before = old @events.row(id)
-  spec is_next = id.serial == (old self).last_serial(id.world) + 1
-  claim (result is :new) == (stored_before is none and is_next)
-  claim if (old self).is_valid() { (result is :new) == is_next }
-  claim (result is :resent) == (stored_before == some(event))
-  claim (result is :conflict) == (stored_before is some(stored) and stored != event)
-  claim if result is not :new { identical(self, old self) }
-
-  // A new event is stored, and counts as one use for each time that it names a version.
-  claim if result is :new {
-    @events.row(id) == some(event) and @last_serial(id.world) == id.serial
+pub fn Ledger.receipt_for(self, id: EventId, event: Event) -> Receipt {
+  // The next event of a world is always taken, unless it looks ahead.
+  claim (result is :new | :looks_ahead) == @is_next(id)
+  claim if @is_valid() {
+    (result is :new | :looks_ahead) == (id.serial == @last_serial(id.world) + 1)
   }
 
-  claim @events.differs_only_at(old @events, id)
-  claim if result is :new {
-    every version: Version {
-      @uses(version) == (old self).uses(version) + event.inputs.count(input => input == version)
+  claim (result is :resent) == (@events.row(id) == some(event))
+  claim (result is :conflict) == (@events.row(id) is some(stored) and stored != event)
+
+  // A new event consumes nothing that its own world has yet to report.
+  claim if @is_valid() and result is :new {
+    every input in event.inputs {
+      if input.maker.world == id.world { @events.row(input.maker) is not none }
     }
+  }
+
+  if @events.get(id) is some(stored) {
+    return if stored == event { :resent } else { :conflict }
+  }
+
+  if id.serial != @progress(id.world).last_serial + 1 { return :skipped }
+
+  // This comes last, and not in the parser, since older data has such events, which can be resent.
+  if event.looks_ahead(id) { :looks_ahead } else { :new }
+}
+
+// It takes even an event that looks ahead, so that tests can load what older builds recorded.
+pub fn Ledger.record(edit self, id: EventId, event: CheckedEvent) {
+  proved require @is_next(id)
+
+  // The event is stored, and counts as one use for each time that it names a version.
+  claim @events.row(id) == some(event) and @last_serial(id.world) == id.serial
+  claim @events.differs_only_at(old @events, id)
+  claim every version: Version {
+    @uses(version) == (old self).uses(version) + event.inputs.count(input => input == version)
   }
 
   claim if (old self).is_valid() { @is_valid() }
 
-  // A new event ends its own world's refusal, and touches no rival.
-  claim if result is :new { @refusals.row(id.world) is none }
+  // It ends its own world's refusal, and touches no rival.
+  claim @refusals.row(id.world) is none
   claim @refusals.differs_only_at(old @refusals, id.world)
   claim identical(@rivals, old @rivals)
 
-  // A new event takes the next arrival, which is what its inputs wait for if it's their first use.
-  claim if result is :new { @last_arrival == old @last_arrival + 1 }
+  // It takes the next arrival, which is what its inputs wait for if it's their first use.
+  claim @last_arrival == old @last_arrival + 1
   claim every version: Version {
     if (old self).uses(version) == 0 and @uses(version) > 0 {
       @first_used_at(version) == @last_arrival
@@ -141,13 +158,7 @@ pub fn Ledger.record(edit self, id: EventId, event: CheckedEvent) -> Receipt {
     if (old self).uses(version) > 0 { @first_used_at(version) == (old self).first_used_at(version) }
   }
 
-  if @events.get(id) is some(stored) {
-    return if stored == event { :resent } else { :conflict }
-  }
-
-  progress = @progress(id.world)
-  if id.serial != progress.last_serial + 1 { return :skipped }
-  @worlds.put(id.world, Progress { ..progress, last_serial: id.serial })
+  @worlds.put(id.world, Progress { ..@progress(id.world), last_serial: id.serial })
   @refusals.remove(id.world)
   @events.put(id, event)  // `insert` would look for it on disk again.
   @last_arrival += 1
@@ -156,11 +167,6 @@ pub fn Ledger.record(edit self, id: EventId, event: CheckedEvent) -> Receipt {
   if @verdict(event) is not :sound { @unsettled.put(id, Unsettled {}) }
   @settle_consumers(event.outputs, id)
   proof if (old self).is_valid() { sound_events_stay_sound(old self, self) }
-  :new
-}
-
-pub fn Ledger.would_be_new(self, id: EventId) -> Bool {
-  not @events.has(id) and id.serial == @progress(id.world).last_serial + 1
 }
 
 pub fn Ledger.note_refusal(edit self, world: World, reason: Text) {

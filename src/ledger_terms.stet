@@ -21,6 +21,10 @@ pub proof fn new_ledger_is_valid() { claim Ledger {}.is_valid() }
 
 pub spec fn Ledger.last_serial(self, world: World) -> Int { @worlds.row(world)?.last_serial else 0 }
 
+pub spec fn Ledger.is_next(self, id: EventId) -> Bool {
+  @events.row(id) is none and id.serial == @last_serial(id.world) + 1
+}
+
 // A world's stored events are just those from 1 to its last serial, so that is also their count.
 spec fn Ledger.counts_serials(self) -> Bool {
   every id: EventId {
