@@ -4,7 +4,7 @@
 part lineage_terms
 
 import graph { Graph }
-import ./events { Action, EventId, Label, Version }
+import ./events { Action, Event, EventId, Label, Version }
 import ./ledger { Ledger }
 import ./timeline { Node }
 
@@ -33,38 +33,43 @@ pub fn events_touching(ledger: Ledger, versions: [Version]) -> List<EventId> {
   in_order(ledger, found.keys())
 }
 
-// Returns the events that consumed a version, or anything that was made from it.
-pub fn descendants(ledger: Ledger, version: Version) -> List<EventId> {
+// Returns a version's descendants in the order that staff read them.
+pub fn descendants_by_time(ledger: Ledger, version: Version) -> List<EventId> {
   claim if ledger.is_valid() {
     every id: EventId { result.has(id) == is_descendant(ledger, id, version) }
   }
 
   claim result.all_distinct(id => id)
 
-  in_order(ledger, find_descendants(ledger, [version]))
+  in_order(ledger, descendants_unordered(ledger, [version]))
 }
 
+// What a RECALL needs in order to rank a version's uses, and to stop at a cycle.
 pub data Descendant { at: Moment, action: Action, descends_from_itself: Bool }
 
 // Returns the events that descend from any of these versions. Each comes after all that it descends
 // from, apart from those that also descend from it.
-pub fn descent(ledger: Ledger, versions: [Version]) -> Map<EventId, Descendant> {
+pub fn descendants_makers_first(ledger: Ledger, versions: [Version]) -> Map<EventId, Descendant> {
   claim if ledger.is_valid() {
     every id, _ in result { descends_from_any(ledger, id, versions) }
   }
 
-  ids = find_descendants(ledger, versions)
-  nodes = link(ledger, ids)
+  ids = descendants_unordered(ledger, versions)
+  (nodes, actions) = link_with_actions(ledger, ids)
   var found = Map<EventId, Descendant>()
   for (position, descends_from_itself) in timeline.parents_first(nodes) {
-    node = nodes[position]
-    found[ids[position]] = Descendant { at: node.at, action: node.action, descends_from_itself }
+    found[ids[position]] = Descendant {
+      at: nodes[position].at,
+      action: actions[position],
+      descends_from_itself,
+    }
   }
 
   found
 }
 
-fn find_descendants(ledger: Ledger, versions: [Version]) -> List<EventId> {
+// Returns the events that consumed any of these versions, or anything that was made from one.
+fn descendants_unordered(ledger: Ledger, versions: [Version]) -> List<EventId> {
   claim if ledger.is_valid() {
     every id: EventId { result.has(id) == descends_from_any(ledger, id, versions) }
   }
@@ -153,11 +158,12 @@ pub fn forks_in_order(ledger: Ledger, forks: [Version], ids: [EventId]) -> List<
   claim every version: Version { result.has(version) == forks.has(version) }
 
   if forks.size < 2 { return copy forks }
+
+  // The timeline takes the forks in order of time, and says which of them have to move up.
   times = fork_times(ledger, forks)
-  by_time =
-    List.filled_by(forks.size, i => i).sorted_by(i => (times[i], forks[i])).map(i => forks[i])
+  by_time = rearranged(forks, position => (times[position], forks[position]))
   places = timeline.fork_places(link_forks(ledger, by_time, ids))
-  List.filled_by(forks.size, i => i).sorted_by(i => places[i]).map(i => by_time[i])
+  rearranged(by_time, position => places[position])
 }
 
 // The time of each fork's second-earliest use.
@@ -201,22 +207,50 @@ fn in_order(ledger: Ledger, ids: [EventId]) -> List<EventId> {
   claim if ids.all_distinct(id => id) { result.all_distinct(id => id) }
 
   places = timeline.places(link(ledger, ids), ids)
-  List.filled_by(ids.size, i => i).sorted_by(i => places[i]).map(i => ids[i])
+  rearranged(ids, position => places[position])
+}
+
+// Sorts items by a key for each position. Taking the timeline's places only as keys is what lets us
+// prove that nothing is lost or repeated, without proving the timeline.
+fn rearranged<T: Copy + Equal, K: Ordered>(items: [T], key: fn(Size) -> K) -> List<T> {
+  claim every item: T { result.has(item) == items.has(item) }
+
+  positions = List<Size>.filled_by(items.size, position => position)
+  positions.sorted_by(position => key(position)).map(position => items[position])
 }
 
 fn link(ledger: Ledger, ids: [EventId]) -> List<Node> {
+  positions = positions_of(ids)
+  ids.map(id => node_for(ledger, ledger.event(id), positions))
+}
+
+// Reading each event a second time, for its action, would slow a RECALL.
+fn link_with_actions(ledger: Ledger, ids: [EventId]) -> (List<Node>, List<Action>) {
+  positions = positions_of(ids)
+  var actions = List<Action>()
+  nodes = ids.map(id => {
+    event = ledger.event(id)
+    actions.push(event.action)
+    node_for(ledger, event, positions)
+  })
+
+  (nodes, actions)
+}
+
+fn positions_of(ids: [EventId]) -> Map<EventId, Size> {
   var positions = Map<EventId, Size>()
   for position, id in ids { positions[id] = position }
+  positions
+}
 
-  ids.map(id => {
-    event = ledger.event(id)
-    var parents = List<Size>()
-    for version in event.inputs {
-      if positions.get(version.maker) is some(parent) and ledger.is_made(version) {
-        parents.push(parent)
-      }
+// Its parents are those of its inputs' makers that have positions.
+fn node_for(ledger: Ledger, event: Event, positions: Map<EventId, Size>) -> Node {
+  var parents = List<Size>()
+  for version in event.inputs {
+    if positions.get(version.maker) is some(parent) and ledger.is_made(version) {
+      parents.push(parent)
     }
+  }
 
-    Node { at: event.at, action: event.action, parents }
-  })
+  Node { at: event.at, parents }
 }

@@ -93,7 +93,7 @@ fn trace_topics(ledger: Ledger, version: Version) -> List<Topic>? {
 
   if not ledger.knows(version) { return none }
   var topics = findings(ledger, version)
-  ids = lineage.descendants(ledger, version)
+  ids = lineage.descendants_by_time(ledger, version)
   for done, id in ids {
     invariant if ledger.is_valid() {
       every topic: Topic {

@@ -40,7 +40,7 @@ pub fn follow(ledger: Ledger, forks: [Version]) -> Flow {
   claim if ledger.is_valid() { result.lists_no_stack_twice() }
   claim result.marks_just_seizures(ledger)
 
-  descent = lineage.descent(ledger, forks)
+  descent = lineage.descendants_makers_first(ledger, forks)
   var flow = Flow {}
   for done, fork in forks {
     invariant if ledger.is_valid() {

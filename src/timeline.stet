@@ -1,10 +1,10 @@
 // Puts events and forks in order of time. The worlds' clocks may disagree, so where that would put
 // one after another that descends from it, it's moved up.
 import graph { Graph }
-import ./events { Action, EventId }
+import ./events { EventId }
 
 // An event, and the positions of those that made its inputs.
-pub data Node { at: Moment, action: Action, parents: List<Size> }
+pub data Node { at: Moment, parents: List<Size> }
 
 // Returns the place of each event in the order, counted from 0.
 pub fn places(take nodes: List<Node>, ids: [EventId]) -> List<Size> {

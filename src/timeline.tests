@@ -1,4 +1,5 @@
-// The model's games have no cycles, so this tries every way of linking a few events.
+// The model doesn't say how events on a cycle are ordered, so of its games with cycles only the
+// recalls are compared. This tries every way of linking a few events.
 const size = 4
 
 fn descends_from(nodes: [Node], later: Size, earlier: Size) -> Bool {
@@ -15,7 +16,6 @@ fn linked_nodes(links: Int) -> List<Node> {
   positions = List<Size>.filled_by(size, i => i)
   positions.map(child => Node {
     at: Moment.epoch(),
-    action: :craft,
     parents: positions.filter(parent => ((links >> (child * size + parent)) & 1) == 1),
   })
 }
