@@ -1,4 +1,4 @@
-// Lets a test use the protocol's lines on a plain Ledger, with no server.
+// What the tests share: a story, and ways to use the protocol's lines on a plain Ledger.
 import ./events { EventId, World }
 import ./intake
 import ./ledger { Ledger }
@@ -10,17 +10,32 @@ import ./wording
 
 const roster: List<World> = ["busan", "daegu", "seoul"]
 
-// Spells out an event's time, if it's only hours and minutes.
-fn with_full_time(line: Str) -> Text {
+// 민지's 500 gold goes to 지수, and a copy goes into 하나's purse, which then has a share of 500.
+pub const tainted_purse: List<Text> = coin_is_paid + copy_is_merged
+
+pub const coin_is_paid: List<Text> = [
+  "seoul CREATE 1 12:00 > coin:gold:500:민지 purse:gold:1000:하나",
+  "seoul MOVE 2 12:01 coin@seoul.1 > coin:gold:500:지수",
+]
+
+pub const copy_is_merged: List<Text> = [
+  "busan MERGE 1 12:02 purse@seoul.1 coin@seoul.1 > purse:gold:1500:하나",
+]
+
+pub const coin_fork: Text = "fork coin@seoul.1 consumed 2 surplus 500 gold"
+
+// A test's line starts with its world, and its time may be only hours and minutes, as in
+// "seoul CREATE 1 12:00 > …". Returns the world, and the line as that world would send it.
+pub fn expand(line: Str) -> (World, Text) {
   var words = line.words().map(word => Text(word))
+  world = words.remove(0)
   if words.has(">") and not words[2].has('T') { words[2] = "2027-01-07T{words[2]}:00Z" }
-  words.join(" ")
+  (world, words.join(" "))
 }
 
-// Reads a line that starts with its world, as in "seoul CREATE 1 12:00 > …".
 fn parse(line: Str) -> (World, WorldRequest) {
-  (world, some(request)) = line.cut(' ') else panic("no request: {line}")
-  (world, protocol.parse_world_request(with_full_time(request)) else panic("malformed: {line}"))
+  (world, request) = expand(line)
+  (world, protocol.parse_world_request(request) else panic("malformed: {line}"))
 }
 
 pub fn send(edit ledger: Ledger, line: Str) -> intake.Reply {

@@ -4,6 +4,7 @@ import server/scenarios {
   checkpoint, close, kill, power_loss, send_sigterm, set_disk_fault, start, wait, write_bytes,
   write_bytes_until,
 }
+import ./helpers { coin_fork, coin_is_paid, copy_is_merged, expand, tainted_purse }
 
 with scenarios
 
@@ -32,8 +33,25 @@ fn send_last(connection: Str, lines: Str) -> Text {
   reply.bytes().utf8_lossy().trim_end()
 }
 
-fn sign_in(connection: Str, world: Str) -> Text {
-  send(connection, "WORLD token-of-the-world-{world}")
+fn sign_in_line(world: Str) -> Text { "WORLD token-of-the-world-{world}" }
+
+fn sign_in(connection: Str, world: Str) -> Text { send(connection, sign_in_line(world)) }
+
+fn sign_in_staff(connection: Str) {
+  expect send(connection, "STAFF token-of-the-analyst-yuna") == "OK"
+}
+
+// For scenes in which connections don't matter. It sends a line that `expand` reads on a new one.
+fn report(line: Str) -> Text {
+  (world, request) = expand(line)
+  _ = sign_in(world, world)
+  reply = send(world, request)
+  close(world)
+  reply
+}
+
+fn report_new(lines: [Str]) {
+  for line in lines { expect report(line) == "OK {line.words().list()[2]} new" }
 }
 
 // An answer comes in pieces, so this reads on through any pause until its last line.
@@ -44,7 +62,7 @@ fn read_answer(connection: Str, query: Str) -> Text {
 
 // Returns the answer to a query on a new connection, without the sign-in's reply.
 fn ask(query: Str) -> Text {
-  expect send("staff", "STAFF token-of-the-analyst-yuna") == "OK"
+  sign_in_staff("staff")
   answer = read_answer("staff", query)
   close("staff")
   answer
@@ -81,6 +99,14 @@ test "a refused line ends the session, and the lines after it aren't run" {
   })
 }
 
+test "a world needn't wait for its greeting" {
+  (line, reason) = each(refusals)
+  with_server(() => {
+    expect send("first", "{sign_in_line("seoul")}\n{create_sword}") == "OK 0\nOK 1 new"
+    expect send_last("second", "{sign_in_line("seoul")}\n{line}") == "OK 1\nERR {reason}"
+  })
+}
+
 fn refused_lines() -> List<Text> {
   ask("WORLDS").lines().filter(line => line.starts_with("refused ")).map(line => Text(line))
 }
@@ -89,13 +115,16 @@ test "staff see a world's latest refusal, whatever it was, until it reports a ne
   (earlier, earlier_reason) = each(refusals)
   (line, reason) = each(refusals)
   with_server(() => {
-    _ = send_last("first", "WORLD token-of-the-world-seoul\n{create_sword}\n{earlier}")
+    expect sign_in("first", "seoul") == "OK 0"
+    _ = send_last("first", "{create_sword}\n{earlier}")
     expect refused_lines() == ["refused seoul {earlier_reason}"]
-    expect send_last("second", "WORLD token-of-the-world-seoul\n{line}") == "OK 1\nERR {reason}"
+    expect sign_in("second", "seoul") == "OK 1"
+    expect send_last("second", line) == "ERR {reason}"
 
     power_loss()
     start([])
-    expect send("busan", "WORLD token-of-the-world-busan\n{create_sword}") == "OK 0\nOK 1 new"
+    expect sign_in("busan", "busan") == "OK 0"
+    expect send("busan", create_sword) == "OK 1 new"
     expect sign_in("third", "seoul") == "OK 1"
     expect send("third", "{create_sword}\nCHECKPOINT\nCAUGHTUP 2 1")
       == "OK 1 resent\nOK 2\nOK caughtup"
@@ -108,7 +137,8 @@ test "staff see a world's latest refusal, whatever it was, until it reports a ne
 
 test "whatever fails, staff see a refusal and its rival once the world has been told of it" {
   with_server(() => {
-    expect send("seoul", "WORLD token-of-the-world-seoul\n{create_sword}") == "OK 0\nOK 1 new"
+    expect sign_in("seoul", "seoul") == "OK 0"
+    expect send("seoul", create_sword) == "OK 1 new"
     reply = simulate(() => send("seoul", trade_sword(1)))
 
     power_loss()
@@ -121,7 +151,8 @@ test "whatever fails, staff see a refusal and its rival once the world has been 
 
 test "a rival that arrives on two connections at once is saved only once" {
   with_server(() => {
-    expect send("a", "WORLD token-of-the-world-seoul\n{create_sword}") == "OK 0\nOK 1 new"
+    expect sign_in("a", "seoul") == "OK 0"
+    expect send("a", create_sword) == "OK 1 new"
     expect sign_in("b", "seoul") == "OK 1"
     replies = simulate(only: [], () => tasks.map(["a", "b"], name => send(name, trade_sword(1))))
     expect replies == ["ERR conflict 1", "ERR conflict 1"] and ask("FORKS") == sword_rival
@@ -130,7 +161,8 @@ test "a rival that arrives on two connections at once is saved only once" {
 
 test "a serial that's used again is logged, and its first event stands" {
   with_server(() => {
-    expect send("first", "WORLD token-of-the-world-seoul\n{create_sword}") == "OK 0\nOK 1 new"
+    expect sign_in("first", "seoul") == "OK 0"
+    expect send("first", create_sword) == "OK 1 new"
     before = ask("HISTORY sword")
     since = checkpoint()
     expect send_last("first", create_sword.replace("minji", "jisoo")) == "ERR conflict 1"
@@ -172,7 +204,7 @@ test "an event that can't be saved isn't acknowledged" {
 test "a world's greeting doesn't wait for the disk" {
   with_server(() => {
     set_disk_fault(:slow(3s))
-    reply = write_bytes("seoul", "WORLD token-of-the-world-seoul\n{create_sword}\n", 1s)
+    reply = write_bytes("seoul", "{sign_in_line("seoul")}\n{create_sword}\n", 1s)
     expect reply.bytes().utf8_lossy() == "OK 0\n"
     set_disk_fault(:ok)
   })
@@ -193,8 +225,9 @@ test "whatever fails, an acknowledged event is kept" {
 
     power_loss()
     start([])
-    replies = send("after", "WORLD token-of-the-world-seoul\n{create_sword}")
-    expect replies == "OK 1\nOK 1 resent" or (replies == "OK 0\nOK 1 new" and reply != "OK 1 new")
+    replies = (sign_in("after", "seoul"), send("after", create_sword))
+    expect replies == ("OK 1", "OK 1 resent")
+      or (replies == ("OK 0", "OK 1 new") and reply != "OK 1 new")
   })
 }
 
@@ -220,7 +253,8 @@ test "whatever fails, an event is kept once a second connection has been told of
 test "only staff read the findings, and staff can't report events" {
   with_server(() => {
     expect send_last("spy", "STAFF token-of-the-world-seoul\nFORKS") == "ERR denied"
-    expect send_last("seoul", "WORLD token-of-the-world-seoul\nFORKS") == "OK 0\nERR malformed"
+    expect sign_in("seoul", "seoul") == "OK 0"
+    expect send_last("seoul", "FORKS") == "ERR malformed"
     expect ask("{create_sword}\nFORKS") == "ERR malformed\nOK"
   })
 }
@@ -258,7 +292,8 @@ test "two worlds that trade one sword at once are caught" {
 
 test "whatever fails, a trade that's sent again counts once" {
   with_server(() => {
-    expect send("before", "WORLD token-of-the-world-seoul\n{create_sword}") == "OK 0\nOK 1 new"
+    expect sign_in("before", "seoul") == "OK 0"
+    expect send("before", create_sword) == "OK 1 new"
     _ = simulate(() => send("before", trade_sword(2)))
 
     _ = sign_in("after", "seoul")
@@ -282,22 +317,12 @@ test "a duplicate from a rollback is flagged once it's sent under a new serial" 
   })
 }
 
-// Sends a line on a new connection, and returns the reply. Its time is only hours and minutes.
-fn report(world: Str, line: Str) -> Text {
-  var words = line.split(' ').map(word => Text(word))
-  words[2] = "2027-01-07T{words[2]}:00Z"
-  _ = sign_in(world, world)
-  reply = send(world, words.join(" "))
-  close(world)
-  reply
-}
-
 test "staff see a rollback's duplicate until it's renumbered, and why a world has stopped" {
   with_server(() => {
-    expect report("seoul", "CREATE 1 12:00 > sword7:검:1:민지") == "OK 1 new"
-    expect report("seoul", "MOVE 2 12:01 sword7@seoul.1 > sword7:검:1:지수") == "OK 2 new"
-    expect report("busan", "MOVE 1 12:02 sword7@seoul.2 > sword7:검:1:준호") == "OK 1 new"
-    expect report("seoul", "MOVE 2 12:30 sword7@seoul.1 > sword7:검:1:하나") == "ERR conflict 2"
+    expect report("seoul CREATE 1 12:00 > sword7:검:1:민지") == "OK 1 new"
+    expect report("seoul MOVE 2 12:01 sword7@seoul.1 > sword7:검:1:지수") == "OK 2 new"
+    expect report("busan MOVE 1 12:02 sword7@seoul.2 > sword7:검:1:준호") == "OK 1 new"
+    expect report("seoul MOVE 2 12:30 sword7@seoul.1 > sword7:검:1:하나") == "ERR conflict 2"
     dispute = """
       rival seoul.2 2027-01-07T12:30:00.000Z MOVE sword7@seoul.1 > sword7:검:1:하나
       disputed sword7@seoul.1
@@ -308,34 +333,35 @@ test "staff see a rollback's duplicate until it's renumbered, and why a world ha
     expect ask("FORKS") == dispute and ask("WORLDS") == stopped
 
     // Resends and a restart change nothing.
-    expect report("seoul", "MOVE 2 12:30 sword7@seoul.1 > sword7:검:1:하나") == "ERR conflict 2"
-    expect report("seoul", "MOVE 2 12:31 sword7@seoul.1 > sword7:검:1:하나") == "ERR conflict 2"
+    expect report("seoul MOVE 2 12:30 sword7@seoul.1 > sword7:검:1:하나") == "ERR conflict 2"
+    expect report("seoul MOVE 2 12:31 sword7@seoul.1 > sword7:검:1:하나") == "ERR conflict 2"
     kill()
     start([])
     expect ask("FORKS") == dispute and ask("WORLDS") == stopped
-    expect send("checker", "WORLD token-of-the-world-seoul\nCHECKPOINT") == "OK 2\nOK 3"
+    expect sign_in("checker", "seoul") == "OK 2"
+    expect send("checker", "CHECKPOINT") == "OK 3"
 
     // Renumbering the rival closes it.
-    expect report("seoul", "MOVE 3 12:30 sword7@seoul.1 > sword7:검:1:하나") == "OK 3 new"
+    expect report("seoul MOVE 3 12:30 sword7@seoul.1 > sword7:검:1:하나") == "OK 3 new"
     fork = "fork sword7@seoul.1 consumed 2 surplus 1 검"
     expect ask("FORKS") == "{fork}\nOK"
     expect ask("WORLDS") == "world busan serial 1 behind 4\nworld seoul serial 3 behind 4\nOK"
 
     // These are its event 2, with another time and then under another serial.
-    expect report("seoul", "MOVE 2 12:05 sword7@seoul.1 > sword7:검:1:지수") == "ERR conflict 2"
-    expect report("seoul", "MOVE 1 12:01 sword7@seoul.1 > sword7:검:1:지수") == "ERR conflict 1"
+    expect report("seoul MOVE 2 12:05 sword7@seoul.1 > sword7:검:1:지수") == "ERR conflict 2"
+    expect report("seoul MOVE 1 12:01 sword7@seoul.1 > sword7:검:1:지수") == "ERR conflict 1"
     expect ask("FORKS") == "{fork}\nOK"
 
     // A dispute can begin after its rival.
-    expect report("seoul", "MOVE 3 12:40 sword7@busan.1 > sword7:검:1:보라") == "ERR conflict 3"
+    expect report("seoul MOVE 3 12:40 sword7@busan.1 > sword7:검:1:보라") == "ERR conflict 3"
     rival = "rival seoul.3 2027-01-07T12:40:00.000Z MOVE sword7@busan.1 > sword7:검:1:보라"
     expect ask("FORKS") == "{fork}\n{rival}\nOK"
-    expect report("busan", "MOVE 2 12:41 sword7@busan.1 > sword7:검:1:태양") == "OK 2 new"
+    expect report("busan MOVE 2 12:41 sword7@busan.1 > sword7:검:1:태양") == "OK 2 new"
     expect ask("FORKS") == "{fork}\n{rival}\ndisputed sword7@busan.1\nOK"
 
     // A resend doesn't get a world going again.
-    expect report("busan", "CREATE 3 12:50 > axe:도끼:1:Dark Knight") == "ERR malformed"
-    expect report("busan", "MOVE 2 12:41 sword7@busan.1 > sword7:검:1:태양") == "OK 2 resent"
+    expect report("busan CREATE 3 12:50 > axe:도끼:1:Dark Knight") == "ERR malformed"
+    expect report("busan MOVE 2 12:41 sword7@busan.1 > sword7:검:1:태양") == "OK 2 resent"
     expect ask("WORLDS") == """
       world busan serial 2 behind 5
       refused busan malformed
@@ -348,32 +374,30 @@ test "staff see a rollback's duplicate until it's renumbered, and why a world ha
 
 test "an event can't consume its own output, or a later one of its world" {
   with_server(() => {
-    expect report("seoul", "CREATE 1 12:00 > g:gold:100:a") == "OK 1 new"
+    expect report("seoul CREATE 1 12:00 > g:gold:100:a") == "OK 1 new"
     for serial in [2, 3] {
-      expect report("seoul", "MOVE 2 12:01 g@seoul.{serial} > g:gold:100:d") == "ERR malformed"
+      expect report("seoul MOVE 2 12:01 g@seoul.{serial} > g:gold:100:d") == "ERR malformed"
       expect refused_lines() == ["refused seoul malformed"]
     }
 
-    expect report("seoul", "MOVE 2 12:01 g@seoul.1 > g:gold:100:d") == "OK 2 new"
-    expect report("busan", "MOVE 1 12:02 g@seoul.3 > g:gold:100:e") == "OK 1 new"
+    expect report("seoul MOVE 2 12:01 g@seoul.1 > g:gold:100:d") == "OK 2 new"
+    expect report("busan MOVE 1 12:02 g@seoul.3 > g:gold:100:e") == "OK 1 new"
   })
 }
 
 test "a recall that's refused doesn't end the session, and one that's answered changes nothing" {
   with_server(() => {
-    merge = "MERGE 1 12:02 purse@seoul.1 coin@seoul.1 > purse:gold:1500:하나"
-    expect report("busan", merge) == "OK 1 new"
-    expect send("yuna", "STAFF token-of-the-analyst-yuna") == "OK"
+    report_new(copy_is_merged)
+    sign_in_staff("yuna")
     expect send("yuna", "RECALL") == "OK"
     expect send("yuna", "RECALL coin@seoul.1") == "ERR unforked"
     expect send("yuna", "RECALL coin@seoul.9") == "ERR unknown"
     expect send("yuna", "RECALL coin") == "ERR malformed"
 
-    expect report("seoul", "CREATE 1 12:00 > coin:gold:500:민지 purse:gold:1000:하나") == "OK 1 new"
-    expect report("seoul", "MOVE 2 12:01 coin@seoul.1 > coin:gold:500:지수") == "OK 2 new"
+    report_new(coin_is_paid)
     before = (ask("WORLDS"), ask("TRACE coin@seoul.1"))
     recalled = """
-      fork coin@seoul.1 consumed 2 surplus 500 gold
+      {coin_fork}
       owes 하나 500 gold
       take purse@busan.1 500 of 1500 gold 하나
       OK
@@ -388,17 +412,14 @@ test "a recall that's refused doesn't end the session, and one that's answered c
 
 test "staff take a surplus back in parts, and aren't asked for it again" {
   with_server(() => {
-    expect report("seoul", "CREATE 1 12:00 > coin:gold:500:민지 purse:gold:1000:하나") == "OK 1 new"
-    expect report("seoul", "MOVE 2 12:01 coin@seoul.1 > coin:gold:500:지수") == "OK 2 new"
-    merge = "MERGE 1 12:02 purse@seoul.1 coin@seoul.1 > purse:gold:1500:하나"
-    expect report("busan", merge) == "OK 1 new"
+    report_new(tainted_purse)
 
-    seizure = "SEIZE 2 12:03 purse@busan.1 > purse:gold:1300:하나"
-    expect report("busan", seizure) == "OK 2 new"
-    expect report("busan", seizure) == "OK 2 resent"
+    seizure = "busan SEIZE 2 12:03 purse@busan.1 > purse:gold:1300:하나"
+    expect report(seizure) == "OK 2 new"
+    expect report(seizure) == "OK 2 resent"
     expect ask("UNBALANCED") == "OK"
     expect ask("RECALL") == """
-      fork coin@seoul.1 consumed 2 surplus 500 gold
+      {coin_fork}
       owes 하나 300 gold
       take purse@busan.2 300 of 1300 gold 하나
       lost busan.2 200 gold seized
@@ -406,12 +427,12 @@ test "staff take a surplus back in parts, and aren't asked for it again" {
       """
 
     // The rest moves on, and is taken from two players.
-    split = "SPLIT 3 12:04 purse@busan.2 > pay:gold:1200:준호 purse:gold:100:하나"
-    expect report("busan", split) == "OK 3 new"
-    expect report("busan", "SEIZE 4 12:05 purse@busan.3 >") == "OK 4 new"
-    expect report("busan", "SEIZE 5 12:06 pay@busan.3 > pay:gold:1000:준호") == "OK 5 new"
+    split = "busan SPLIT 3 12:04 purse@busan.2 > pay:gold:1200:준호 purse:gold:100:하나"
+    expect report(split) == "OK 3 new"
+    expect report("busan SEIZE 4 12:05 purse@busan.3 >") == "OK 4 new"
+    expect report("busan SEIZE 5 12:06 pay@busan.3 > pay:gold:1000:준호") == "OK 5 new"
     recovered = """
-      fork coin@seoul.1 consumed 2 surplus 500 gold
+      {coin_fork}
       lost busan.2 200 gold seized
       lost busan.4 100 gold seized
       lost busan.5 200 gold seized
@@ -421,7 +442,7 @@ test "staff take a surplus back in parts, and aren't asked for it again" {
     kill()
     start([])
     expect ask("RECALL") == recovered and ask("RECALL coin@seoul.1") == recovered
-    expect ask("FORKS") == "fork coin@seoul.1 consumed 2 surplus 500 gold\nOK"
+    expect ask("FORKS") == "{coin_fork}\nOK"
     expect ask("TRACE pay@busan.3") == """
       event busan.5 2027-01-07T12:06:00.000Z SEIZE pay@busan.3 > pay:gold:1000:준호
       held pay@busan.5 1000 gold 준호
@@ -429,10 +450,10 @@ test "staff take a surplus back in parts, and aren't asked for it again" {
       """
 
     // This one arrives before its input's making.
-    expect report("seoul", "SEIZE 3 12:08 gem@busan.6 > gem:gem:7:보라") == "OK 3 new"
+    expect report("seoul SEIZE 3 12:08 gem@busan.6 > gem:gem:7:보라") == "OK 3 new"
     early = "event seoul.3 2027-01-07T12:08:00.000Z SEIZE gem@busan.6 > gem:gem:7:보라"
     expect ask("UNBALANCED") == "{early}\nunchecked seoul.3\nOK"
-    expect report("busan", "CREATE 6 12:07 > gem:gem:5:보라") == "OK 6 new"
+    expect report("busan CREATE 6 12:07 > gem:gem:5:보라") == "OK 6 new"
     expect ask("UNBALANCED") == "{early}\nunbalanced seoul.3 gained 2 gem\nOK"
 
     for stacks in [
@@ -440,7 +461,7 @@ test "staff take a surplus back in parts, and aren't asked for it again" {
       "pay@busan.5 coin@seoul.2 > pay:gold:1:준호",
       "pay@busan.5 > pay:gold:1:준호 tip:gold:1:준호",
     ] {
-      expect report("busan", "SEIZE 7 12:09 {stacks}") == "ERR malformed"
+      expect report("busan SEIZE 7 12:09 {stacks}") == "ERR malformed"
     }
   })
 }
@@ -499,7 +520,7 @@ test "an answer shows one moment, while the world goes on reporting" {
     expect send("seoul", "{create_sword}\n{shatter}") == "OK 1 new\nOK 2 new"
     before = ask("TRACE sword@seoul.1")
 
-    expect send("reader", "STAFF token-of-the-analyst-yuna") == "OK"
+    sign_in_staff("reader")
     (during, reply) = simulate(
       only: [],
       () => tasks.all(
@@ -517,12 +538,12 @@ test "a recall shows one moment, while a world reports an earlier first use" {
   with_server(() => {
     // The new event changes both the fork and its amounts, which take several pieces.
     coins = List.filled_by(70, i => "c{i}:gold:1:hana").join(" ")
-    expect report("seoul", "CREATE 1 12:00 > g:gold:70:minji") == "OK 1 new"
-    expect report("seoul", "CRAFT 2 12:02 g@seoul.1 >") == "OK 2 new"
-    expect report("seoul", "SPLIT 3 12:03 g@seoul.1 > {coins}") == "OK 3 new"
+    expect report("seoul CREATE 1 12:00 > g:gold:70:minji") == "OK 1 new"
+    expect report("seoul CRAFT 2 12:02 g@seoul.1 >") == "OK 2 new"
+    expect report("seoul SPLIT 3 12:03 g@seoul.1 > {coins}") == "OK 3 new"
     before = ask("RECALL")
 
-    expect send("reader", "STAFF token-of-the-analyst-yuna") == "OK"
+    sign_in_staff("reader")
     expect sign_in("busan", "busan") == "OK 0"
     (during, reply) = simulate(
       only: [],
@@ -542,7 +563,8 @@ test "an answer shows the moment of its query, however long the reader takes" {
     // The answer is far more than a connection holds, so the server has to wait partway through.
     long = "x".repeat(120)
     shards = List.filled_by(100, i => "{long}{i}:{long}:1:{long}").join(" ")
-    expect send("seoul", "WORLD token-of-the-world-seoul\n{create_sword}") == "OK 0\nOK 1 new"
+    expect sign_in("seoul", "seoul") == "OK 0"
+    expect send("seoul", create_sword) == "OK 1 new"
     for serial in 2..=5 {
       expect send("seoul", "CRAFT {serial} {noon} sword@seoul.1 > {shards}") == "OK {serial} new"
     }
@@ -552,7 +574,7 @@ test "an answer shows the moment of its query, however long the reader takes" {
     expect send("seoul", merge) == "OK 6 new"
     before = ask("TRACE sword@seoul.1")
 
-    expect send("reader", "STAFF token-of-the-analyst-yuna") == "OK"
+    sign_in_staff("reader")
     first_part = write_bytes("reader", "TRACE sword@seoul.1\n", 0s).bytes()
     wait(1s)
     expect sign_in("busan", "busan") == "OK 0"

@@ -1,4 +1,7 @@
-import ./helpers { ask, ledger_after, old_ledger_after, send, send_all }
+import ./helpers {
+  ask, coin_fork, coin_is_paid, copy_is_merged, ledger_after, old_ledger_after, send, send_all,
+  tainted_purse,
+}
 
 // Any further use of g@seoul.1 makes a fork.
 const moved_gold: List<Text> = [
@@ -10,20 +13,15 @@ const gold_fork: Text = "fork g@seoul.1 consumed 2 surplus 100 gold"
 
 test "a recall follows a surplus through a merge, a split, a craft, a loss and a later fork" {
   // The use that arrives second is the first by time.
-  var ledger = ledger_after([
-    "busan MERGE 1 12:02 purse@seoul.1 coin@seoul.1 > purse:gold:1500:하나",
-    "seoul CREATE 1 12:00 > coin:gold:500:민지 purse:gold:1000:하나",
-    "seoul MOVE 2 12:01 coin@seoul.1 > coin:gold:500:지수",
-  ])
-  coin = "fork coin@seoul.1 consumed 2 surplus 500 gold"
+  var ledger = ledger_after(copy_is_merged + coin_is_paid)
   expect ask(ledger, "RECALL coin@seoul.1")
-    == [coin, "owes 하나 500 gold", "take purse@busan.1 500 of 1500 gold 하나"]
+    == [coin_fork, "owes 하나 500 gold", "take purse@busan.1 500 of 1500 gold 하나"]
 
   send_all(edit ledger, [
     "busan SPLIT 2 12:03 purse@busan.1 > tip:gold:100:보라 pay:gold:1100:준호 purse:gold:300:하나",
   ])
   expect ask(ledger, "RECALL coin@seoul.1") == [
-    coin,
+    coin_fork,
     "owes 하나 300 gold",
     "owes 준호 200 gold",
     "take pay@busan.2 200 of 1100 gold 준호",
@@ -36,7 +34,7 @@ test "a recall follows a surplus through a merge, a split, a craft, a loss and a
   ])
   coin_alone = ask(ledger, "RECALL coin@seoul.1")
   expect coin_alone == [
-    coin,
+    coin_fork,
     "owes 하나 300 gold",
     "owes 태양 150 gold",
     "take pay@busan.4 150 of 150 gold 태양",
@@ -47,7 +45,7 @@ test "a recall follows a surplus through a merge, a split, a craft, a loss and a
   send_all(edit ledger, ["seoul MOVE 3 12:06 pay@busan.2 > pay:gold:1100:태양"])
   expect ask(ledger, "RECALL coin@seoul.1") == coin_alone
   expect ask(ledger, "RECALL") == [
-    coin,
+    coin_fork,
     "fork pay@busan.2 consumed 2 surplus 1100 gold",
     "owes 태양 1250 gold",
     "owes 하나 300 gold",
@@ -148,15 +146,6 @@ test "uses within one microsecond tie, and then go by world" {
 }
 
 // ## Seizures
-
-// 하나's purse has a share of 500.
-const tainted_purse: List<Text> = [
-  "seoul CREATE 1 12:00 > coin:gold:500:민지 purse:gold:1000:하나",
-  "seoul MOVE 2 12:01 coin@seoul.1 > coin:gold:500:지수",
-  "busan MERGE 1 12:02 purse@seoul.1 coin@seoul.1 > purse:gold:1500:하나",
-]
-
-const coin_fork: Text = "fork coin@seoul.1 consumed 2 surplus 500 gold"
 
 test "a SEIZE takes the surplus first, and loses no more than it removed or was brought" {
   (kept, seized, left) = each(

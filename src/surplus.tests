@@ -1,4 +1,4 @@
-import ./helpers { old_ledger_after }
+import ./helpers { ledger_after, old_ledger_after }
 
 const create = "seoul CREATE 1 12:00 > g:gold:10:a h:gold:4:b ore:iron:3:a"
 
@@ -7,7 +7,10 @@ const use_up_gold = "seoul CRAFT 2 12:01 g@seoul.1 >"
 
 // Says where the surplus of every fork is after those two events and these.
 fn whereabouts(lines: [Str]) -> List<Text> {
-  ledger = old_ledger_after([create, use_up_gold] + lines)
+  whereabouts_in(ledger_after([create, use_up_gold] + lines))
+}
+
+fn whereabouts_in(ledger: Ledger) -> List<Text> {
   flow = follow(ledger, ledger.forks())
   flow.held.map(share => "held {share.version()} {share.amount}")
     + flow.spent.map((version, amount) => "spent {version} {amount}")
@@ -55,5 +58,6 @@ test "an event that consumes its own output loses everything, unless that's a ga
     ("MERGE 3 12:02 g@seoul.1 g@seoul.3", "lost seoul.3 10 gold"),
     ("MERGE 3 12:02 g@seoul.1 ghost@seoul.3", "held g@seoul.3 10"),
   )
-  expect whereabouts(["seoul {line} > g:gold:20:b"]) == [place]
+  ledger = old_ledger_after([create, use_up_gold, "seoul {line} > g:gold:20:b"])
+  expect whereabouts_in(ledger) == [place]
 }
