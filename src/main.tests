@@ -317,12 +317,26 @@ test "a duplicate from a rollback is flagged once it's sent under a new serial" 
   })
 }
 
-test "staff see a rollback's duplicate until it's renumbered, and why a world has stopped" {
+const trade_after_rollback = "seoul MOVE 2 12:30 sword7@seoul.1 > sword7:검:1:하나"
+const rollback_fork = "fork sword7@seoul.1 consumed 2 surplus 1 검"
+
+// A sword leaves for Busan, and then Seoul is rolled back and trades it again.
+fn roll_back() {
+  report_new([
+    "seoul CREATE 1 12:00 > sword7:검:1:민지",
+    "seoul MOVE 2 12:01 sword7@seoul.1 > sword7:검:1:지수",
+    "busan MOVE 1 12:02 sword7@seoul.2 > sword7:검:1:준호",
+  ])
+  expect report(trade_after_rollback) == "ERR conflict 2"
+}
+
+fn renumber() {
+  report_new([trade_after_rollback.replace("MOVE 2", "MOVE 3")])
+}
+
+test "staff see a rollback's duplicate and its refusal, which resends and a restart don't change" {
   with_server(() => {
-    expect report("seoul CREATE 1 12:00 > sword7:검:1:민지") == "OK 1 new"
-    expect report("seoul MOVE 2 12:01 sword7@seoul.1 > sword7:검:1:지수") == "OK 2 new"
-    expect report("busan MOVE 1 12:02 sword7@seoul.2 > sword7:검:1:준호") == "OK 1 new"
-    expect report("seoul MOVE 2 12:30 sword7@seoul.1 > sword7:검:1:하나") == "ERR conflict 2"
+    roll_back()
     dispute = """
       rival seoul.2 2027-01-07T12:30:00.000Z MOVE sword7@seoul.1 > sword7:검:1:하나
       disputed sword7@seoul.1
@@ -332,36 +346,60 @@ test "staff see a rollback's duplicate until it's renumbered, and why a world ha
     stopped = "{busan}\nworld seoul serial 2 behind 3\nrefused seoul conflict 2\nOK"
     expect ask("FORKS") == dispute and ask("WORLDS") == stopped
 
-    // Resends and a restart change nothing.
-    expect report("seoul MOVE 2 12:30 sword7@seoul.1 > sword7:검:1:하나") == "ERR conflict 2"
-    expect report("seoul MOVE 2 12:31 sword7@seoul.1 > sword7:검:1:하나") == "ERR conflict 2"
+    expect report(trade_after_rollback) == "ERR conflict 2"
+    expect report(trade_after_rollback.replace("12:30", "12:31")) == "ERR conflict 2"
     kill()
     start([])
     expect ask("FORKS") == dispute and ask("WORLDS") == stopped
     expect sign_in("checker", "seoul") == "OK 2"
     expect send("checker", "CHECKPOINT") == "OK 3"
+  })
+}
 
-    // Renumbering the rival closes it.
-    expect report("seoul MOVE 3 12:30 sword7@seoul.1 > sword7:검:1:하나") == "OK 3 new"
-    fork = "fork sword7@seoul.1 consumed 2 surplus 1 검"
-    expect ask("FORKS") == "{fork}\nOK"
+test "renumbering a rival turns its dispute into a fork and ends the refusal, even after a restart" {
+  with_server(() => {
+    roll_back()
+    kill()
+    start([])
+    renumber()
+    expect ask("FORKS") == "{rollback_fork}\nOK"
     expect ask("WORLDS") == "world busan serial 1 behind 4\nworld seoul serial 3 behind 4\nOK"
+  })
+}
 
-    // These are its event 2, with another time and then under another serial.
+test "a recorded event that's sent with another time, or under another serial, is no open rival" {
+  with_server(() => {
+    roll_back()
+    renumber()
     expect report("seoul MOVE 2 12:05 sword7@seoul.1 > sword7:검:1:지수") == "ERR conflict 2"
     expect report("seoul MOVE 1 12:01 sword7@seoul.1 > sword7:검:1:지수") == "ERR conflict 1"
-    expect ask("FORKS") == "{fork}\nOK"
+    expect ask("FORKS") == "{rollback_fork}\nOK"
+  })
+}
 
-    // A dispute can begin after its rival.
-    expect report("seoul MOVE 3 12:40 sword7@busan.1 > sword7:검:1:보라") == "ERR conflict 3"
+const later_rival = "seoul MOVE 3 12:40 sword7@busan.1 > sword7:검:1:보라"
+const later_trade = "busan MOVE 2 12:41 sword7@busan.1 > sword7:검:1:태양"
+
+test "a dispute can begin after its rival" {
+  with_server(() => {
+    roll_back()
+    renumber()
+    expect report(later_rival) == "ERR conflict 3"
     rival = "rival seoul.3 2027-01-07T12:40:00.000Z MOVE sword7@busan.1 > sword7:검:1:보라"
-    expect ask("FORKS") == "{fork}\n{rival}\nOK"
-    expect report("busan MOVE 2 12:41 sword7@busan.1 > sword7:검:1:태양") == "OK 2 new"
-    expect ask("FORKS") == "{fork}\n{rival}\ndisputed sword7@busan.1\nOK"
+    expect ask("FORKS") == "{rollback_fork}\n{rival}\nOK"
+    report_new([later_trade])
+    expect ask("FORKS") == "{rollback_fork}\n{rival}\ndisputed sword7@busan.1\nOK"
+  })
+}
 
-    // A resend doesn't get a world going again.
+test "each stopped world has its own reason, and a resend doesn't get it going again" {
+  with_server(() => {
+    roll_back()
+    renumber()
+    expect report(later_rival) == "ERR conflict 3"
+    report_new([later_trade])
     expect report("busan CREATE 3 12:50 > axe:도끼:1:Dark Knight") == "ERR malformed"
-    expect report("busan MOVE 2 12:41 sword7@busan.1 > sword7:검:1:태양") == "OK 2 resent"
+    expect report(later_trade) == "OK 2 resent"
     expect ask("WORLDS") == """
       world busan serial 2 behind 5
       refused busan malformed
@@ -410,14 +448,18 @@ test "a recall that's refused doesn't end the session, and one that's answered c
   })
 }
 
+const seize_part = "busan SEIZE 2 12:03 purse@busan.1 > purse:gold:1300:하나"
+
+// The rest of the purse's share moves on, and is taken from two players.
+const seize_rest: List<Text> = [
+  "busan SPLIT 3 12:04 purse@busan.2 > pay:gold:1200:준호 purse:gold:100:하나",
+  "busan SEIZE 4 12:05 purse@busan.3 >",
+  "busan SEIZE 5 12:06 pay@busan.3 > pay:gold:1000:준호",
+]
+
 test "staff take a surplus back in parts, and aren't asked for it again" {
   with_server(() => {
-    report_new(tainted_purse)
-
-    seizure = "busan SEIZE 2 12:03 purse@busan.1 > purse:gold:1300:하나"
-    expect report(seizure) == "OK 2 new"
-    expect report(seizure) == "OK 2 resent"
-    expect ask("UNBALANCED") == "OK"
+    report_new(tainted_purse + [seize_part])
     expect ask("RECALL") == """
       {coin_fork}
       owes 하나 300 gold
@@ -426,11 +468,7 @@ test "staff take a surplus back in parts, and aren't asked for it again" {
       OK
       """
 
-    // The rest moves on, and is taken from two players.
-    split = "busan SPLIT 3 12:04 purse@busan.2 > pay:gold:1200:준호 purse:gold:100:하나"
-    expect report(split) == "OK 3 new"
-    expect report("busan SEIZE 4 12:05 purse@busan.3 >") == "OK 4 new"
-    expect report("busan SEIZE 5 12:06 pay@busan.3 > pay:gold:1000:준호") == "OK 5 new"
+    report_new(seize_rest)
     recovered = """
       {coin_fork}
       lost busan.2 200 gold seized
@@ -442,20 +480,47 @@ test "staff take a surplus back in parts, and aren't asked for it again" {
     kill()
     start([])
     expect ask("RECALL") == recovered and ask("RECALL coin@seoul.1") == recovered
+  })
+}
+
+test "a SEIZE that's sent again counts once" {
+  with_server(() => {
+    report_new(tainted_purse + [seize_part])
+    before = ask("RECALL")
+    expect report(seize_part) == "OK 2 resent" and ask("RECALL") == before
+  })
+}
+
+test "a fork stays listed once its surplus is seized, and a trace shows the seizure" {
+  with_server(() => {
+    report_new(tainted_purse + [seize_part] + seize_rest)
+    kill()
+    start([])
     expect ask("FORKS") == "{coin_fork}\nOK"
     expect ask("TRACE pay@busan.3") == """
       event busan.5 2027-01-07T12:06:00.000Z SEIZE pay@busan.3 > pay:gold:1000:준호
       held pay@busan.5 1000 gold 준호
       OK
       """
+  })
+}
 
-    // This one arrives before its input's making.
-    expect report("seoul SEIZE 3 12:08 gem@busan.6 > gem:gem:7:보라") == "OK 3 new"
+test "a SEIZE is listed as unbalanced only if it gains, or its input's making hasn't arrived" {
+  with_server(() => {
+    report_new(tainted_purse + [seize_part])
+    expect ask("UNBALANCED") == "OK"
+
+    report_new(seize_rest + ["seoul SEIZE 3 12:08 gem@busan.6 > gem:gem:7:보라"])
     early = "event seoul.3 2027-01-07T12:08:00.000Z SEIZE gem@busan.6 > gem:gem:7:보라"
     expect ask("UNBALANCED") == "{early}\nunchecked seoul.3\nOK"
-    expect report("busan CREATE 6 12:07 > gem:gem:5:보라") == "OK 6 new"
+    report_new(["busan CREATE 6 12:07 > gem:gem:5:보라"])
     expect ask("UNBALANCED") == "{early}\nunbalanced seoul.3 gained 2 gem\nOK"
+  })
+}
 
+test "a SEIZE has one input, and one output at most" {
+  with_server(() => {
+    report_new(tainted_purse + [seize_part] + seize_rest)
     for stacks in [
       "> pay:gold:1:준호",
       "pay@busan.5 coin@seoul.2 > pay:gold:1:준호",
