@@ -11,6 +11,24 @@ with scenarios
 const noon = "2027-01-07T12:00:00Z"
 const create_sword = "CREATE 1 {noon} > sword:moonblade:1:minji"
 
+fn trade_sword(serial: Int) -> Text {
+  "MOVE {serial} {noon} sword@seoul.1 > sword:moonblade:1:hana"
+}
+
+const sword_fork = "fork sword@seoul.1 consumed 2 surplus 1 moonblade\nOK"
+
+const sword_rival =
+  "rival seoul.1 2027-01-07T12:00:00.000Z MOVE sword@seoul.1 > sword:moonblade:1:hana\nOK"
+
+// A line for each way to be refused after `create_sword`, and the reason that's given.
+const refusals: List<(Text, Text)> = [
+  ("CREATE 1 {noon} > sword:moonblade:1:jisoo", "conflict 1"),
+  ("CREATE 3 {noon} > ore:iron:5:jisoo", "skipped 3"),
+  ("CAUGHTUP 1 2", "ahead"),
+  ("CREATE 2 yesterday > ore:iron:5:jisoo", "malformed"),
+  ("x".repeat(70_000), "long"),
+]
+
 fn with_server(scenario: fn()) {
   settings = [
     "--listen",
@@ -68,34 +86,49 @@ fn ask(query: Str) -> Text {
   answer
 }
 
-test "a world is told where to resume, and a resend is recognized" {
-  with_server(() => {
-    expect sign_in("first", "seoul") == "OK 0"
-    expect send("first", create_sword) == "OK 1 new"
-    expect sign_in("second", "seoul") == "OK 1"
-    expect send("second", create_sword) == "OK 1 resent"
+// ## Signing in
 
-    expect sign_in("other", "busan") == "OK 0"
-    expect send("other", create_sword) == "OK 1 new"
+test "nothing is recorded without a world's token" {
+  with_server(() => {
+    first_line =
+      each("WORLD wrong", "WORLD ", "WORLD token-of-the-analyst-yuna", "WORLD seoul", create_sword)
+    expect send_last("stranger", "{first_line}\n{create_sword}") == "ERR denied"
+    expect sign_in("seoul", "seoul") == "OK 0"
   })
 }
 
-// A line for each way to be refused after `create_sword`, and the reason that's given.
-const refusals: List<(Text, Text)> = [
-  ("CREATE 1 {noon} > sword:moonblade:1:jisoo", "conflict 1"),
-  ("CREATE 3 {noon} > ore:iron:5:jisoo", "skipped 3"),
-  ("CAUGHTUP 1 2", "ahead"),
-  ("CREATE 2 yesterday > ore:iron:5:jisoo", "malformed"),
-  ("x".repeat(70_000), "long"),
-]
-
-test "a refused line ends the session, and the lines after it aren't run" {
-  (line, reason) = each(refusals)
+test "only staff read the findings, and staff can't report events" {
   with_server(() => {
+    expect send_last("spy", "STAFF token-of-the-world-seoul\nFORKS") == "ERR denied"
     expect sign_in("seoul", "seoul") == "OK 0"
-    lines = "{create_sword}\n{line}\nCREATE 2 {noon} > ore:iron:5:minji"
-    expect send_last("seoul", lines) == "OK 1 new\nERR {reason}"
-    expect sign_in("again", "seoul") == "OK 1"
+    expect send_last("seoul", "FORKS") == "ERR malformed"
+    expect ask("{create_sword}\nFORKS") == "ERR malformed\nOK"
+  })
+}
+
+test "any token that it starts with lets its owner in" {
+  with_server(() => {
+    size = each(1, 16, 1_100, 16_384)
+    (world_token, staff_token) = ("w".repeat(size), "s".repeat(size))
+    send_sigterm()
+    start(["WORLD_TOKENS=seoul:{world_token}", "STAFF_TOKENS=yuna:{staff_token}"])
+    expect send("seoul", "WORLD {world_token}") == "OK 0"
+    expect send("yuna", "STAFF {staff_token}") == "OK"
+  })
+}
+
+test "it doesn't start with a bad world name, or a token that's too long or has both roles" {
+  with_server(() => {
+    send_sigterm()
+    since = checkpoint()
+    start([
+      each(
+        "WORLD_TOKENS=Seoul.1:token-of-the-world-seoul",
+        "WORLD_TOKENS=seoul:{"w".repeat(16_385)}",
+        "STAFF_TOKENS=yuna:token-of-the-world-seoul",
+      ),
+    ])
+    expect since.exit_codes() == [2]
   })
 }
 
@@ -107,66 +140,12 @@ test "a world needn't wait for its greeting" {
   })
 }
 
-fn refused_lines() -> List<Text> {
-  ask("WORLDS").lines().filter(line => line.starts_with("refused ")).map(line => Text(line))
-}
-
-test "staff see a world's latest refusal, whatever it was, until it reports a new event" {
-  (earlier, earlier_reason) = each(refusals)
-  (line, reason) = each(refusals)
+test "a world's greeting doesn't wait for the disk" {
   with_server(() => {
-    expect sign_in("first", "seoul") == "OK 0"
-    _ = send_last("first", "{create_sword}\n{earlier}")
-    expect refused_lines() == ["refused seoul {earlier_reason}"]
-    expect sign_in("second", "seoul") == "OK 1"
-    expect send_last("second", line) == "ERR {reason}"
-
-    power_loss()
-    start([])
-    expect sign_in("busan", "busan") == "OK 0"
-    expect send("busan", create_sword) == "OK 1 new"
-    expect sign_in("third", "seoul") == "OK 1"
-    expect send("third", "{create_sword}\nCHECKPOINT\nCAUGHTUP 2 1")
-      == "OK 1 resent\nOK 2\nOK caughtup"
-    expect refused_lines() == ["refused seoul {reason}"]
-
-    expect send("third", trade_sword(2)) == "OK 2 new"
-    expect refused_lines() == []
-  })
-}
-
-test "whatever fails, staff see a refusal and its rival once the world has been told of it" {
-  with_server(() => {
-    expect sign_in("seoul", "seoul") == "OK 0"
-    expect send("seoul", create_sword) == "OK 1 new"
-    reply = simulate(() => send("seoul", trade_sword(1)))
-
-    power_loss()
-    start([])
-    seen = (refused_lines(), ask("FORKS"))
-    expect seen == (["refused seoul conflict 1"], sword_rival)
-      or (seen == ([], "OK") and reply != "ERR conflict 1")
-  })
-}
-
-test "a rival that arrives on two connections at once is saved only once" {
-  with_server(() => {
-    expect sign_in("a", "seoul") == "OK 0"
-    expect send("a", create_sword) == "OK 1 new"
-    expect sign_in("b", "seoul") == "OK 1"
-    replies = simulate(only: [], () => tasks.map(["a", "b"], name => send(name, trade_sword(1))))
-    expect replies == ["ERR conflict 1", "ERR conflict 1"] and ask("FORKS") == sword_rival
-  })
-}
-
-test "a serial that's used again is logged, and its first event stands" {
-  with_server(() => {
-    expect sign_in("first", "seoul") == "OK 0"
-    expect send("first", create_sword) == "OK 1 new"
-    before = ask("HISTORY sword")
-    since = checkpoint()
-    expect send_last("first", create_sword.replace("minji", "jisoo")) == "ERR conflict 1"
-    expect since.was_logged("conflict 1") and ask("HISTORY sword") == before
+    set_disk_fault(:slow(3s))
+    reply = write_bytes("seoul", "{sign_in_line("seoul")}\n{create_sword}\n", 1s)
+    expect reply.bytes().utf8_lossy() == "OK 0\n"
+    set_disk_fault(:ok)
   })
 }
 
@@ -180,12 +159,17 @@ test "a connection is closed after five minutes of silence" {
   })
 }
 
-test "nothing is recorded without a world's token" {
+// ## Recording
+
+test "a world is told where to resume, and a resend is recognized" {
   with_server(() => {
-    first_line =
-      each("WORLD wrong", "WORLD ", "WORLD token-of-the-analyst-yuna", "WORLD seoul", create_sword)
-    expect send_last("stranger", "{first_line}\n{create_sword}") == "ERR denied"
-    expect sign_in("seoul", "seoul") == "OK 0"
+    expect sign_in("first", "seoul") == "OK 0"
+    expect send("first", create_sword) == "OK 1 new"
+    expect sign_in("second", "seoul") == "OK 1"
+    expect send("second", create_sword) == "OK 1 resent"
+
+    expect sign_in("other", "busan") == "OK 0"
+    expect send("other", create_sword) == "OK 1 new"
   })
 }
 
@@ -198,15 +182,6 @@ test "an event that can't be saved isn't acknowledged" {
     set_disk_fault(:ok)
     expect sign_in("second", "seoul") == "OK 0"
     expect send("second", create_sword) == "OK 1 new"
-  })
-}
-
-test "a world's greeting doesn't wait for the disk" {
-  with_server(() => {
-    set_disk_fault(:slow(3s))
-    reply = write_bytes("seoul", "{sign_in_line("seoul")}\n{create_sword}\n", 1s)
-    expect reply.bytes().utf8_lossy() == "OK 0\n"
-    set_disk_fault(:ok)
   })
 }
 
@@ -250,31 +225,6 @@ test "whatever fails, an event is kept once a second connection has been told of
   })
 }
 
-test "only staff read the findings, and staff can't report events" {
-  with_server(() => {
-    expect send_last("spy", "STAFF token-of-the-world-seoul\nFORKS") == "ERR denied"
-    expect sign_in("seoul", "seoul") == "OK 0"
-    expect send_last("seoul", "FORKS") == "ERR malformed"
-    expect ask("{create_sword}\nFORKS") == "ERR malformed\nOK"
-  })
-}
-
-test "a query that's too long is malformed, and doesn't end the session" {
-  with_server(() => {
-    item = "x".repeat(each(129, 1_016, 1_017, 70_000))
-    expect ask("HISTORY {item}\nFORKS") == "ERR malformed\nOK"
-  })
-}
-
-fn trade_sword(serial: Int) -> Text {
-  "MOVE {serial} {noon} sword@seoul.1 > sword:moonblade:1:hana"
-}
-
-const sword_fork = "fork sword@seoul.1 consumed 2 surplus 1 moonblade\nOK"
-
-const sword_rival =
-  "rival seoul.1 2027-01-07T12:00:00.000Z MOVE sword@seoul.1 > sword:moonblade:1:hana\nOK"
-
 test "two worlds that trade one sword at once are caught" {
   with_server(() => {
     for world in ["seoul", "busan"] { expect sign_in(world, world) == "OK 0" }
@@ -303,6 +253,96 @@ test "whatever fails, a trade that's sent again counts once" {
     expect ask("FORKS") == sword_fork
   })
 }
+
+// ## Refusals
+
+fn refused_lines() -> List<Text> {
+  ask("WORLDS").lines().filter(line => line.starts_with("refused ")).map(line => Text(line))
+}
+
+test "a refused line ends the session, and the lines after it aren't run" {
+  (line, reason) = each(refusals)
+  with_server(() => {
+    expect sign_in("seoul", "seoul") == "OK 0"
+    lines = "{create_sword}\n{line}\nCREATE 2 {noon} > ore:iron:5:minji"
+    expect send_last("seoul", lines) == "OK 1 new\nERR {reason}"
+    expect sign_in("again", "seoul") == "OK 1"
+  })
+}
+
+test "staff see a world's latest refusal, whatever it was, until it reports a new event" {
+  (earlier, earlier_reason) = each(refusals)
+  (line, reason) = each(refusals)
+  with_server(() => {
+    expect sign_in("first", "seoul") == "OK 0"
+    _ = send_last("first", "{create_sword}\n{earlier}")
+    expect refused_lines() == ["refused seoul {earlier_reason}"]
+    expect sign_in("second", "seoul") == "OK 1"
+    expect send_last("second", line) == "ERR {reason}"
+
+    power_loss()
+    start([])
+    expect sign_in("busan", "busan") == "OK 0"
+    expect send("busan", create_sword) == "OK 1 new"
+    expect sign_in("third", "seoul") == "OK 1"
+    expect send("third", "{create_sword}\nCHECKPOINT\nCAUGHTUP 2 1")
+      == "OK 1 resent\nOK 2\nOK caughtup"
+    expect refused_lines() == ["refused seoul {reason}"]
+
+    expect send("third", trade_sword(2)) == "OK 2 new"
+    expect refused_lines() == []
+  })
+}
+
+test "an event can't consume its own output, or a later one of its world" {
+  with_server(() => {
+    expect report("seoul CREATE 1 12:00 > g:gold:100:a") == "OK 1 new"
+    for serial in [2, 3] {
+      expect report("seoul MOVE 2 12:01 g@seoul.{serial} > g:gold:100:d") == "ERR malformed"
+      expect refused_lines() == ["refused seoul malformed"]
+    }
+
+    expect report("seoul MOVE 2 12:01 g@seoul.1 > g:gold:100:d") == "OK 2 new"
+    expect report("busan MOVE 1 12:02 g@seoul.3 > g:gold:100:e") == "OK 1 new"
+  })
+}
+
+test "a serial that's used again is logged, and its first event stands" {
+  with_server(() => {
+    expect sign_in("first", "seoul") == "OK 0"
+    expect send("first", create_sword) == "OK 1 new"
+    before = ask("HISTORY sword")
+    since = checkpoint()
+    expect send_last("first", create_sword.replace("minji", "jisoo")) == "ERR conflict 1"
+    expect since.was_logged("conflict 1") and ask("HISTORY sword") == before
+  })
+}
+
+test "whatever fails, staff see a refusal and its rival once the world has been told of it" {
+  with_server(() => {
+    expect sign_in("seoul", "seoul") == "OK 0"
+    expect send("seoul", create_sword) == "OK 1 new"
+    reply = simulate(() => send("seoul", trade_sword(1)))
+
+    power_loss()
+    start([])
+    seen = (refused_lines(), ask("FORKS"))
+    expect seen == (["refused seoul conflict 1"], sword_rival)
+      or (seen == ([], "OK") and reply != "ERR conflict 1")
+  })
+}
+
+test "a rival that arrives on two connections at once is saved only once" {
+  with_server(() => {
+    expect sign_in("a", "seoul") == "OK 0"
+    expect send("a", create_sword) == "OK 1 new"
+    expect sign_in("b", "seoul") == "OK 1"
+    replies = simulate(only: [], () => tasks.map(["a", "b"], name => send(name, trade_sword(1))))
+    expect replies == ["ERR conflict 1", "ERR conflict 1"] and ask("FORKS") == sword_rival
+  })
+}
+
+// ## Rollbacks
 
 test "a duplicate from a rollback is flagged once it's sent under a new serial" {
   with_server(() => {
@@ -410,18 +450,40 @@ test "each stopped world has its own reason, and a resend doesn't get it going a
   })
 }
 
-test "an event can't consume its own output, or a later one of its world" {
-  with_server(() => {
-    expect report("seoul CREATE 1 12:00 > g:gold:100:a") == "OK 1 new"
-    for serial in [2, 3] {
-      expect report("seoul MOVE 2 12:01 g@seoul.{serial} > g:gold:100:d") == "ERR malformed"
-      expect refused_lines() == ["refused seoul malformed"]
-    }
+// ## Gaps
 
-    expect report("seoul MOVE 2 12:01 g@seoul.1 > g:gold:100:d") == "OK 2 new"
-    expect report("busan MOVE 1 12:02 g@seoul.3 > g:gold:100:e") == "OK 1 new"
+test "a world that has never connected is waited for, even across a restart" {
+  with_server(() => {
+    expect sign_in("busan", "busan") == "OK 0"
+    expect send("busan", "{trade_sword(1)}\nCHECKPOINT") == "OK 1 new\nOK 1"
+    expect send("busan", "CAUGHTUP 1 1") == "OK caughtup"
+
+    power_loss()
+    start([])
+    expect ask("GAPS") == "pending sword@seoul.1\nOK"
+    expect sign_in("seoul", "seoul") == "OK 0"
+    expect send("seoul", "CAUGHTUP 1 0") == "OK caughtup"
+    expect ask("GAPS") == "missing sword@seoul.1\nOK"
   })
 }
+
+test "a gap waits for just the worlds that have tokens now" {
+  with_server(() => {
+    expect sign_in("busan", "busan") == "OK 0"
+    expect send("busan", "{trade_sword(1)}\nCAUGHTUP 1 1") == "OK 1 new\nOK caughtup"
+    expect ask("GAPS") == "pending sword@seoul.1\nOK"
+
+    send_sigterm()
+    start(["WORLD_TOKENS=busan:token-of-the-world-busan"])
+    expect ask("GAPS") == "missing sword@seoul.1\nOK"
+
+    send_sigterm()
+    start(["WORLD_TOKENS=busan:token-of-the-world-busan,jeju:token-of-the-world-jeju"])
+    expect ask("GAPS") == "pending sword@seoul.1\nOK"
+  })
+}
+
+// ## Recalls and seizures
 
 test "a recall that's refused doesn't end the session, and one that's answered changes nothing" {
   with_server(() => {
@@ -531,34 +593,12 @@ test "a SEIZE has one input, and one output at most" {
   })
 }
 
-test "a world that has never connected is waited for, even across a restart" {
+// ## Long queries and answers
+
+test "a query that's too long is malformed, and doesn't end the session" {
   with_server(() => {
-    expect sign_in("busan", "busan") == "OK 0"
-    expect send("busan", "{trade_sword(1)}\nCHECKPOINT") == "OK 1 new\nOK 1"
-    expect send("busan", "CAUGHTUP 1 1") == "OK caughtup"
-
-    power_loss()
-    start([])
-    expect ask("GAPS") == "pending sword@seoul.1\nOK"
-    expect sign_in("seoul", "seoul") == "OK 0"
-    expect send("seoul", "CAUGHTUP 1 0") == "OK caughtup"
-    expect ask("GAPS") == "missing sword@seoul.1\nOK"
-  })
-}
-
-test "a gap waits for just the worlds that have tokens now" {
-  with_server(() => {
-    expect sign_in("busan", "busan") == "OK 0"
-    expect send("busan", "{trade_sword(1)}\nCAUGHTUP 1 1") == "OK 1 new\nOK caughtup"
-    expect ask("GAPS") == "pending sword@seoul.1\nOK"
-
-    send_sigterm()
-    start(["WORLD_TOKENS=busan:token-of-the-world-busan"])
-    expect ask("GAPS") == "missing sword@seoul.1\nOK"
-
-    send_sigterm()
-    start(["WORLD_TOKENS=busan:token-of-the-world-busan,jeju:token-of-the-world-jeju"])
-    expect ask("GAPS") == "pending sword@seoul.1\nOK"
+    item = "x".repeat(each(129, 1_016, 1_017, 70_000))
+    expect ask("HISTORY {item}\nFORKS") == "ERR malformed\nOK"
   })
 }
 
@@ -647,31 +687,5 @@ test "an answer shows the moment of its query, however long the reader takes" {
     rest = write_bytes_until("reader", "", 1m, so_far => so_far.bytes().ends_with("OK\n")).bytes()
     expect (first_part + rest).utf8_lossy().trim_end() == before
     expect ask("TRACE sword@seoul.1") != before
-  })
-}
-
-test "any token that it starts with lets its owner in" {
-  with_server(() => {
-    size = each(1, 16, 1_100, 16_384)
-    (world_token, staff_token) = ("w".repeat(size), "s".repeat(size))
-    send_sigterm()
-    start(["WORLD_TOKENS=seoul:{world_token}", "STAFF_TOKENS=yuna:{staff_token}"])
-    expect send("seoul", "WORLD {world_token}") == "OK 0"
-    expect send("yuna", "STAFF {staff_token}") == "OK"
-  })
-}
-
-test "it doesn't start with a bad world name, or a token that's too long or has both roles" {
-  with_server(() => {
-    send_sigterm()
-    since = checkpoint()
-    start([
-      each(
-        "WORLD_TOKENS=Seoul.1:token-of-the-world-seoul",
-        "WORLD_TOKENS=seoul:{"w".repeat(16_385)}",
-        "STAFF_TOKENS=yuna:token-of-the-world-seoul",
-      ),
-    ])
-    expect since.exit_codes() == [2]
   })
 }
