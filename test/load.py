@@ -1,7 +1,9 @@
 #!/usr/bin/env python3
 """Runs the built collector on real sockets: long answers, large events, crowds, rivals and kills.
 
-The test runner sets PROGRAM and PORT. For a heavier run by hand, set MOVES too.
+Each check gets an empty collector, and reports the events that it needs, so they can run in any
+order. The test runner sets PROGRAM and PORT. By hand, name the checks to run as arguments, and for
+a heavier run set the sizes below.
 """
 import collections
 import concurrent.futures
@@ -9,6 +11,8 @@ import os
 import random
 import socket
 import subprocess
+import sys
+import tempfile
 import threading
 import time
 
@@ -23,27 +27,42 @@ NOON = "2027-01-07T12:00:00Z"
 SWORD_FORK = "fork sword@seoul.1 consumed 2 surplus 1 월광검"
 LONG_WORLD = "w" * 32
 WORLDS = ["seoul", "busan", "daegu", "jeju", "ulsan", LONG_WORLD]
+LONG_NAMES = [f"{number:0128}" for number in range(100)]
+MOST = 2**63 - 1
 
 
-def start_server():
-    settings = {
-        "WORLD_TOKENS": ",".join(f"{world}:token-of-the-world-{world}" for world in WORLDS),
-        "STAFF_TOKENS": "yuna:token-of-the-analyst-yuna",
-    }
-    server = subprocess.Popen(
-        [os.environ["PROGRAM"], "--listen", f"127.0.0.1:{PORT}"],
-        env=os.environ | settings,
-        stdout=subprocess.PIPE,
-    )
-    assert server.stdout.readline().startswith(b"listening on")
-    return server
+# ## Talking to the collector
 
 
-def restart():
-    global server
-    server.kill()
-    server.wait()
-    server = start_server()
+class Collector:
+    def __init__(self, folder):
+        self.folder = folder
+        self.start()
+
+    def start(self):
+        settings = {
+            "DATA": self.folder,
+            "WORLD_TOKENS": ",".join(f"{world}:token-of-the-world-{world}" for world in WORLDS),
+            "STAFF_TOKENS": "yuna:token-of-the-analyst-yuna",
+        }
+        self.process = subprocess.Popen(
+            [os.environ["PROGRAM"], "--listen", f"127.0.0.1:{PORT}"],
+            env=os.environ | settings,
+            stdout=subprocess.PIPE,
+        )
+        assert self.process.stdout.readline().startswith(b"listening on")
+
+    def kill(self):
+        self.process.kill()
+        self.process.wait()
+
+    def restart(self):
+        self.kill()
+        self.start()
+
+    def stop(self):
+        self.process.terminate()
+        assert self.process.wait(30) == 0
 
 
 class Client:
@@ -79,6 +98,12 @@ def report(world, lines, receipt="new"):
     print(f"{len(lines)} {receipt} events: {time.monotonic() - began:.1f} s", flush=True)
 
 
+def refuse(world, line, reason):
+    client = Client(f"WORLD token-of-the-world-{world}")
+    client.send([line])
+    assert client.read() == f"ERR {reason}"
+
+
 def next_serial(world):
     return int(Client(f"WORLD token-of-the-world-{world}").greeting.removeprefix("OK ")) + 1
 
@@ -90,6 +115,10 @@ def ask(query):
     lines = client.read_answer()
     print(f"{query[:30]}, {len(lines)} lines: {time.monotonic() - began:.1f} s", flush=True)
     return lines
+
+
+# ## Events for the checks
+# Each set has worlds of its own, and numbers their events from 1, so a check can combine them.
 
 
 def trades(world):
@@ -108,7 +137,73 @@ def report_long_history():
     report("seoul", [f"CREATE 1 {NOON} > sword:월광검:1:민지"] + trades("seoul"))
 
 
-def check_long_history():
+def longest_versions(serial):
+    return [f"{item}@{LONG_WORLD}.{serial}" for item in LONG_NAMES]
+
+
+def largest_stacks(quantity=MOST, name=None):
+    """Each has its own kind and holder, unless they all have `name` for both."""
+    return [f"{item}:{name or item}:{quantity}:{name or item}" for item in LONG_NAMES]
+
+
+def sides(inputs, outputs):
+    return " ".join([*inputs, ">", *outputs])
+
+
+def report_largest_events():
+    lines = [f"CREATE 1 {NOON} {sides([], largest_stacks())}"]
+    for n in range(2, 22):
+        lines.append(f"CRAFT {n} {NOON} {sides(longest_versions(n - 1), largest_stacks())}")
+    report(LONG_WORLD, lines)
+
+
+def report_gems(after_each_round=lambda uses, made: None):
+    """Daegu uses up gems, many of them twice, and Jeju lags behind with making them.
+
+    Gem n comes from Jeju's event n, and weighs n.
+    """
+    rng, uses, made = random.Random(5), [], 0
+    for _ in range(3):
+        more = [rng.randint(1, GEMS) for _ in range(GEMS)]
+        numbered = enumerate(more, len(uses) + 1)
+        report("daegu", [f"CRAFT {serial} {NOON} gem{n}@jeju.{n} >" for serial, n in numbered])
+        new = range(made + 1, made + GEMS // 4 + 1)
+        report("jeju", [f"CREATE {n} {NOON} > gem{n}:ruby:{n}:민지" for n in new])
+        uses, made = uses + more, made + len(new)
+        after_each_round(uses, made)
+
+
+def report_payments():
+    """Ulsan's 1,000 players pay each other, and 1,000 early payments are each received twice."""
+    rng, lines, purses = random.Random(5), [], {}
+
+    def add(action, inputs, stacks):
+        outputs = [f"{item}:gold:{gold}:p{player}" for item, gold, player in stacks]
+        lines.append(f"{action} {len(lines) + 1} {NOON} {sides(inputs, outputs)}")
+        return [(f"{item}@ulsan.{len(lines)}", gold) for item, gold, _ in stacks]
+
+    [(mint, _)] = add("CREATE", [], [("mint", 1, 0)])
+    for player in range(1_000):
+        stacks = [("mint", 1, 0), ("purse", 10**9, player)]
+        (mint, _), purses[player] = add("CRAFT", [mint], stacks)
+    for number in range(PAYMENTS):
+        payer, *payees = rng.sample(range(1_000), 3 if number < 1_000 else 2)
+        purse, gold = purses[payer]
+        paid = gold // 2
+        stacks = [("purse", gold - paid, payer), ("pay", paid, payees[0])]
+        purses[payer], (pay, _) = add("SPLIT", [purse], stacks)
+        for payee in payees:
+            purse, gold = purses[payee]
+            [purses[payee]] = add("MERGE", [purse, pay], [("purse", gold + paid, payee)])
+    report("ulsan", lines)
+
+
+# ## The checks
+
+
+def check_long_history(collector):
+    report_long_history()
+    collector.restart()
     report("seoul", trades("seoul"), "resent")
     assert ask("FORKS") == [SWORD_FORK]
     assert ask("GAPS") == ask("UNBALANCED") == []
@@ -126,8 +221,9 @@ def check_long_history():
     ]
 
 
-def check_queries_sent_together():
+def check_queries_sent_together(_collector):
     """An answer that's ready doesn't wait for the queries behind it."""
+    report_long_history()
     client = Client("STAFF token-of-the-analyst-yuna")
     slow_queries = [f"ORIGIN sword@busan.{MOVES}"] * 8
     began = time.monotonic()
@@ -140,28 +236,9 @@ def check_queries_sent_together():
     assert first < total / 2, f"the first answer took {first:.1f} s of {total:.1f} s"
 
 
-def check_largest_events():
-    items = [f"{number:0128}" for number in range(100)]
-    outputs = " ".join(f"{item}:{item}:{2**63 - 1}:{item}" for item in items)
-    lines = [f"CREATE 1 {NOON} > {outputs}"]
-    for serial in range(2, 22):
-        inputs = " ".join(f"{item}@{LONG_WORLD}.{serial - 1}" for item in items)
-        lines.append(f"CRAFT {serial} {NOON} {inputs} > {outputs}")
-    report(LONG_WORLD, lines)
-    assert len(ask(f"TRACE {items[0]}@{LONG_WORLD}.1")) == 20 + 100
-
-
-def use_gems(first_serial, numbers):
-    """Daegu uses up gems that Jeju made. Gem n came from Jeju's event n, and weighs n."""
-    lines = [
-        f"CRAFT {serial} {NOON} gem{number}@jeju.{number} >"
-        for serial, number in enumerate(numbers, first_serial)
-    ]
-    report("daegu", lines)
-
-
-def make_gems(numbers):
-    report("jeju", [f"CREATE {n} {NOON} > gem{n}:ruby:{n}:민지" for n in numbers])
+def check_largest_events(_collector):
+    report_largest_events()
+    assert len(ask(f"TRACE {LONG_NAMES[0]}@{LONG_WORLD}.1")) == 20 + 100
 
 
 def expect_gem_lists(earlier_forks, uses, made):
@@ -177,18 +254,18 @@ def expect_gem_lists(earlier_forks, uses, made):
     assert ask("GAPS") == [f"pending gem{n}@jeju.{n}" for n in counts if n > made]
 
 
-def check_long_lists():
+def check_long_lists(collector):
     """Forks and gaps are added, reordered and filled, with a kill after each round."""
-    rng = random.Random(5)
-    earlier_forks, uses, made = ask("FORKS"), [], 0
-    for _ in range(3):
-        more = [rng.randint(1, GEMS) for _ in range(GEMS)]
-        use_gems(len(uses) + 1, more)
-        make_gems(range(made + 1, made + GEMS // 4 + 1))
-        uses, made = uses + more, made + GEMS // 4
+    report_payments()
+    earlier_forks = ask("FORKS")
+
+    def compare(uses, made):
         expect_gem_lists(earlier_forks, uses, made)
-        restart()
+        collector.restart()
         expect_gem_lists(earlier_forks, uses, made)
+
+    report_gems(after_each_round=compare)
+    assert [line for line in ask("RECALL") if line.startswith("fork ")] == ask("FORKS")
 
 
 def reconnect_world():
@@ -217,8 +294,11 @@ def longest_wait(errand, crowd):
     return longest
 
 
-def check_crowd():
+def check_crowd(collector):
     """Nothing short waits for long queries. The limit is relative, so that it suits any machine."""
+    report_long_history()
+    report_gems()  # These make FORKS and GAPS long.
+    collector.restart()
     queries = [
         f"ORIGIN sword@busan.{MOVES // 2}",
         f"TRACE sword@busan.{MOVES // 2}",
@@ -246,12 +326,6 @@ def check_crowd():
     assert not held_up, f"of {total:.1f} s, these waited: {held_up}"
 
 
-def refuse(world, line, reason):
-    client = Client(f"WORLD token-of-the-world-{world}")
-    client.send([line])
-    assert client.read() == f"ERR {reason}"
-
-
 def expect_rivals(rivals):
     """Each is the serial that Seoul sent it under, its stacks, and its disputed inputs."""
     expected = []
@@ -261,12 +335,13 @@ def expect_rivals(rivals):
     assert [line for line in ask("FORKS") if not line.startswith("fork ")] == expected
 
 
-def check_rivals():
+def check_rivals(collector):
     """No proof sees into the index that closes a rival, so this tries it on disk."""
-    items = [f"{number:0128}" for number in range(100)]
-    inputs = [f"{item}@{LONG_WORLD}.1" for item in items]
-    outputs = [f"{item}:{item}:{2**63 - 1}:{item}" for item in items]
-    rivals = [(1, " ".join(inputs + [">"] + outputs), inputs)]
+    report_long_history()
+    report_largest_events()
+    report_gems()  # These make the index span several files.
+    inputs = longest_versions(1)
+    rivals = [(1, sides(inputs, largest_stacks()), inputs)]
     for n in range(2, RIVALS + 1):
         sword = f"sword@seoul.{n}"
         rivals.append((2 - n % 2, f"{sword} > shard:shard:{n}:하나", [sword]))
@@ -276,44 +351,19 @@ def check_rivals():
     # This one is closed from the start, by the trades that were recorded long before it.
     refuse("seoul", f"MOVE 1 {NOON} sword@seoul.7 > sword:월광검:1:민지", "conflict 1")
     refuse("jeju", "x" * 70_000, "long")
-    restart()
+    collector.restart()
     expect_rivals(rivals)
     refused = [line for line in ask("WORLDS") if line.startswith("refused ")]
     assert refused == ["refused jeju long", "refused seoul conflict 1"]
 
-    renumbered = enumerate(rivals[1::2], MOVES + 2)
+    renumbered = enumerate(rivals[1::2], next_serial("seoul"))
     report("seoul", [f"CRAFT {serial} {NOON} {stacks}" for serial, (_, stacks, _) in renumbered])
-    restart()
+    collector.restart()
     expect_rivals(rivals[::2])
 
     # The swords that those consumed are now forks, all along one history.
     forks = [line.split(" ")[1] for line in ask(f"ORIGIN sword@seoul.{MOVES + 1}")]
     assert forks == ["sword@seoul.1"] + [sword for _, _, [sword] in rivals[1::2]]
-
-
-def payments():
-    """Ulsan's 1,000 players pay each other, and 1,000 early payments are each received twice."""
-    rng, lines, purses = random.Random(5), [], {}
-
-    def add(action, inputs, stacks):
-        outputs = [f"{item}:gold:{gold}:p{player}" for item, gold, player in stacks]
-        lines.append(" ".join([action, str(len(lines) + 1), NOON, *inputs, ">", *outputs]))
-        return [(f"{item}@ulsan.{len(lines)}", gold) for item, gold, _ in stacks]
-
-    [(mint, _)] = add("CREATE", [], [("mint", 1, 0)])
-    for player in range(1_000):
-        stacks = [("mint", 1, 0), ("purse", 10**9, player)]
-        (mint, _), purses[player] = add("CRAFT", [mint], stacks)
-    for number in range(PAYMENTS):
-        payer, *payees = rng.sample(range(1_000), 3 if number < 1_000 else 2)
-        purse, gold = purses[payer]
-        paid = gold // 2
-        stacks = [("purse", gold - paid, payer), ("pay", paid, payees[0])]
-        purses[payer], (pay, _) = add("SPLIT", [purse], stacks)
-        for payee in payees:
-            purse, gold = purses[payee]
-            [purses[payee]] = add("MERGE", [purse, pay], [("purse", gold + paid, payee)])
-    return lines
 
 
 def seconds_for(*queries):
@@ -323,9 +373,10 @@ def seconds_for(*queries):
     return time.monotonic() - began
 
 
-def check_recall():
+def check_recall(_collector):
     """It adds up, and takes at most twice as long as tracing the same events."""
-    report("ulsan", payments())
+    report_long_history()
+    report_payments()
 
     # Other tests share the machine, and may slow one side of a round, so the middle round counts.
     traces = ["TRACE mint@ulsan.1", "TRACE sword@seoul.1"]
@@ -340,8 +391,10 @@ def check_recall():
         assert sum(int(row[2]) for row in rows if row[0] == group) == sum(surpluses)
 
 
-def check_seizures():
+def check_seizures(collector):
     """Ulsan seizes all the gold that it's told to, and after a kill none of it is asked for."""
+    report_long_history()  # Its sword isn't seized, and has to stay owed.
+    report_payments()
     before = ask("RECALL")
     takes = [line.split(" ") for line in before if line.startswith("take ") and " gold " in line]
     lines, seized = [], []
@@ -351,67 +404,54 @@ def check_seizures():
         lines.append(f"SEIZE {serial} {NOON} {version} >{kept}")
         seized.append(f"lost ulsan.{serial} {share} gold seized")
     report("ulsan", lines)
-    restart()
+    collector.restart()
 
     the_rest = [line for line in before if line.startswith("fork ") or " gold" not in line]
     assert seized and ask("RECALL") == the_rest + seized
     assert ask("UNBALANCED") == []
 
 
-def check_change():
+def check_change(_collector):
     """Copies of 100 of the largest stacks go through crafts that each use up one unit of each."""
-    items, name, most = [f"{number:0128}" for number in range(100)], "n" * 128, 2**63 - 1
-    first = next_serial(LONG_WORLD)
-
-    def inputs(serial):
-        return " ".join(f"{item}@{LONG_WORLD}.{serial}" for item in items)
-
-    def outputs(quantity):
-        return " ".join(f"{item}:{name}:{quantity}:{name}" for item in items)
-
+    name = "n" * 128
     lines = [
-        f"CREATE {first} {NOON} > {outputs(most)}",
-        f"CRAFT {first + 1} {NOON} {inputs(first)} >",
+        f"CREATE 1 {NOON} {sides([], largest_stacks(MOST, name))}",
+        f"CRAFT 2 {NOON} {sides(longest_versions(1), [])}",
     ]
-    maker, spent = first, []
-    for used, serial in enumerate(range(first + 2, first + 2 + CRAFTS), 1):
-        lines.append(f"CRAFT {serial} {NOON} {inputs(maker)} > {outputs(most - used)}")
-        spent.append(f"spent {items[-1]}@{LONG_WORLD}.{maker} 100 {name} {name}")
-        maker = serial
+    inputs, spent = longest_versions(1), []
+    for used, serial in enumerate(range(3, 3 + CRAFTS), 1):
+        lines.append(f"CRAFT {serial} {NOON} {sides(inputs, largest_stacks(MOST - used, name))}")
+        spent.append(f"spent {inputs[-1]} 100 {name} {name}")
+        inputs = longest_versions(serial)
     report(LONG_WORLD, lines)
 
-    left = most - CRAFTS
-    takes = [f"take {item}@{LONG_WORLD}.{maker} {left} of {left} {name} {name}" for item in items]
-    amounts = [line for line in ask("RECALL") if name in line and not line.startswith("fork ")]
-    assert amounts == [f"owes {name} {100 * most} {name}"] + takes + spent
+    left = MOST - CRAFTS
+    takes = [f"take {version} {left} of {left} {name} {name}" for version in inputs]
+    amounts = [line for line in ask("RECALL") if not line.startswith("fork ")]
+    assert amounts == [f"owes {name} {100 * MOST} {name}"] + takes + spent
 
 
-def check_gains():
+def check_gains(collector):
     """Every move in a long history gains a unit, and ORIGIN has them all after a kill."""
-    first = next_serial("jeju")
-    serials = range(first + 1, first + 1 + MOVES)
+    serials = range(2, 2 + MOVES)
     moves = [f"MOVE {n} {NOON} jade@jeju.{n - 1} > jade:jade:{n}:민지" for n in serials]
-    report("jeju", [f"CREATE {first} {NOON} > jade:jade:{first}:민지"] + moves)
-    restart()
+    report("jeju", [f"CREATE 1 {NOON} > jade:jade:1:민지"] + moves)
+    collector.restart()
     gains = [f"unbalanced jeju.{n} gained 1 jade" for n in serials]
     assert ask(f"ORIGIN jade@jeju.{serials[-1]}") == gains
 
 
-server = start_server()
-try:
-    report_long_history()
-    restart()
-    check_long_history()
-    check_queries_sent_together()
-    check_largest_events()
-    check_recall()
-    check_seizures()
-    check_long_lists()
-    check_crowd()
-    check_rivals()
-    check_change()
-    check_gains()
-    server.terminate()
-    assert server.wait(30) == 0
-finally:
-    server.kill()
+def run(check):
+    print(check.__name__, flush=True)
+    with tempfile.TemporaryDirectory(dir=".") as folder:
+        collector = Collector(folder)
+        try:
+            check(collector)
+            collector.stop()
+        finally:
+            collector.kill()
+
+
+checks = {name: check for name, check in globals().items() if name.startswith("check_")}
+for chosen in sys.argv[1:] or checks:
+    run(checks[chosen])
