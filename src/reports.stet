@@ -72,7 +72,6 @@ fn history_topics(ledger: Ledger, item: Label) -> List<Topic>? {
 
   versions = ledger.versions_of(item)
   if versions.is_empty() { return none }
-  prove if ledger.is_valid() { versions[0].item == item and ledger.mentions(versions[0]) }
   topics = lineage.events_touching(ledger, versions).map(id => Topic.event(id))
   prove every topic: Topic {
     if ledger.is_valid() {

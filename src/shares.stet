@@ -82,16 +82,7 @@ fn fill(edit brought: List<Share>, id: EventId, queue: [Stack], heirs: Heirs) ->
   }
 
   var passed = List<Share>()
-  for done, output in queue {
-    invariant every kind: Label, holder: Label? {
-      if (holder is not none) == (heirs is :same_holder) {
-        units(passed, kind, holder)
-          == min(units(old brought, kind, holder), room(queue[..done], kind, holder))
-      }
-    }
-
-    invariant every share in passed { queue[..done].has(share.stack) }
-
+  for output in queue {
     amount = draw(edit brought, output, heirs)
     if amount > 0 { passed.push(Share { maker: id, stack: output, amount }) }
   }

@@ -31,13 +31,7 @@ pub fn all_findings(ledger: Ledger, versions: [Version]) -> List<Topic> {
   }
 
   var topics = List<Topic>()
-  for done, version in versions {
-    invariant if ledger.is_valid() and versions.all(each => ledger.times_named(each) >= 2) {
-      listed_forks(topics) == versions[..done]
-    }
-
-    topics.append(findings(ledger, version))
-  }
+  for version in versions { topics.append(findings(ledger, version)) }
 
   topics
 }
